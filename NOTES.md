@@ -1,0 +1,25 @@
+# Notes
+
+## Open questions
+1. **When are tracks joined?** SPEC.md says that each list is linked, and "then" tracks are joined.
+   That could be after each list, or once at the end. We join after each list, so that a prediction
+   always sees the whole track, and a cell keeps its speed across an absence. The price is that a
+   join never waits for a better item in a later list.
+2. **What does it cost not to link?** "The lowest cost" needs an answer, or the cheapest plan would
+   link nothing. We charge the limit for each track that gets no item. So two long links can lose to
+   one short one, and a cell that leaves doesn't pull a row of its neighbors onto the wrong tracks.
+3. **Where is the limit measured from?** With a prediction, we measure from the predicted position,
+   so two sightings in a row may be further apart than the limit. A join has the same limit as any
+   other link, however long the absence was.
+4. **What is "nearly as good"?** We take a rival to be another pair within the limit that shares the
+   link's track or its item, and is at most a margin longer than the link. The caller can set the
+   margin, which is otherwise a tenth of the limit.
+
+## Rules that must always hold
+1. Every item belongs to exactly one track, even if it is alone there.
+2. A track holds at most one item from each list, in the order of the lists.
+3. No link is longer than the limit.
+4. No link bridges more missing lists than I allowed.
+5. No other way of linking a list to the open tracks costs less, and the same goes for joining what
+   is left of it to the absent tracks.
+6. I'm told of every link that had a rival nearly as good, and of no other.
