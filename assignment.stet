@@ -1,0 +1,138 @@
+// Gives each row at most one of the columns that it's offered, at the lowest total cost. No column
+// goes to two rows, and a row that gets none pays a fixed cost for skipping.
+//
+// This is the Hungarian method, by shortest augmenting paths. Each column has a price, which rises
+// while rows compete for it, and each row holds the offer that's cheapest once prices are added.
+// A search only visits the rows that compete with the new one, so sparse problems are quick.
+
+// The search adds up at most three numbers of this size, and their sum fits in an Int.
+pub type Cost = Int where 0 <= it <= 1 << 61
+
+pub data Offer { column: Size, cost: Cost }
+
+// Returns the offer that each row takes, or none for a row that skips.
+pub fn solve(rows: [List<Offer>], column_count: Size, skip_cost: Cost) -> List<Offer?> {
+  var plan = Plan.new(rows.size, column_count), search = Search.new(column_count)
+  for row in 0..rows.size {
+    chain = search.cheapest_chain(rows, skip_cost, plan, row)
+    search.raise_prices(edit plan.prices, chain.cost)
+    plan.follow(chain.last_move, search.moves_into)
+  }
+
+  plan.choices
+}
+
+type Plan {
+  choices: List<Offer?>,  // By row.
+  holders: List<Size?>,   // By column.
+  prices: List<Int>,      // By column.
+}
+
+// A row leaves the column that it holds, if any, and takes an offer or skips.
+type Move { row: Size, offer: Offer? }
+
+// A way to fit in a new row. It takes a column, whose holder takes another, and so on, until some
+// row takes a free column or skips.
+type Chain { cost: Int, last_move: Move }
+
+fn Plan.new(row_count: Size, column_count: Size) -> Plan {
+  Plan {
+    choices: List.filled(row_count, none),
+    holders: List.filled(column_count, none),
+    prices: List.filled(column_count, 0),
+  }
+}
+
+// Makes a chain's moves from the last to the first, so that each frees a column for the next.
+fn Plan.follow(edit self, last_move: Move, moves_into: [Move?]) {
+  var move = last_move
+  loop {
+    if move.offer is some(offer) { @holders[offer.column] = move.row }
+    vacated = replace(edit @choices[move.row], move.offer) else return
+    move = moves_into[vacated.column] else panic("a chain only passes through reached columns")
+  }
+}
+
+const unreached = Int.max_value()
+
+// The state of Dijkstra's search over held columns. It's kept from one row to the next, so that a
+// search that reaches few columns takes little time.
+type Search {
+  costs: List<Int>,  // By column: the cost of the cheapest known moves that end by taking it.
+  moves_into: List<Move?>,  // By column: the last of those moves.
+  reached: List<Size> = [],
+  queue: Heap<Queued> = Heap(),
+}
+
+type Queued { cost: Int, column: Size }
+
+fn is_cheaper(a: Queued, b: Queued) -> Bool { a.cost < b.cost }
+
+fn Search.new(column_count: Size) -> Search {
+  Search {
+    costs: List.filled(column_count, unreached),
+    moves_into: List.filled(column_count, none),
+  }
+}
+
+fn Search.cheapest_chain(
+  edit self,
+  rows: [List<Offer>],
+  skip_cost: Cost,
+  plan: Plan,
+  new_row: Size,
+) -> Chain {
+  var best = Chain { cost: skip_cost, last_move: Move { row: new_row, offer: none } }
+
+  // The row that has to move, and the chain's cost before it pays for its new place.
+  var row = new_row, spent = 0
+  loop {
+    for offer in rows[row] {
+      cost = spent + offer.cost + plan.prices[offer.column]
+      if cost >= best.cost or cost >= @costs[offer.column] { continue }
+
+      move = Move { row, offer }
+      if plan.holders[offer.column] is none {
+        best = Chain { cost, last_move: move }
+      } else {
+        @reach(offer.column, cost, move)
+      }
+    }
+
+    column = @next_column_under(best.cost) else return best
+    row = plan.holders[column] else panic("only held columns are queued")
+    held = plan.choices[row] else panic("a column's holder has chosen it")
+    spent = @costs[column] - held.cost - plan.prices[column]
+    if spent + skip_cost < best.cost {
+      best = Chain { cost: spent + skip_cost, last_move: Move { row, offer: none } }
+    }
+  }
+}
+
+fn Search.reach(edit self, column: Size, cost: Int, move: Move) {
+  if @costs[column] == unreached { @reached.push(column) }
+  @costs[column] = cost
+  @moves_into[column] = move
+  @queue.push(Queued { cost, column }, is_cheaper)
+}
+
+// Takes the cheapest column off the queue, unless it costs `bound` or more.
+fn Search.next_column_under(edit self, bound: Int) -> Size? {
+  while @queue.pop(is_cheaper) is some(next) and next.cost < bound {
+    // A column that was reached again more cheaply has left an old entry behind.
+    if next.cost == @costs[next.column] { return next.column }
+  }
+
+  none
+}
+
+// Raises prices until each of the chain's moves is its row's best, and ends the search.
+fn Search.raise_prices(edit self, edit prices: [Int], chain_cost: Int) {
+  for column in @reached {
+    if @costs[column] < chain_cost { prices[column] += chain_cost - @costs[column] }
+    @costs[column] = unreached
+  }
+
+  @reached.clear()
+  @queue.clear()
+}

@@ -1,0 +1,69 @@
+import random
+
+// Returns each row's column. A cost of -1 means that the column isn't offered.
+fn columns_for(costs: [List<Int>], skip_cost: Cost) -> List<Size?> {
+  rows = costs.map(row => {
+    var offers = List<Offer>()
+    for column, cost in row {
+      if cost >= 0 { offers.push(Offer { column, cost }) }
+    }
+
+    offers
+  })
+
+  solve(rows, costs.first()?.size else 0, skip_cost).map(choice => choice?.column)
+}
+
+expect columns_for([], 9).is_empty()
+expect columns_for([[-1, -1]], 9) == [none]
+
+test "a row gives up its cheapest column when that lowers the total" {
+  expect columns_for([[1, 2], [2, 8]], 9) == [1, 0]
+}
+
+test "a chain of moves can run through every row" {
+  expect columns_for([[1, 2, -1, -1], [-1, 1, 2, -1], [-1, -1, 1, 2], [1, -1, -1, -1]], 9)
+    == [1, 2, 3, 0]
+}
+
+test "a row skips when making room for it costs more" {
+  expect columns_for([[1, 8], [8, -1]], 9) == [0, none]
+  expect columns_for([[8, -1], [1, 8]], 9) == [none, 0]
+  expect columns_for([[1, 8], [8, -1]], 16) == [1, 0]
+}
+
+// Tries every way to place the rows.
+fn lowest_total(rows: [List<Offer>], taken: [Size], skip_cost: Cost) -> i128 {
+  row = rows.first() else return 0
+  var lowest = lowest_total(rows[1..], taken, skip_cost) + skip_cost
+  for offer in row {
+    if taken.has(offer.column) { continue }
+    lowest = min(lowest, lowest_total(rows[1..], taken + [offer.column], skip_cost) + offer.cost)
+  }
+
+  lowest
+}
+
+test "no way of placing the rows is cheaper" (seed: u32) {
+  var rng = random.new(seed)
+
+  // Small costs make ties, and the largest would show an overflow.
+  highest = [2, 20, 1 << 61][rng.below(3)]
+  skip_cost = if rng.chance(0.5) { highest } else { rng.between(0, highest) }
+  column_count = rng.below(7)
+  rows = List.filled_by(rng.below(7), _ => {
+    columns = List.filled_by(column_count, column => column).filter(_ => rng.chance(0.7))
+    columns.map(column => Offer { column, cost: rng.between(0, highest) })
+  })
+
+  var total: i128 = 0, taken = Set<Size>()
+  for row, choice in solve(rows, column_count, skip_cost) {
+    total += choice?.cost else skip_cost
+    if choice is some(offer) {
+      expect rows[row].has(offer) and not taken.has(offer.column)
+      taken.add(offer.column)
+    }
+  }
+
+  expect total == lowest_total(rows, [], skip_cost)
+}
