@@ -5,6 +5,8 @@
 // while rows compete for it, and each row holds the offer that's cheapest once prices are added.
 // A search only visits the rows that compete with the new one, so sparse problems are quick.
 
+part proofs/lowest_total
+
 // The search adds up at most three numbers of this size, and their sum fits in an Int.
 pub type Cost = Int where 0 <= it <= 1 << 61
 
@@ -12,6 +14,13 @@ pub data Offer { column: Size, cost: Cost }
 
 // Returns the offer that each row takes, or none for a row that skips.
 pub fn solve(rows: [List<Offer>], column_count: Size, skip_cost: Cost) -> List<Offer?> {
+  claim is_assignment(rows, column_count, result)
+  claim every other: List<Offer?> {
+    if is_assignment(rows, column_count, other) {
+      total(result, skip_cost) <= total(other, skip_cost)
+    }
+  }
+
   var plan = Plan.new(rows.size, column_count), search = Search.new(column_count)
   for row in 0..rows.size {
     chain = search.cheapest_chain(rows, skip_cost, plan, row)
@@ -19,7 +28,38 @@ pub fn solve(rows: [List<Offer>], column_count: Size, skip_cost: Cost) -> List<O
     plan.follow(chain.last_move, search.moves_into)
   }
 
+  // The search isn't proved, but its prices show whether it found the best.
+  if not plan.is_settled(rows, column_count, skip_cost) { panic("the search missed the best plan") }
+  prove every other: List<Offer?> {
+    if is_assignment(rows, column_count, other) {
+      total(plan.choices, skip_cost) <= total(other, skip_cost)
+    }
+  } by {
+    settled_is_lowest(rows, plan.choices, plan.prices, skip_cost, other)
+  }
+
   plan.choices
+}
+
+// Each row skips or takes one of its own offers, and no two rows take the same column.
+pub spec fn is_assignment(rows: [List<Offer>], column_count: Int, choices: [Offer?]) -> Bool {
+  choices.size == rows.size
+    and (every row, choice in choices {
+      if choice is some(offer) { rows[row].has(offer) and offer.column < column_count }
+    })
+    and shares_no_column(choices)
+}
+
+pub spec fn shares_no_column(choices: [Offer?]) -> Bool {
+  every row, choice in choices {
+    every other_row, other_choice in choices {
+      if choice is some(a) and other_choice is some(b) and a.column == b.column { row == other_row }
+    }
+  }
+}
+
+pub spec fn total(choices: [Offer?], skip_cost: Int) -> Int {
+  choices.sum(choice => if choice is some(offer) { offer.cost } else { skip_cost })
 }
 
 type Plan {
@@ -51,6 +91,35 @@ fn Plan.follow(edit self, last_move: Move, moves_into: [Move?]) {
     vacated = replace(edit @choices[move.row], move.offer) else return
     move = moves_into[vacated.column] else panic("a chain only passes through reached columns")
   }
+}
+
+// Whether the plan is valid, no row would rather move at these prices, and free columns cost
+// nothing.
+fn Plan.is_settled(self, rows: [List<Offer>], column_count: Size, skip_cost: Cost) -> Bool {
+  claim if result {
+    @prices.size == column_count
+      and is_assignment(rows, column_count, @choices)
+      and is_equilibrium(rows, @choices, @prices, skip_cost)
+  }
+
+  if @choices.size != rows.size or @prices.size != column_count { return false }
+  for row, choice in @choices {
+    if choice is some(offer) and not (rows[row].has(offer) and @holders[offer.column] == row) {
+      return false
+    }
+
+    paid = if choice is some(offer) { offer.cost + @prices[offer.column] } else { skip_cost }
+    if paid > skip_cost or rows[row].any(offer => offer.cost + @prices[offer.column] < paid) {
+      return false
+    }
+  }
+
+  for column, price in @prices {
+    is_held = @holders[column] is some(row) and @choices[row]?.column == column
+    if price < 0 or (price > 0 and not is_held) { return false }
+  }
+
+  true
 }
 
 const unreached = Int.max_value()

@@ -67,3 +67,19 @@ test "no way of placing the rows is cheaper" (seed: u32) {
 
   expect total == lowest_total(rows, [], skip_cost)
 }
+
+test "the final check refuses a plan that's invalid or could be cheaper" {
+  near = Offer { column: 0, cost: 1 }
+  far = Offer { column: 1, cost: 4 }
+  rows: List<List<Offer>> = [[near, far], [near]]
+  best = Plan { choices: [far, near], holders: [1, 0], prices: [3, 0] }
+  expect best.is_settled(rows, 2, 9)
+
+  shared_column = Plan { choices: [near, near], holders: [1, none], prices: [0, 0] }
+  not_offered = Plan { choices: [near, far], holders: [0, 1], prices: [3, 0] }
+  needless_skip = Plan { choices: [near, none], holders: [0, none], prices: [3, 0] }
+  priced_but_free = Plan { ..needless_skip, prices: [8, 5] }
+  for plan in [shared_column, not_offered, needless_skip, priced_but_free] {
+    expect not plan.is_settled(rows, 2, 9)
+  }
+}

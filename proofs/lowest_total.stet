@@ -1,0 +1,82 @@
+// Why a settled plan has the lowest total. With prices added, each row pays no more than it would
+// in any other plan. The settled plan pays every price, and no other plan can pay a price twice. So
+// it's also the cheapest once the prices are taken off again.
+
+part of assignment
+
+spec fn price_of(choice: Offer?, prices: [Int]) -> Int {
+  if choice is some(offer) and offer.column < prices.size { prices[offer.column] } else { 0 }
+}
+
+spec fn paid_for(choice: Offer?, prices: [Int], skip_cost: Int) -> Int {
+  if choice is some(offer) { offer.cost + price_of(choice, prices) } else { skip_cost }
+}
+
+spec fn is_taken(choices: [Offer?], column: Int) -> Bool {
+  any choice in choices { choice is some(offer) and offer.column == column }
+}
+
+spec fn is_equilibrium(
+  rows: [List<Offer>],
+  choices: [Offer?],
+  prices: [Int],
+  skip_cost: Int,
+) -> Bool {
+  choices.size == rows.size
+    and (every row, choice in choices {
+      paid_for(choice, prices, skip_cost) <= skip_cost and every offer in rows[row] {
+        paid_for(choice, prices, skip_cost) <= paid_for(offer, prices, skip_cost)
+      }
+    })
+    and every column, price in prices { price == 0 or (price > 0 and is_taken(choices, column)) }
+}
+
+spec fn total_price(choices: [Offer?], prices: [Int]) -> Int {
+  choices.sum(choice => price_of(choice, prices))
+}
+
+proof fn settled_is_lowest(
+  rows: [List<Offer>],
+  choices: [Offer?],
+  prices: [Int],
+  skip_cost: Int,
+  other: [Offer?],
+) {
+  require is_assignment(rows, prices.size, choices), is_assignment(rows, prices.size, other)
+  require is_equilibrium(rows, choices, prices, skip_cost)
+  claim total(choices, skip_cost) <= total(other, skip_cost)
+
+  add_up_rows(choices, other, prices, skip_cost)
+  pays_no_price_twice(choices, prices)
+  pays_no_price_twice(other, prices)
+}
+
+proof fn add_up_rows(choices: [Offer?], other: [Offer?], prices: [Int], skip_cost: Int) {
+  require choices.size == other.size
+  require every row, choice in choices {
+    paid_for(choice, prices, skip_cost) <= paid_for(other[row], prices, skip_cost)
+  }
+
+  claim total(choices, skip_cost) + total_price(choices, prices)
+    <= total(other, skip_cost) + total_price(other, prices)
+
+  if choices.size > 0 { add_up_rows(choices[1..], other[1..], prices, skip_cost) }
+}
+
+proof fn pays_no_price_twice(choices: [Offer?], prices: [Int]) {
+  require shares_no_column(choices), every price in prices { price >= 0 }
+  claim total_price(choices, prices) <= prices.sum()
+  claim if (every column, price in prices { price == 0 or is_taken(choices, column) }) {
+    total_price(choices, prices) == prices.sum()
+  }
+
+  if choices.size == 0 { return }
+  rest = choices[1..]
+  if choices[0] is some(offer) and offer.column < prices.size {
+    unpaid = prices.with_item_at(offer.column, 0)
+    pays_no_price_twice(rest, unpaid)
+    sum_same(rest, choice => price_of(choice, prices), choice => price_of(choice, unpaid))
+  } else {
+    pays_no_price_twice(rest, prices)
+  }
+}
