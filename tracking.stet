@@ -9,6 +9,9 @@ pub data Options {
   // The longest distance that a link may have. It's also the cost of leaving a track without an
   // item. It may be infinite.
   limit: F64,
+
+  // How many lists in a row a track may be missing from, and still continue.
+  max_gap: Size = 0,
 }
 
 // Where an item is in the caller's lists, as in `lists[list][index]`.
@@ -21,6 +24,9 @@ pub data Track<T> { sightings: List<Sighting<T>> } where sightings.size > 0
 
 pub fn Track.start(self) -> read Sighting<T> { @sightings[0] }
 pub fn Track.end(self) -> read Sighting<T> { @sightings[@sightings.size - 1] }
+
+// Returns how many lists a link from the track's end to this list would bridge.
+fn Track.gap_before(self, list: Size) -> Int { list - @end().place.list - 1 }
 
 pub data Tracking<T> {
   // These are in the order of their starts.
@@ -55,12 +61,16 @@ pub fn link<T: Copy + Owned, E>(
 ) -> Tracking<T> fails Problem | E {
   if not (options.limit >= 0.0) { fail Problem.bad_limit }
 
-  var tracking = Tracking<T> {}, live = List<Size>()
+  var tracking = Tracking<T> {}
+
+  // The numbers of the tracks that can still continue. Each has a row of candidates in each list.
+  var live = List<Size>()
   for list, items in lists {
     rows = live.map(id => candidates(tracking.tracks[id], list, items, options.limit, distance))
-    holders = matching.cheapest(rows, items.size, options.limit, (_, _) => true)
+    is_open = live.map(id => tracking.tracks[id].gap_before(list) == 0)
+    holders = link_then_join(rows, is_open, items.size, options.limit)
     tracking.add_list(items, holders, edit live)
-    live.retain(id => tracking.tracks[id].end().place.list == list)
+    live.retain(id => tracking.tracks[id].gap_before(list + 1) <= options.max_gap)
   }
 
   tracking
@@ -86,6 +96,22 @@ fn candidates<T: Copy + Owned, E>(
   }
 
   found
+}
+
+// Returns the row that each item goes to. The open tracks, which were in the previous list, choose
+// first. The absent ones are then joined to the items that would otherwise start new tracks.
+fn link_then_join(
+  rows: [List<Candidate>],
+  is_open: [Bool],
+  item_count: Size,
+  limit: F64,
+) -> List<Size?> {
+  links = matching.cheapest(rows, item_count, limit, (row, _) => is_open[row])
+  joins = matching.cheapest(rows, item_count, limit, (row, index) => {
+    not is_open[row] and links[index] is none
+  })
+
+  List.filled_by(item_count, index => links[index] else joins[index])
 }
 
 // Adds each item to the track `live[holder]`, or if it has no holder, to a new live track.

@@ -68,3 +68,32 @@ data Canceled {}
 test "the caller's own failure is passed on" {
   expect link([[0.0], [1.0]], Options { limit: 5.0 }, (_, _) => fail Canceled {}) fails Canceled {}
 }
+
+test "an absence of up to max_gap lists is bridged, and a longer one isn't" {
+  missing = each(0..5)
+  max_gap = each(0, 1, 3, 1 << 56)
+  var lists: List<List<F64>> = [[0.0]]
+  lists.grow_by(missing, [])
+  lists.push([1.0])
+  found = link(lists, Options { limit: 2.0, max_gap }, apart)
+  expect found.tracks.size == if missing <= max_gap { 1 } else { 2 }
+}
+
+test "a track can be joined again and again" {
+  found = link([[0.0], [], [1.0], [], [2.0], [3.0]], Options { limit: 1.0, max_gap: 1 }, apart)
+  expect found.paths() == [[0.0, 1.0, 2.0, 3.0]]
+}
+
+test "the limit doesn't grow during an absence" {
+  expect link([[0.0], [], [2.5]], Options { limit: 2.0, max_gap: 1 }, apart).tracks.size == 2
+}
+
+test "an open track chooses before an absent one, even a nearer one" {
+  found = link([[0.0, 3.0], [0.0], [2.0]], Options { limit: 2.5, max_gap: 1 }, apart)
+  expect found.paths() == [[0.0, 0.0, 2.0], [3.0]]
+}
+
+test "tracks that went missing at different times are joined at the lowest total cost" {
+  found = link([[0.0, 3.0], [3.0], [], [5.0, 2.0]], Options { limit: 4.0, max_gap: 2 }, apart)
+  expect found.paths() == [[0.0, 2.0], [3.0, 3.0, 5.0]]
+}
