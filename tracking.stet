@@ -59,6 +59,18 @@ pub fn link<T: Copy + Owned, E>(
   options: Options,
   distance: fn(T, T) -> F64 fails E,
 ) -> Tracking<T> fails Problem | E {
+  link_predicted(lists, options, (seen, _) => seen[seen.size - 1].item, distance)
+}
+
+// Like `link`, but distances are measured from where each track is expected to be. `predict` is
+// given all of a track's sightings so far, of which there's at least one, and the number of the
+// list that's being linked. It can return any type, which `distance` then compares with each item.
+pub fn link_predicted<T: Copy + Owned, P: Owned, E>(
+  lists: [List<T>],
+  options: Options,
+  predict: fn([Sighting<T>], Size) -> P fails E,
+  distance: fn(P, T) -> F64 fails E,
+) -> Tracking<T> fails Problem | E {
   if not (options.limit >= 0.0) { fail Problem.bad_limit }
 
   var tracking = Tracking<T> {}
@@ -66,7 +78,10 @@ pub fn link<T: Copy + Owned, E>(
   // The numbers of the tracks that can still continue. Each has a row of candidates in each list.
   var live = List<Size>()
   for list, items in lists {
-    rows = live.map(id => candidates(tracking.tracks[id], list, items, options.limit, distance))
+    rows = live.map(id => {
+      candidates(tracking.tracks[id], list, items, options.limit, predict, distance)
+    })
+
     is_open = live.map(id => tracking.tracks[id].gap_before(list) == 0)
     holders = link_then_join(rows, is_open, items.size, options.limit)
     tracking.add_list(items, holders, edit live)
@@ -76,17 +91,19 @@ pub fn link<T: Copy + Owned, E>(
   tracking
 }
 
-// Returns the items of a list that are within the limit of a track.
-fn candidates<T: Copy + Owned, E>(
+// Returns the items of a list that are within the limit of where a track is expected.
+fn candidates<T: Copy + Owned, P: Owned, E>(
   track: Track<T>,
   list: Size,
   items: [T],
   limit: F64,
-  distance: fn(T, T) -> F64 fails E,
+  predict: fn([Sighting<T>], Size) -> P fails E,
+  distance: fn(P, T) -> F64 fails E,
 ) -> List<Candidate> fails Problem | E {
+  expected = predict(track.sightings, list)
   var found = List<Candidate>()
   for index, item in items {
-    length = distance(track.end().item, item)
+    length = distance(expected, item)
     if length > limit { continue }
     if not (length >= 0.0) {
       fail Problem.bad_distance(track.end().place, Place { list, index })

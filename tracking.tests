@@ -97,3 +97,43 @@ test "tracks that went missing at different times are joined at the lowest total
   found = link([[0.0, 3.0], [3.0], [], [5.0, 2.0]], Options { limit: 4.0, max_gap: 2 }, apart)
   expect found.paths() == [[0.0, 2.0], [3.0, 3.0, 5.0]]
 }
+
+fn steady(seen: [Sighting<F64>], list: Size) -> F64 {
+  last = seen[seen.size - 1]
+  before = seen.get(seen.size - 2) else return last.item
+  speed = (last.item - before.item) / F64(last.place.list - before.place.list)
+  last.item + speed * F64(list - last.place.list)
+}
+
+test "a prediction carries two tracks through a crossing" {
+  lists: List<List<F64>> = [[0.0, 9.0], [3.0, 6.0], [3.0, 6.0], [0.0, 9.0]]
+  expect link(lists, Options { limit: 3.0 }, apart).paths()[0] == [0.0, 3.0, 3.0, 0.0]
+  expect link_predicted(lists, Options { limit: 3.0 }, steady, apart).paths()
+    == [[0.0, 3.0, 6.0, 9.0], [9.0, 6.0, 3.0, 0.0]]
+}
+
+test "a track keeps its speed across absences, even when that's above the limit" {
+  lists: List<List<F64>> = [[0.0], [2.0], [6.0], [], [14.0], [], [22.0], [26.0]]
+  found = link_predicted(lists, Options { limit: 2.0, max_gap: 1 }, steady, apart)
+  expect found.paths() == [[0.0, 2.0, 6.0, 14.0, 22.0, 26.0]]
+}
+
+test "a prediction can have its own type, and is asked for once for each live track and list" {
+  var asked = List<(Size, Size)>()
+  found = link_predicted(
+    [[0.0], [1.0, 9.0], [2.0], [3.0], [4.0]],
+    Options { limit: 0.0, max_gap: 1 },
+    (seen, list) => {
+      asked.push((seen.size, list))
+      (seen[0].item, seen[0].item + 5.0)
+    },
+    ((low, high), x) => if low <= x <= high { 0.0 } else { 1.0 },
+  )
+
+  expect found.paths() == [[0.0, 1.0, 2.0, 3.0, 4.0], [9.0]]
+  expect asked == [(1, 1), (2, 2), (1, 2), (3, 3), (1, 3), (4, 4)]
+}
+
+fn cancel(_seen: [Sighting<F64>], _list: Size) -> F64 { fail Canceled {} }
+
+expect link_predicted([[0.0], [1.0]], Options { limit: 5.0 }, cancel, apart) fails Canceled {}
