@@ -4,6 +4,7 @@
 pub module
 
 import ./matching { Candidate }
+import ./rivals { Pair }
 
 pub data Options {
   // The longest distance that a link may have. It's also the cost of leaving a track without an
@@ -12,6 +13,10 @@ pub data Options {
 
   // How many lists in a row a track may be missing from, and still continue.
   max_gap: Size = 0,
+
+  // How much longer than a link its rival may be, and still make it a close call. If this is none,
+  // it's a tenth of the limit.
+  rival_margin: F64? = none,
 }
 
 // Where an item is in the caller's lists, as in `lists[list][index]`.
@@ -28,21 +33,32 @@ pub fn Track.end(self) -> read Sighting<T> { @sightings[@sightings.size - 1] }
 // Returns how many lists a link from the track's end to this list would bridge.
 fn Track.gap_before(self, list: Size) -> Int { list - @end().place.list - 1 }
 
+// A step from the end of a track to an item of a later list.
+pub data Link { from: Place, to: Place, distance: F64 }
+
+// A link that was made, and the shortest one that wasn't, among those within the limit that have
+// the same `from` or the same `to`. The rival may be the shorter, if making it cost more elsewhere.
+pub data CloseCall { link: Link, rival: Link }
+
 pub data Tracking<T> {
   // These are in the order of their starts.
   tracks: List<Track<T>> = [],
 
   // `lists[list][index]` is in `tracks[track_of[list][index]]`.
   track_of: List<List<Size>> = [],
+
+  // These are in the order of the items that their links lead to.
+  close_calls: List<CloseCall> = [],
 }
 
 // Each of these is a number that was negative or NaN.
-pub type Problem = bad_limit | bad_distance(Place, Place)
+pub type Problem = bad_limit | bad_rival_margin | bad_distance(Place, Place)
 
 Problem is Shown {
   fn text(self) -> Text {
     match self {
       :bad_limit => "the limit is negative or not a number"
+      :bad_rival_margin => "the rival margin is negative or not a number"
       :bad_distance(from, to) => "the distance from {from} to {to} is negative or not a number"
     }
   }
@@ -72,6 +88,8 @@ pub fn link_predicted<T: Copy + Owned, P: Owned, E>(
   distance: fn(P, T) -> F64 fails E,
 ) -> Tracking<T> fails Problem | E {
   if not (options.limit >= 0.0) { fail Problem.bad_limit }
+  margin = options.rival_margin else (options.limit / 10.0)
+  if not (margin >= 0.0) { fail Problem.bad_rival_margin }
 
   var tracking = Tracking<T> {}
 
@@ -84,6 +102,13 @@ pub fn link_predicted<T: Copy + Owned, P: Owned, E>(
 
     is_open = live.map(id => tracking.tracks[id].gap_before(list) == 0)
     holders = link_then_join(rows, is_open, items.size, options.limit)
+    for contest in rivals.close_contests(rows, holders, margin) {
+      tracking.close_calls.push(CloseCall {
+        link: tracking.link_for(contest.chosen, live),
+        rival: tracking.link_for(contest.rival, live),
+      })
+    }
+
     tracking.add_list(items, holders, edit live)
     live.retain(id => tracking.tracks[id].gap_before(list + 1) <= options.max_gap)
   }
@@ -129,6 +154,15 @@ fn link_then_join(
   })
 
   List.filled_by(item_count, index => links[index] else joins[index])
+}
+
+// Returns the link that a pair stands for, in the list that's about to be added.
+fn Tracking.link_for(self, pair: Pair, live: [Size]) -> Link {
+  Link {
+    from: @tracks[live[pair.row]].end().place,
+    to: Place { list: @track_of.size, index: pair.column },
+    distance: pair.distance,
+  }
 }
 
 // Adds each item to the track `live[holder]`, or if it has no holder, to a new live track.

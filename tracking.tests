@@ -50,9 +50,10 @@ test "an infinite distance forbids a link, even with no limit" {
   expect found.paths() == [["red", "red"], ["blue"], ["green"]]
 }
 
-test "a negative or NaN limit or distance is refused" {
+test "a negative or NaN limit, margin or distance is refused" {
   bad = each(-0.5, -F64.infinity(), 0.0 / 0.0)
   expect link([[0.0]], Options { limit: bad }, apart) fails :bad_limit
+  expect link([[0.0]], Options { limit: 1.0, rival_margin: bad }, apart) fails :bad_rival_margin
   expect link([[0.0], [1.0, 2.0]], Options { limit: 5.0 }, (_, b) => if b == 2.0 {
     bad
   } else {
@@ -137,3 +138,37 @@ test "a prediction can have its own type, and is asked for once for each live tr
 fn cancel(_seen: [Sighting<F64>], _list: Size) -> F64 { fail Canceled {} }
 
 expect link_predicted([[0.0], [1.0]], Options { limit: 5.0 }, cancel, apart) fails Canceled {}
+
+test "a second item that's nearly as close to a track makes a close call" {
+  found = link([[0.0], [-3.0, 2.0, -2.5]], Options { limit: 10.0 }, apart)
+  expect found.close_calls == [
+    CloseCall {
+      link: Link { from: at(0, 0), to: at(1, 1), distance: 2.0 },
+      rival: Link { from: at(0, 0), to: at(1, 2), distance: 2.5 },
+    },
+  ]
+}
+
+test "so does a second track that's nearly as close to an item" {
+  found = link([[-2.5, 2.0], [0.0]], Options { limit: 10.0 }, apart)
+  expect found.close_calls.map(call => (call.link.from, call.rival.from)) == [(at(0, 1), at(0, 0))]
+}
+
+test "an absent track is a rival for an item that an open one took" {
+  found = link([[0.0, 3.0], [0.0], [2.0]], Options { limit: 2.5, max_gap: 1 }, apart)
+  expect found.close_calls.map(call => call.rival)
+    == [Link { from: at(0, 1), to: at(2, 0), distance: 1.0 }]
+}
+
+fn is_close_call(rival: F64, options: Options) -> Bool {
+  not link([[0.0], [2.0, -rival]], options, apart).close_calls.is_empty()
+}
+
+test "a rival has to be within the margin and the limit" {
+  expect is_close_call(3.0, Options { limit: 10.0 })
+  expect not is_close_call(3.01, Options { limit: 10.0 })
+  expect is_close_call(2.0, Options { limit: 10.0, rival_margin: 0.0 })
+  expect not is_close_call(2.01, Options { limit: 10.0, rival_margin: 0.0 })
+  expect is_close_call(10.0, Options { limit: 10.0, rival_margin: 50.0 })
+  expect not is_close_call(10.01, Options { limit: 10.0, rival_margin: 50.0 })
+}
