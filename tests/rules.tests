@@ -1,0 +1,154 @@
+// Judges the results for random scenes by the rules in NOTES.md. The judge only sees what a caller
+// would, and finds the lowest cost by trying every way to link.
+
+import random
+import tracking { Link, Options, Place, Sighting, Tracking }
+
+// Positions are small whole numbers, so ties are common and sums of distances are exact.
+data Point { x: Int, y: Int }
+data Scene { lists: List<List<Point>>, options: Options, is_predicted: Bool }
+
+fn random_scene(seed: u32) -> Scene {
+  var rng = random.new(seed)
+  width = rng.between(1, 8)
+  lists = List.filled_by(rng.below(8), _ => {
+    List.filled_by(rng.below(5), _ => Point { x: rng.below(width), y: rng.below(width) })
+  })
+
+  options = Options {
+    limit: if rng.chance(0.1) { F64.infinity() } else { F64(rng.below(14)) / 2.0 },
+    max_gap: rng.below(4),
+    rival_margin: if rng.chance(0.2) { none } else { F64(rng.below(3)) },
+  }
+
+  Scene { lists, options, is_predicted: rng.chance(0.5) }
+}
+
+// The distance depends on the direction, so it shows whether the arguments were swapped.
+fn distance(from: Point, to: Point) -> F64 {
+  if to.x - from.x == 3 { return F64.infinity() }
+  F64((to.x - from.x).abs() + (to.y - from.y).abs() + Int(to.y > from.y))
+}
+
+// The prediction depends on all that it's given.
+fn Scene.expected(self, seen: [Sighting<Point>], list: Size) -> Point {
+  last = seen[seen.size - 1]
+  if not @is_predicted { return last.item }
+  Point {
+    x: last.item.x + list - last.place.list - 1,
+    y: seen.sum(each => each.item.y) / seen.size,
+  }
+}
+
+fn Scene.run(self) -> Tracking<Point> {
+  if not @is_predicted { return tracking.link(@lists, @options, distance) }
+  tracking.link_predicted(@lists, @options, (seen, list) => @expected(seen, list), distance)
+}
+
+// A track that could continue in some list, the links that it could have had, and the one it got.
+data Chance { gap: Int, allowed: List<Link>, made: Link? }
+
+fn Scene.chances(self, found: Tracking<Point>, list: Size) -> List<Chance> {
+  found.tracks.filter_map(track => {
+    seen = track.sightings.filter(sighting => sighting.place.list < list)
+    from = (try seen.last()).place
+    links = List.filled_by(@lists[list].size, index => Link {
+      from,
+      to: Place { list, index },
+      distance: distance(@expected(seen, list), @lists[list][index]),
+    })
+
+    Chance {
+      gap: list - from.list - 1,
+      allowed: links.filter(link => {
+        link.distance.is_finite()
+          and link.distance <= @options.limit
+          and list - from.list - 1 <= @options.max_gap
+      }),
+      made: links.first_where(link => track.sightings.any(sighting => sighting.place == link.to)),
+    }
+  })
+}
+
+test "every item is in exactly one track, which has at most one from each list" (seed: u32) {
+  scene = random_scene(seed)
+  found = scene.run()
+  expect found.tracks.sum(track => track.sightings.size) == scene.lists.sum(items => items.size)
+  for list, items in scene.lists {
+    for index, item in items {
+      track = found.tracks[found.track_of[list][index]]
+      expect track.sightings.filter(sighting => sighting.place.list == list)
+        == [Sighting { place: Place { list, index }, item }]
+    }
+  }
+
+  expect found.tracks.all(track => track.sightings.map(each => each.place.list).is_sorted())
+  expect found.tracks
+    .map(track => (track.start().place.list, track.start().place.index))
+    .is_sorted()
+}
+
+test "no link is longer than the limit, or bridges too many lists" (seed: u32) {
+  scene = random_scene(seed)
+  found = scene.run()
+  for list in 0..scene.lists.size {
+    for chance in scene.chances(found, list) {
+      if chance.made is some(link) { expect chance.allowed.has(link) }
+    }
+  }
+}
+
+fn lowest_cost(chances: [Chance], taken: [Place], skip_cost: F64) -> F64 {
+  chance = chances.first() else return 0.0
+  var lowest = skip_cost + lowest_cost(chances[1..], taken, skip_cost)
+  for link in chance.allowed {
+    if taken.has(link.to) { continue }
+    lowest = min(lowest, link.distance + lowest_cost(chances[1..], taken + [link.to], skip_cost))
+  }
+
+  lowest
+}
+
+fn actual_cost(chances: [Chance], skip_cost: F64) -> F64 {
+  var cost = 0.0
+  for chance in chances { cost += chance.made?.distance else skip_cost }
+  cost
+}
+
+test "the open tracks are linked at the lowest cost, and then the absent ones are" (seed: u32) {
+  scene = random_scene(seed)
+  found = scene.run()
+
+  // No total of distances here comes near 1000, so that stands in for an infinite limit.
+  skip_cost = min(scene.options.limit, 1000.0)
+  for list in 0..scene.lists.size {
+    chances = scene.chances(found, list)
+    open = chances.filter(chance => chance.gap == 0)
+    absent = chances.filter(chance => chance.gap > 0)
+    taken = open.filter_map(chance => chance.made?.to)
+    expect actual_cost(open, skip_cost) == lowest_cost(open, [], skip_cost)
+    expect actual_cost(absent, skip_cost) == lowest_cost(absent, taken, skip_cost)
+  }
+}
+
+test "the close calls are just the links that had a rival nearly as good" (seed: u32) {
+  scene = random_scene(seed)
+  found = scene.run()
+  margin = scene.options.rival_margin else (scene.options.limit / 10.0)
+  var reported = 0
+  for list in 0..scene.lists.size {
+    chances = scene.chances(found, list)
+    allowed = chances.flat_map(chance => chance.allowed)
+    for link in chances.filter_map(chance => chance.made).sorted_by(link => link.to.index) {
+      rivals = allowed.filter(other => (other.from == link.from) != (other.to == link.to))
+      if not rivals.any(rival => rival.distance <= link.distance + margin) { continue }
+
+      call = found.close_calls[reported]
+      expect call.link == link and rivals.has(call.rival)
+      expect rivals.all(rival => call.rival.distance <= rival.distance)
+      reported += 1
+    }
+  }
+
+  expect found.close_calls.size == reported
+}
