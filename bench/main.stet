@@ -1,0 +1,56 @@
+// Times the package on large scenes, and on some that are awkward for it.
+
+import random
+import tracking { Options }
+
+data Cell { id: Int, x: F64, y: F64 }
+
+fn apart(a: Cell, b: Cell) -> F64 { ((a.x - b.x).powi(2) + (a.y - b.y).powi(2)).sqrt() }
+
+// Cells about `spacing` apart wander by `step` in each picture, and each picture misses 2% of them.
+fn wandering(count: Size, pictures: Size, spacing: F64, step: F64) -> List<List<Cell>> {
+  var rng = random.new(1)
+  width = spacing * F64(count).sqrt()
+  var cells =
+    List.filled_by(count, id => Cell { id, x: rng.float() * width, y: rng.float() * width })
+  List.filled_by(pictures, _ => {
+    for edit cell in cells {
+      cell.x += rng.normal() * step
+      cell.y += rng.normal() * step
+    }
+
+    rng.shuffle(edit cells)
+    cells.filter(_ => rng.chance(0.98))
+  })
+}
+
+// A row of cells moves by half its length, so nearly every way of linking them costs the same.
+fn shifted_row(count: Size) -> List<List<Cell>> {
+  [0, count / 2].map(shift => List.filled_by(count, id => Cell { id, x: F64(id + shift), y: 0.0 }))
+}
+
+fn report(name: Str, lists: [List<Cell>], limit: F64) {
+  started = Clock.monotonic()
+  found = tracking.link(lists, Options { limit, max_gap: 3 }, apart)
+  elapsed = Clock.monotonic() - started
+
+  var links = 0, wrong = 0
+  for track in found.tracks {
+    for i in 1..track.sightings.size {
+      links += 1
+      wrong += Int(track.sightings[i].item.id != track.sightings[i - 1].item.id)
+    }
+  }
+
+  Console.print("{name}: {elapsed.ms()} ms, {links} links, {wrong} to another cell")
+}
+
+fn main() {
+  report("1,000 cells in 1,000 pictures", wandering(1_000, 1_000, 30.0, 1.0), 6.0)
+  report("10,000 cells in 20 pictures", wandering(10_000, 20, 30.0, 1.0), 6.0)
+  report("10,000 crowded cells in 5 pictures", wandering(10_000, 5, 2.0, 1.0), 10.0)
+  report("2 cells in 500,000 pictures", wandering(2, 500_000, 30.0, 1.0), 6.0)
+  report("2,000 cells in 5 pictures, no limit", wandering(2_000, 5, 30.0, 1.0), F64.infinity())
+  report("2,000 cells at one spot, twice", wandering(2_000, 2, 0.0, 0.0), 1.0)
+  report("a row of 2,000 that shifts, no limit", shifted_row(2_000), F64.infinity())
+}
