@@ -14,6 +14,11 @@ pub fn cheapest(
   limit: F64,
   is_offered: fn(Size, Size) -> Bool,
 ) -> List<Size?> {
+  claim result.size == column_count and is_matching(rows, result)
+  claim every column, holder in result {
+    if holder is some(row) { is_offered(row, column) }
+  }
+
   scale = Scale.new(rows, limit)
   offers = List.filled_by(rows.size, row => {
     rows[row].filter_map(Candidate { column, distance } => {
@@ -27,6 +32,17 @@ pub fn cheapest(
   }
 
   holders
+}
+
+// Each column's holder has it as a candidate, and holds no other column.
+pub spec fn is_matching(rows: [List<Candidate>], holders: [Size?]) -> Bool {
+  every column, holder in holders {
+    if holder is some(row) {
+      row < rows.size
+        and (any candidate in rows[row] { candidate.column == column })
+        and every other in 0..column { holders[other] != holder }
+    }
+  }
 }
 
 const limit_cost = 1 << 60

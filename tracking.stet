@@ -148,6 +148,8 @@ fn link_then_join(
   item_count: Size,
   limit: F64,
 ) -> List<Size?> {
+  claim result.size == item_count and matching.is_matching(rows, result)
+
   links = matching.cheapest(rows, item_count, limit, (row, _) => is_open[row])
   joins = matching.cheapest(rows, item_count, limit, (row, index) => {
     not is_open[row] and links[index] is none
