@@ -6,6 +6,8 @@ pub module
 import ./matching { Candidate }
 import ./rivals { Pair }
 
+part rules, proofs/next_list
+
 pub data Options {
   // The longest distance that a link may have. It's also the cost of leaving a track without an
   // item. It may be infinite.
@@ -75,6 +77,13 @@ pub fn link<T: Copy + Owned, E>(
   options: Options,
   distance: fn(T, T) -> F64 fails E,
 ) -> Tracking<T> fails Problem | E {
+  claim if succeeds { result.has_each_item_once(lists) }
+  claim if succeeds {
+    every track in result.tracks {
+      track.is_in_order() and track.bridges_at_most(options.max_gap)
+    }
+  }
+
   link_predicted(lists, options, (seen, _) => seen[seen.size - 1].item, distance)
 }
 
@@ -87,6 +96,13 @@ pub fn link_predicted<T: Copy + Owned, P: Owned, E>(
   predict: fn([Sighting<T>], Size) -> P fails E,
   distance: fn(P, T) -> F64 fails E,
 ) -> Tracking<T> fails Problem | E {
+  claim if succeeds { result.has_each_item_once(lists) }
+  claim if succeeds {
+    every track in result.tracks {
+      track.is_in_order() and track.bridges_at_most(options.max_gap)
+    }
+  }
+
   if not (options.limit >= 0.0) { fail Problem.bad_limit }
   margin = options.rival_margin else (options.limit / 10.0)
   if not (margin >= 0.0) { fail Problem.bad_rival_margin }
@@ -96,6 +112,14 @@ pub fn link_predicted<T: Copy + Owned, P: Owned, E>(
   // The numbers of the tracks that can still continue. Each has a row of candidates in each list.
   var live = List<Size>()
   for list, items in lists {
+    invariant tracking.has_each_item_once(lists[..list])
+    invariant every track in tracking.tracks {
+      track.is_in_order() and track.bridges_at_most(options.max_gap)
+    }
+
+    invariant is_ascending_below(live, tracking.tracks.size)
+    invariant every id in live { tracking.tracks[id].gap_before(list) <= options.max_gap }
+
     rows = live.map(id => {
       candidates(tracking.tracks[id], list, items, options.limit, predict, distance)
     })
@@ -109,7 +133,8 @@ pub fn link_predicted<T: Copy + Owned, P: Owned, E>(
       })
     }
 
-    tracking.add_list(items, holders, edit live)
+    ids = add_items(edit tracking.tracks, edit live, list, items, holders)
+    tracking.track_of.push(ids)
     live.retain(id => tracking.tracks[id].gap_before(list + 1) <= options.max_gap)
   }
 
@@ -167,26 +192,37 @@ fn Tracking.link_for(self, pair: Pair, live: [Size]) -> Link {
   }
 }
 
-// Adds each item to the track `live[holder]`, or if it has no holder, to a new live track.
-fn Tracking.add_list<T: Copy + Owned>(
-  edit self,
+// Adds each item to the track `live[holder]`, or if it has no holder, to a new live track. Returns
+// the number of each item's track.
+fn add_items<T: Copy + Owned>(
+  edit tracks: List<Track<T>>,
+  edit live: List<Size>,
+  list: Size,
   items: [T],
   holders: [Size?],
-  edit live: List<Size>,
-) {
-  list = @track_of.size
+) -> List<Size> {
+  proved require is_ascending_below(live, tracks.size)
+  proved require holders.size == items.size and holds_one_each(holders, live.size)
+  claim result.size == items.size and has_added(old tracks, tracks, list, items, result)
+  claim follows_holders(result, holders, old live, old tracks.size)
+  claim is_ascending_below(live, tracks.size)
+
   var ids = List<Size>()
   for index, item in items {
+    invariant ids.size == index and has_added(old tracks, tracks, list, items, ids)
+    invariant follows_holders(ids, holders, old live, old tracks.size)
+    invariant (old live).is_prefix_of(live) and is_ascending_below(live, tracks.size)
+
     sighting = Sighting { place: Place { list, index }, item }
     if holders[index] is some(row) {
       ids.push(live[row])
-      @tracks[live[row]].sightings.push(sighting)
+      tracks[live[row]].sightings.push(sighting)
     } else {
-      ids.push(@tracks.size)
-      live.push(@tracks.size)
-      @tracks.push(Track { sightings: [sighting] })
+      ids.push(tracks.size)
+      live.push(tracks.size)
+      tracks.push(Track { sightings: [sighting] })
     }
   }
 
-  @track_of.push(ids)
+  ids
 }

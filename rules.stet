@@ -1,0 +1,42 @@
+// The terms that `link` and `link_predicted` use in their claims.
+
+part of tracking
+
+// Every item is in the track that `track_of` names and in no other, and the tracks hold nothing
+// else.
+pub spec fn Tracking.has_each_item_once(self, lists: [List<T>]) -> Bool {
+  @track_of.size == lists.size
+    and (every list, ids in @track_of {
+      ids.size == lists[list].size
+        and every index, id in ids { id < @tracks.size and @tracks[id].has_place(list, index) }
+    })
+    and every id, track in @tracks {
+      every sighting in track.sightings {
+        sighting.place.list < lists.size
+          and sighting.place.index < lists[sighting.place.list].size
+          and @track_of[sighting.place.list][sighting.place.index] == id
+          and identical(sighting.item, lists[sighting.place.list][sighting.place.index])
+      }
+    }
+}
+
+pub spec fn Track.has_place(self, list: Int, index: Int) -> Bool {
+  any sighting in @sightings {
+    sighting.place.list == list and sighting.place.index == index
+  }
+}
+
+// Each sighting is from a later list than all those before it, so no list has two.
+pub spec fn Track.is_in_order(self) -> Bool {
+  every later in 0..@sightings.size {
+    every earlier in 0..later {
+      @sightings[earlier].place.list < @sightings[later].place.list
+    }
+  }
+}
+
+pub spec fn Track.bridges_at_most(self, max_gap: Int) -> Bool {
+  every at in 1..@sightings.size {
+    @sightings[at].place.list - @sightings[at - 1].place.list - 1 <= max_gap
+  }
+}
