@@ -40,3 +40,17 @@ pub spec fn Track.bridges_at_most(self, max_gap: Int) -> Bool {
     @sightings[at].place.list - @sightings[at - 1].place.list - 1 <= max_gap
   }
 }
+
+// Each sighting but the first is within the limit of where the earlier ones said to expect it.
+pub spec fn Track.stays_within<T: Copy + Owned, P: Owned, E>(
+  self,
+  limit: F64,
+  predict: fn([Sighting<T>], Size) -> P fails E,
+  distance: fn(P, T) -> F64 fails E,
+) -> Bool {
+  every at in 1..@sightings.size {
+    predict(@sightings[..at], @sightings[at].place.list) returns expected
+      and distance(expected, @sightings[at].item) returns length
+      and length <= limit
+  }
+}

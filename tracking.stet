@@ -84,6 +84,15 @@ pub fn link<T: Copy + Owned, E>(
     }
   }
 
+  claim if succeeds {
+    every track in result.tracks {
+      every at in 1..track.sightings.size {
+        distance(track.sightings[at - 1].item, track.sightings[at].item) returns length
+          and length <= options.limit
+      }
+    }
+  }
+
   link_predicted(lists, options, (seen, _) => seen[seen.size - 1].item, distance)
 }
 
@@ -103,6 +112,10 @@ pub fn link_predicted<T: Copy + Owned, P: Owned, E>(
     }
   }
 
+  claim if succeeds {
+    every track in result.tracks { track.stays_within(options.limit, predict, distance) }
+  }
+
   if not (options.limit >= 0.0) { fail Problem.bad_limit }
   margin = options.rival_margin else (options.limit / 10.0)
   if not (margin >= 0.0) { fail Problem.bad_rival_margin }
@@ -115,6 +128,10 @@ pub fn link_predicted<T: Copy + Owned, P: Owned, E>(
     invariant tracking.has_each_item_once(lists[..list])
     invariant every track in tracking.tracks {
       track.is_in_order() and track.bridges_at_most(options.max_gap)
+    }
+
+    invariant every track in tracking.tracks {
+      track.stays_within(options.limit, predict, distance)
     }
 
     invariant is_ascending_below(live, tracking.tracks.size)
@@ -150,6 +167,16 @@ fn candidates<T: Copy + Owned, P: Owned, E>(
   predict: fn([Sighting<T>], Size) -> P fails E,
   distance: fn(P, T) -> F64 fails E,
 ) -> List<Candidate> fails Problem | E {
+  proved require limit >= 0.0
+  claim if succeeds {
+    every candidate in result {
+      candidate.column < items.size
+        and predict(track.sightings, list) returns position
+        and distance(position, items[candidate.column]) returns length
+        and length <= limit
+    }
+  }
+
   expected = predict(track.sightings, list)
   var found = List<Candidate>()
   for index, item in items {
