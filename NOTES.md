@@ -23,3 +23,9 @@
 5. No other way of linking a list to the open tracks costs less, and the same goes for joining what
    is left of it to the absent tracks.
 6. I'm told of every link that had a rival nearly as good, and of no other.
+
+## Other rules
+- A link of exactly the limit is made, if nothing competes with it.
+- When two ways of linking cost the same, the order of the items decides, so the same input always
+  gives the same tracks.
+- The options are checked even if there are no lists.
