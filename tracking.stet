@@ -238,6 +238,8 @@ fn add_items<T: Copy + Owned>(
   for index, item in items {
     invariant ids.size == index and has_added(old tracks, tracks, list, items, ids)
     invariant follows_holders(ids, holders, old live, old tracks.size)
+
+    // New tracks go at the end, so each holder still names the track that it was matched with.
     invariant (old live).is_prefix_of(live) and is_ascending_below(live, tracks.size)
 
     sighting = Sighting { place: Place { list, index }, item }

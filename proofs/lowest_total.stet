@@ -75,6 +75,8 @@ proof fn pays_no_price_twice(choices: [Offer?], prices: [Int]) {
   if choices[0] is some(offer) and offer.column < prices.size {
     unpaid = prices.with_item_at(offer.column, 0)
     pays_no_price_twice(rest, unpaid)
+
+    // No other row has this column, so setting its price to 0 changes nothing for them.
     sum_same(rest, choice => price_of(choice, prices), choice => price_of(choice, unpaid))
   } else {
     pays_no_price_twice(rest, prices)
