@@ -61,6 +61,17 @@ test "a negative or NaN limit, margin or distance is refused" {
   }) fails :bad_distance(Place { list: 0, index: 0 }, Place { list: 1, index: 1 })
 }
 
+test "the options are checked even if there's nothing to link" {
+  lists = List.filled(each(0, 2), List<F64>())
+  bad = each(-5e-324, -F64.infinity(), F64.nan())
+  bad_limit = Options { limit: bad, rival_margin: 1.0 }
+  bad_margin = Options { limit: 1.0, rival_margin: bad }
+  expect link(lists, bad_limit, apart) fails :bad_limit
+  expect link(lists, bad_margin, apart) fails :bad_rival_margin
+  expect link_predicted(lists, bad_limit, steady, apart) fails :bad_limit
+  expect link_predicted(lists, bad_margin, steady, apart) fails :bad_rival_margin
+}
+
 expect "{Problem.bad_distance(at(0, 2), at(1, 3))}"
   == "the distance from item 2 of list 0 to item 3 of list 1 is negative or not a number"
 
