@@ -26,6 +26,7 @@
 
 ## Other rules
 - A link of exactly the limit is made, if nothing competes with it.
+- With no limit, as many tracks are linked as can be.
 - When two ways of linking cost the same, the order of the items decides, so the same input always
   gives the same tracks.
 - The options are checked even if there are no lists.

@@ -63,8 +63,9 @@ fn Scale.new(rows: [List<Candidate>], limit: F64) -> Scale {
   if longest == 0.0 { return Scale { longest: 1.0, headroom: 1.0 } }
 
   // Once the limit is above any possible total, raising it changes nothing. So a huge or infinite
-  // one is lowered to that point, where it doesn't round all the distances to nothing.
-  Scale { longest, headroom: min(limit / longest, F64(rows.size)) }
+  // one is lowered to that point, where it doesn't round all the distances to nothing. It stays
+  // one link above that total, since rounding can raise each link's cost a little.
+  Scale { longest, headroom: min(limit / longest, F64(rows.size + 1)) }
 }
 
 fn Scale.cost(self, distance: F64) -> Cost {

@@ -40,3 +40,29 @@ test "a crowd of 600 that drifts past itself is untangled" {
   expect found.tracks.size == 600
   expect found.tracks.all(track => track.start().item.id == track.end().item.id)
 }
+
+// Each item is at no distance from the track before its own, and at `length` from its own. So all
+// the tracks are only linked if every one of them gives up a free link for a long one.
+fn links_whole_chain(count: Size, length: F64, limit: F64) -> Bool {
+  ids: List<Size> = List.filled_by(count, id => id)
+  found = tracking.link([ids, ids], Options { limit }, (from, to) => match to - from {
+    0 => length
+    1 => 0.0
+    else => F64.infinity()
+  })
+
+  found.track_of == [ids, ids]
+}
+
+test "with no limit, every track is linked, however long the chain that has to shift" {
+  length = each(5e-324, 0.1, 1.0, 1.9999999999999998, F64.max_value())
+  for count in 1..=70 { expect links_whole_chain(count, length, F64.infinity()) }
+  expect links_whole_chain(each(1023, 1025), length, F64.infinity())
+}
+
+test "a chain shifts only if the limit is at least what that costs" {
+  count = each(2, 4, 64, 512)
+  expect links_whole_chain(count, 3.0, F64.max_value())
+  expect links_whole_chain(count, 3.0, 3.0 * F64(count))
+  expect not links_whole_chain(count, 3.0, 3.0 * F64(count) - 0.001)
+}
