@@ -27,7 +27,7 @@ pub fn cheapest(
   })
 
   var holders: List<Size?> = List.filled(column_count, none)
-  for row, choice in assignment.solve(offers, column_count, skip_cost) {
+  for row, choice in assignment.solve(offers, column_count, scale.skip_cost()) {
     if choice is some(offer) { holders[offer.column] = row }
   }
 
@@ -45,14 +45,11 @@ pub spec fn is_matching(rows: [List<Candidate>], holders: [Size?]) -> Bool {
   }
 }
 
-const limit_cost = 1 << 60
+const cost_bits = 60
 
-// Skipping costs a little more than the limit, so that a link of exactly that length is made.
-const skip_cost = limit_cost + 1
-
-// The distance that costs `limit_cost` is `longest * headroom`. The two are kept apart, since their
-// product could overflow.
-type Scale { longest: F64, headroom: F64 }
+// Costs are distances times 2^shift, rounded down. Multiplying by a power of two loses nothing, so
+// whole distances whose totals tie have costs that tie too.
+type Scale { shift: Int, limit_cost: Int where 0 <= it <= 1 << cost_bits }
 
 fn Scale.new(rows: [List<Candidate>], limit: F64) -> Scale {
   var longest = 0.0
@@ -60,15 +57,21 @@ fn Scale.new(rows: [List<Candidate>], limit: F64) -> Scale {
     for candidate in row { longest = max(longest, candidate.distance) }
   }
 
-  if longest == 0.0 { return Scale { longest: 1.0, headroom: 1.0 } }
-
   // Once the limit is above any possible total, raising it changes nothing. So a huge or infinite
-  // one is lowered to that point, where it doesn't round all the distances to nothing. It stays
-  // one link above that total, since rounding can raise each link's cost a little.
-  Scale { longest, headroom: min(limit / longest, F64(rows.size + 1)) }
+  // one is lowered to a power of two past that point, where it doesn't round all the distances to
+  // nothing.
+  past_any_total = exponent_above(longest) + rows.size.bit_width()
+  top = if limit.is_finite() { min(exponent_above(limit), past_any_total) } else { past_any_total }
+  shift = cost_bits - top
+  Scale { shift, limit_cost: limit.ldexp(shift).to_int_clamped(0, 1 << cost_bits) }
 }
+
+// Returns the lowest n for which 2^n is above the number, or 0 for 0.
+fn exponent_above(number: F64) -> Int { number.frexp().1 }
 
 fn Scale.cost(self, distance: F64) -> Cost {
-  share = distance / @longest / @headroom
-  (share * F64(limit_cost)).to_int(0, limit_cost) else panic("a candidate is within the limit")
+  distance.ldexp(@shift).to_int(0, @limit_cost) else panic("a candidate is within the limit")
 }
+
+// Skipping costs a little more than the limit, so that a link of exactly that length is made.
+fn Scale.skip_cost(self) -> Cost { @limit_cost + 1 }

@@ -1,0 +1,101 @@
+// Distances become whole-number costs before the search. These tests look for answers that the
+// rounding has changed.
+
+import random
+import tracking { Options }
+
+// The distance from each track to each item, or none if they may never be linked.
+type Distances = List<List<Int?>>
+
+fn random_distances(edit rng: random.Rng, draw: fn(edit random.Rng) -> Int) -> Distances {
+  item_count = rng.between(1, 5)
+  List.filled_by(rng.between(1, 5), _ => {
+    List.filled_by(item_count, _ => if rng.chance(0.8) { draw(edit rng) } else { none })
+  })
+}
+
+// Returns the item that each track gets, after it has been missing from `gap` lists. The distances
+// and the limit are multiplied by `unit`.
+fn items_for(distances: Distances, limit: Int?, unit: F64, gap: Size) -> List<Size?> {
+  var lists: List<List<Size>> = [List.filled_by(distances.size, track => track)]
+  lists.grow_by(gap, [])
+  lists.push(List.filled_by(distances[0].size, item => item))
+  options = Options { limit: in_units(limit, unit), max_gap: gap }
+  found = tracking.link(lists, options, (track, item) => in_units(distances[track][item], unit))
+  List.filled_by(distances.size, track => found.track_of[gap + 1].find(track))
+}
+
+fn in_units(length: Int?, unit: F64) -> F64 {
+  if length is some(whole) { F64(whole) * unit } else { F64.infinity() }
+}
+
+fn lowest_cost(distances: [List<Int?>], taken: [Size], limit: Int) -> Int {
+  row = distances.first() else return 0
+  var lowest = limit + lowest_cost(distances[1..], taken, limit)
+  for item, distance in row {
+    if distance is some(length) and length <= limit and not taken.has(item) {
+      lowest = min(lowest, length + lowest_cost(distances[1..], taken + [item], limit))
+    }
+  }
+
+  lowest
+}
+
+test "totals that differ only in the sixteenth digit are told apart" (seed: u32) {
+  var rng = random.new(seed)
+
+  // These stay under 2^53, so an F64 holds them exactly, and so it does when they're scaled.
+  step = 1 << 50
+  distances = random_distances(edit rng, (edit source) => source.below(3) * step + source.below(4))
+  limit: Int? = if rng.chance(0.3) { none } else { rng.between(1, 7) * step + rng.below(4) }
+  unit = 1.0.ldexp([-1074, -53, 0, 970][rng.below(4)])
+
+  // No total of distances comes near 2^58, so that stands in for an infinite limit.
+  skip_cost = limit else (1 << 58)
+  var cost = 0
+  for track, choice in items_for(distances, limit, unit, rng.below(2)) {
+    cost += if choice is some(item) {
+      distances[track][item] else panic("forbidden")
+    } else {
+      skip_cost
+    }
+  }
+
+  expect cost == lowest_cost(distances, [], skip_cost)
+}
+
+test "a difference of a 10^17th of the limit still counts" {
+  limit = each(1e-200, 0.99, 1.0, 3.0, 1e200)
+  lists: List<List<F64>> = [[0.0], [limit, limit * 1e-17, 0.0]]
+  expect tracking.link(lists, Options { limit }, (_, to) => to).track_of[1] == [1, 2, 0]
+}
+
+test "so does a 10^17th of the longest distance times the number of tracks, with no limit" {
+  count = each(1, 2, 7, 8, 100)
+  longest = each(1e-200, 0.99, 1.0, 1e200)
+  lists: List<List<F64>> = [
+    List.filled_by(count, track => F64(track)),
+    [longest, longest * F64(count) * 1e-17, 0.0],
+  ]
+  found = tracking.link(lists, Options { limit: F64.infinity() }, (from, to) => {
+    if from == 0.0 { to } else { F64.infinity() }
+  })
+
+  expect found.track_of[1][2] == 0
+}
+
+// Both ways of linking cost the same here, so the first track should always keep its nearest item.
+test "rounding never settles a tie between whole distances" {
+  limit: Int? = each(30, 31, 100, none)
+  for base in 0..10 {
+    for track_step in 1..10 {
+      for item_step in 1..10 {
+        distances: Distances = [
+          [base, base + item_step],
+          [base + track_step, base + track_step + item_step],
+        ]
+        expect items_for(distances, limit, 1.0, 0) == [0, 1]
+      }
+    }
+  }
+}
