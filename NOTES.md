@@ -27,6 +27,8 @@
 ## Other rules
 - A link of exactly the limit is made, if nothing competes with it.
 - With no limit, as many tracks are linked as can be.
-- When two ways of linking cost the same, the order of the items decides, so the same input always
-  gives the same tracks.
+- When two ways of linking cost the same, the one with more links is taken. After that the order of
+  the items decides, so the same input always gives the same tracks. A track takes the first of two
+  equal items, and an item goes to the first of two equal tracks, in the order of their starts.
+- Of two equal rivals, a close call names the one from the earlier track, or else to the earlier item.
 - The options are checked even if there are no lists.

@@ -110,6 +110,40 @@ test "tracks that went missing at different times are joined at the lowest total
   expect found.paths() == [[0.0, 2.0], [3.0, 3.0, 5.0]]
 }
 
+test "of two items that are as near to a track, it takes the first" {
+  side = each(-1.0, 1.0)
+  gap = each(0, 1)
+  var lists: List<List<F64>> = [[0.0]]
+  lists.grow_by(gap, [])
+  lists.push([side, -side])
+  expect link(lists, Options { limit: 2.0, max_gap: 1 }, apart).paths() == [[0.0, side], [-side]]
+}
+
+test "of two tracks that are as near to an item, the one that started first takes it" {
+  side = each(-1.0, 1.0)
+  options = Options { limit: 1.5, max_gap: 1 }
+  expect link([[side, -side], [0.0]], options, apart).paths() == [[side, 0.0], [-side]]
+  expect link([[side, -side], [], [0.0]], options, apart).paths() == [[side, 0.0], [-side]]
+
+  // It's the start that counts, and not the place in the latest list.
+  expect link([[side], [-side, side], [0.0]], options, apart).paths()
+    == [[side, side, 0.0], [-side]]
+}
+
+test "items that are all at one spot are linked in order" {
+  before = each(1..6)
+  after = each(1..6)
+  limit = each(0.0, 1.0, F64.infinity())
+  found = link([List.filled(before, 0.0), List.filled(after, 0.0)], Options { limit }, apart)
+  expect found.track_of[1] == List.filled_by(after, index => Size(index))
+}
+
+test "of two ways that cost the same, the one with more links is taken" {
+  lists: List<List<F64>> = [[0.0, 3.0], [1.0, -2.0]]
+  expect link(lists, Options { limit: 3.0 }, apart).paths() == [[0.0, -2.0], [3.0, 1.0]]
+  expect link(lists, Options { limit: 2.999 }, apart).paths() == [[0.0, 1.0], [3.0], [-2.0]]
+}
+
 fn steady(seen: [Sighting<F64>], list: Size) -> F64 {
   last = seen[seen.size - 1]
   before = seen.get(seen.size - 2) else return last.item
@@ -169,6 +203,21 @@ test "an absent track is a rival for an item that an open one took" {
   found = link([[0.0, 3.0], [0.0], [2.0]], Options { limit: 2.5, max_gap: 1 }, apart)
   expect found.close_calls.map(call => call.rival)
     == [Link { from: at(0, 1), to: at(2, 0), distance: 1.0 }]
+}
+
+fn rivals_in(lists: [List<F64>]) -> List<(Place, Place)> {
+  found = link(lists, Options { limit: 1.5, rival_margin: 1.0 }, apart)
+  found.close_calls.map(call => (call.rival.from, call.rival.to))
+}
+
+test "of two equal rivals, the one from the earlier track is named, or else to the earlier item" {
+  side = each(-1.0, 1.0)
+  expect rivals_in([[0.0], [side, 0.0, -side]]) == [(at(0, 0), at(1, 0))]
+  expect rivals_in([[side, 0.0, -side], [0.0]]) == [(at(0, 0), at(1, 0))]
+
+  // One rival shares the link's item, and the other shares its track.
+  expect rivals_in([[side, 0.0], [-side, 0.0]]) == [(at(0, 0), at(1, 1))]
+  expect rivals_in([[0.0, side], [0.0, -side]]) == [(at(0, 0), at(1, 1))]
 }
 
 fn is_close_call(rival: F64, options: Options) -> Bool {

@@ -146,6 +146,7 @@ test "the close calls are just the links that had a rival nearly as good" (seed:
       call = found.close_calls[reported]
       expect call.link == link and rivals.has(call.rival)
       expect rivals.all(rival => call.rival.distance <= rival.distance)
+      expect call.rival == rivals.first_where(rival => rival.distance == call.rival.distance)
       reported += 1
     }
   }
