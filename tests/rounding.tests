@@ -64,24 +64,27 @@ test "totals that differ only in the sixteenth digit are told apart" (seed: u32)
   expect cost == lowest_cost(distances, [], skip_cost)
 }
 
-test "a difference of a 10^17th of the limit still counts" {
-  limit = each(1e-200, 0.99, 1.0, 3.0, 1e200)
-  lists: List<List<F64>> = [[0.0], [limit, limit * 1e-17, 0.0]]
-  expect tracking.link(lists, Options { limit }, (_, to) => to).track_of[1] == [1, 2, 0]
-}
-
-test "so does a 10^17th of the longest distance times the number of tracks, with no limit" {
-  count = each(1, 2, 7, 8, 100)
-  longest = each(1e-200, 0.99, 1.0, 1e200)
-  lists: List<List<F64>> = [
-    List.filled_by(count, track => F64(track)),
-    [longest, longest * F64(count) * 1e-17, 0.0],
-  ]
-  found = tracking.link(lists, Options { limit: F64.infinity() }, (from, to) => {
+// The first of `count` tracks chooses among items at `longest`, at `small` and at no distance. It
+// would take the one at `small`, which comes earlier, if that were rounded to nothing.
+fn tells_from_nothing(small: F64, longest: F64, limit: F64, count: Size) -> Bool {
+  lists: List<List<F64>> = [List.filled_by(count, track => F64(track)), [longest, small, 0.0]]
+  found = tracking.link(lists, Options { limit }, (from, to) => {
     if from == 0.0 { to } else { F64.infinity() }
   })
 
-  expect found.track_of[1][2] == 0
+  found.track_of[1][2] == 0
+}
+
+test "a 10^17th of the limit still counts, however many tracks there are" {
+  limit = each(1e-200, 0.99, 1.0, 3.0, 1e200)
+  expect tells_from_nothing(limit * 1e-17, limit, limit, each(1, 1000))
+}
+
+test "under a huge limit, so does a 10^17th of the longest distance times the number of tracks" {
+  count = each(1, 2, 7, 8, 1000)
+  longest = each(1e-200, 0.99, 1.0, 1e200)
+  limit = each(F64.max_value(), F64.infinity())
+  expect tells_from_nothing(longest * F64(count) * 1e-17, longest, limit, count)
 }
 
 // Both ways of linking cost the same here, so the first track should always keep its nearest item.
