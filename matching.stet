@@ -3,6 +3,8 @@
 
 import ./assignment { Cost, Offer }
 
+part proofs/rounded_total
+
 // A column that's within the limit of a row. Its distance is finite, and isn't negative.
 pub data Candidate { column: Size, distance: F64 }
 
@@ -14,9 +16,13 @@ pub fn cheapest(
   limit: F64,
   is_offered: fn(Size, Size) -> Bool,
 ) -> List<Size?> {
+  proved require is_in_column_order(rows, column_count)
   claim result.size == column_count and is_matching(rows, result)
-  claim every column, holder in result {
-    if holder is some(row) { is_offered(row, column) }
+  claim is_all_offered(result, is_offered)
+  claim every other: List<Size?> {
+    if is_matching(rows, other) and is_all_offered(other, is_offered) {
+      total(rows, result, Scale.new(rows, limit)) <= total(rows, other, Scale.new(rows, limit))
+    }
   }
 
   scale = Scale.new(rows, limit)
@@ -27,10 +33,14 @@ pub fn cheapest(
   })
 
   var holders: List<Size?> = List.filled(column_count, none)
-  for row, choice in assignment.solve(offers, column_count, scale.skip_cost()) {
+  choices = assignment.solve(offers, column_count, scale.skip_cost())
+  for row, choice in choices {
+    invariant holders.size == column_count and is_inverse(holders, choices[..row])
+
     if choice is some(offer) { holders[offer.column] = row }
   }
 
+  proof keeps_lowest_total(rows, offers, choices, holders, scale, is_offered)
   holders
 }
 
@@ -45,13 +55,56 @@ pub spec fn is_matching(rows: [List<Candidate>], holders: [Size?]) -> Bool {
   }
 }
 
+spec fn is_all_offered(holders: [Size?], is_offered: fn(Size, Size) -> Bool) -> Bool {
+  every column, holder in holders {
+    if holder is some(row) { Size.of(column) is some(at) and is_offered(row, at) }
+  }
+}
+
+pub spec fn is_in_column_order(rows: [List<Candidate>], column_count: Int) -> Bool {
+  every candidates in rows { is_ascending_below(candidates, column_count) }
+}
+
+// The candidates are in the order of their columns, so none is there twice.
+pub spec fn is_ascending_below(candidates: [Candidate], column_count: Int) -> Bool {
+  every at, candidate in candidates {
+    candidate.column < column_count
+      and every earlier in 0..at { candidates[earlier].column < candidate.column }
+  }
+}
+
+// The candidate whose column went to this row, if any did.
+pub spec fn held_by(rows: [List<Candidate>], holders: [Size?], row: Int) -> Candidate? {
+  candidates = try rows.get(row)
+  candidates.first_where(candidate => {
+    candidate.column < holders.size and holders[candidate.column] is some(holder) and holder == row
+  })
+}
+
+// The sum of the matches' rounded distances, plus just over the limit for each row that has none.
+pub spec fn total(rows: [List<Candidate>], holders: [Size?], scale: Scale) -> Int {
+  range_list(0, rows.size).sum(row => {
+    if held_by(rows, holders, row) is some(candidate) {
+      scale.rounded(candidate.distance)
+    } else {
+      scale.limit_cost + 1
+    }
+  })
+}
+
+spec fn Scale.rounded(self, distance: F64) -> Int {
+  distance.ldexp(@shift).to_int(0, @limit_cost) else @limit_cost
+}
+
 const cost_bits = 60
 
 // Costs are distances times 2^shift, rounded down. Multiplying by a power of two loses nothing, so
 // whole distances whose totals tie have costs that tie too.
-type Scale { shift: Int, limit_cost: Int where 0 <= it <= 1 << cost_bits }
+pub type Scale { shift: Int, limit_cost: Int where 0 <= it <= 1 << cost_bits }
 
-fn Scale.new(rows: [List<Candidate>], limit: F64) -> Scale {
+pub fn Scale.new(rows: [List<Candidate>], limit: F64) -> Scale {
+  claim never panics
+
   var longest = 0.0
   for row in rows {
     for candidate in row { longest = max(longest, candidate.distance) }

@@ -54,3 +54,43 @@ pub spec fn Track.stays_within<T: Copy + Owned, P: Owned, E>(
       and length <= limit
   }
 }
+
+// No way of linking the open tracks costs less, and nor does any way of joining the absent ones to
+// the items that those left. `holders` has each item's row, and so has each other way.
+spec fn is_cheapest_in_turn(
+  rows: [List<Candidate>],
+  is_open: [Bool],
+  holders: [Size?],
+  scale: Scale,
+) -> Bool {
+  opaque
+
+  links = only_where(holders, is_open, true)
+  joins = only_where(holders, is_open, false)
+  (every other: List<Size?> {
+    if matching.is_matching(rows, other)
+        and (every holder in other {
+          if holder is some(row) { is_open.get(row) == true }
+        }) {
+      matching.total(rows, links, scale) <= matching.total(rows, other, scale)
+    }
+  })
+    and every other: List<Size?> {
+      if matching.is_matching(rows, other)
+          and (every index, holder in other {
+            if holder is some(row) {
+              is_open.get(row) == false and index < links.size and links[index] is none
+            }
+          }) {
+        matching.total(rows, joins, scale) <= matching.total(rows, other, scale)
+      }
+    }
+}
+
+spec fn only_where(holders: [Size?], is_open: [Bool], wanted: Bool) -> [Size?] {
+  holders.map(holder => if holder is some(row) and is_open.get(row) == wanted {
+    holder
+  } else {
+    none
+  })
+}

@@ -3,7 +3,7 @@
 
 pub module
 
-import ./matching { Candidate }
+import ./matching { Candidate, Scale }
 import ./rivals { Pair }
 
 part rules, proofs/next_list
@@ -150,7 +150,11 @@ pub fn link_predicted<T: Copy + Owned, P: Owned, E>(
       })
     }
 
+    spec before = tracking.tracks
     ids = add_items(edit tracking.tracks, edit live, list, items, holders)
+    proof adding_stays_within(
+      before, tracking.tracks, list, items, ids, options.limit, predict, distance,
+    )
     tracking.track_of.push(ids)
     live.retain(id => tracking.tracks[id].gap_before(list + 1) <= options.max_gap)
   }
@@ -168,6 +172,7 @@ fn candidates<T: Copy + Owned, P: Owned, E>(
   distance: fn(P, T) -> F64 fails E,
 ) -> List<Candidate> fails Problem | E {
   proved require limit >= 0.0
+  claim if succeeds { matching.is_ascending_below(result, items.size) }
   claim if succeeds {
     every candidate in result {
       candidate.column < items.size
@@ -200,14 +205,19 @@ fn link_then_join(
   item_count: Size,
   limit: F64,
 ) -> List<Size?> {
+  proved require is_open.size == rows.size and matching.is_in_column_order(rows, item_count)
   claim result.size == item_count and matching.is_matching(rows, result)
+  claim is_cheapest_in_turn(rows, is_open, result, Scale.new(rows, limit))
 
   links = matching.cheapest(rows, item_count, limit, (row, _) => is_open[row])
   joins = matching.cheapest(rows, item_count, limit, (row, index) => {
     not is_open[row] and links[index] is none
   })
 
-  List.filled_by(item_count, index => links[index] else joins[index])
+  holders = List.filled_by(item_count, index => links[index] else joins[index])
+  prove identical(only_where(holders, is_open, true), links)
+  prove identical(only_where(holders, is_open, false), joins)
+  holders
 }
 
 // Returns the link that a pair stands for, in the list that's about to be added.

@@ -48,3 +48,26 @@ spec fn follows_holders(ids: [Size], holders: [Size?], live: [Size], track_count
     }
   }
 }
+
+proof fn adding_stays_within<T: Copy + Owned, P: Owned, E>(
+  before: [Track<T>],
+  after: [Track<T>],
+  list: Size,
+  items: [T],
+  ids: [Size],
+  limit: F64,
+  predict: fn([Sighting<T>], Size) -> P fails E,
+  distance: fn(P, T) -> F64 fails E,
+) {
+  require has_added(before, after, list, items, ids)
+  require every track in before { track.stays_within(limit, predict, distance) }
+  require every index, id in ids {
+    if id < before.size {
+      predict(before[id].sightings, list) returns expected
+        and distance(expected, items[index]) returns length
+        and length <= limit
+    }
+  }
+
+  claim every track in after { track.stays_within(limit, predict, distance) }
+}
