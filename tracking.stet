@@ -176,6 +176,7 @@ fn candidates<T: Copy + Owned, P: Owned, E>(
   claim if succeeds {
     every candidate in result {
       candidate.column < items.size
+        and candidate.distance >= 0.0
         and predict(track.sightings, list) returns position
         and distance(position, items[candidate.column]) returns length
         and length <= limit
