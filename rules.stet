@@ -94,3 +94,118 @@ spec fn only_where(holders: [Size?], is_open: [Bool], wanted: Bool) -> [Size?] {
     none
   })
 }
+
+// The choice that one list posed, and how it was settled. Only claims use this.
+data Round {
+  live: List<Size>,             // By row: the number of a track that could continue.
+  is_open: List<Bool>,          // By row: whether that track was in the previous list.
+  rows: List<List<Candidate>>,  // By row: the items that were within its limit.
+  holders: List<Size?>,         // By item: the row that it went to.
+}
+
+// Each list was linked to the open tracks at the lowest cost, and what was left of it was joined to
+// the absent tracks at the lowest cost. The costs are the distances as `Scale` rounds them.
+pub spec fn Tracking.links_at_lowest_cost<T: Copy + Owned, P: Owned, E>(
+  self,
+  lists: [List<T>],
+  options: Options,
+  predict: fn([Sighting<T>], Size) -> P fails E,
+  distance: fn(P, T) -> F64 fails E,
+) -> Bool {
+  opaque
+
+  every list in 0..lists.size {
+    any round: Round {
+      @had_round(round, list, lists[list], options, predict, distance)
+        and round.is_cheapest(options.limit)
+    }
+  }
+}
+
+spec fn Round.is_cheapest(self, limit: F64) -> Bool {
+  matching.is_matching(@rows, @holders)
+    and is_cheapest_in_turn(@rows, @is_open, @holders, Scale.new(@rows, limit))
+}
+
+// The round is the one that the finished tracks show for this list. It leaves out no track that
+// could have continued, and no item that was within the limit of one.
+spec fn Tracking.had_round<T: Copy + Owned, P: Owned, E>(
+  self,
+  round: Round,
+  list: Int,
+  items: [T],
+  options: Options,
+  predict: fn([Sighting<T>], Size) -> P fails E,
+  distance: fn(P, T) -> F64 fails E,
+) -> Bool {
+  opaque
+
+  0 <= list < @track_of.size
+    and is_ascending_below(round.live, @tracks.size)
+    and (every id, track in @tracks {
+      round.live.has(id) == was_seen_within(track.seen_before(list), list, options.max_gap)
+    })
+    and round.is_open.size == round.live.size
+    and round.rows.size == round.live.size
+    and (every row, id in round.live {
+      seen = @tracks[id].seen_before(list)
+      round.is_open[row] == was_seen_within(seen, list, 0)
+        and are_candidates(round.rows[row], seen, list, items, options.limit, predict, distance)
+    })
+    and round.holders.size == @track_of[list].size
+    and every index, id in @track_of[list] {
+      if round.holders[index] is some(row) {
+        round.live.get(row) == id
+      } else {
+        not round.live.has(id)
+      }
+    }
+}
+
+spec fn Track.seen_before(self, list: Int) -> [Sighting<T>] {
+  @sightings.filter(sighting => sighting.place.list < list)
+}
+
+// Whether at most `gap` lists lie between the last of these sightings and this list.
+spec fn was_seen_within<T: Copy + Owned>(seen: [Sighting<T>], list: Int, gap: Int) -> Bool {
+  seen.size > 0 and list - seen[seen.size - 1].place.list - 1 <= gap
+}
+
+spec fn are_candidates<T: Copy + Owned, P: Owned, E>(
+  found: [Candidate],
+  seen: [Sighting<T>],
+  list: Int,
+  items: [T],
+  limit: F64,
+  predict: fn([Sighting<T>], Size) -> P fails E,
+  distance: fn(P, T) -> F64 fails E,
+) -> Bool {
+  Size.of(list) is some(number)
+    and predict(seen, number) returns expected
+    and are_within_limit(found, expected, items, limit, distance)
+}
+
+// No item's distance is negative or NaN, and `found` has just those that are finite and within the
+// limit.
+spec fn are_within_limit<T: Copy + Owned, P: Owned, E>(
+  found: [Candidate],
+  expected: P,
+  items: [T],
+  limit: F64,
+  distance: fn(P, T) -> F64 fails E,
+) -> Bool {
+  matching.is_ascending_below(found, items.size)
+    and (every candidate in found {
+      distance(expected, items[candidate.column]) returns length
+        and identical(candidate.distance, length)
+        and 0.0 <= length <= limit
+        and length.is_finite()
+    })
+    and every index, item in items {
+      distance(expected, item) returns length
+        and length >= 0.0
+        and if length <= limit and length.is_finite() {
+          any candidate in found { candidate.column == index }
+        }
+    }
+}

@@ -6,7 +6,7 @@ pub module
 import ./matching { Candidate, Scale }
 import ./rivals { Pair }
 
-part rules, proofs/next_list
+part rules, proofs/next_list, proofs/rounds
 
 pub data Options {
   // The longest distance that a link may have. It's also the cost of leaving a track without an
@@ -93,8 +93,14 @@ pub fn link<T: Copy + Owned, E>(
     }
   }
 
-  link_predicted(lists, options, (seen, _) => seen[seen.size - 1].item, distance)
+  claim if succeeds {
+    result.links_at_lowest_cost(lists, options, last_item, distance)
+  }
+
+  link_predicted(lists, options, last_item, distance)
 }
+
+fn last_item<T: Copy + Owned>(seen: [Sighting<T>], _list: Size) -> T { seen[seen.size - 1].item }
 
 // Like `link`, but distances are measured from where each track is expected to be. `predict` is
 // given all of a track's sightings so far, of which there's at least one, and the number of the
@@ -116,6 +122,10 @@ pub fn link_predicted<T: Copy + Owned, P: Owned, E>(
     every track in result.tracks { track.stays_within(options.limit, predict, distance) }
   }
 
+  claim if succeeds {
+    result.links_at_lowest_cost(lists, options, predict, distance)
+  }
+
   if not (options.limit >= 0.0) { fail Problem.bad_limit }
   margin = options.rival_margin else (options.limit / 10.0)
   if not (margin >= 0.0) { fail Problem.bad_rival_margin }
@@ -134,32 +144,62 @@ pub fn link_predicted<T: Copy + Owned, P: Owned, E>(
       track.stays_within(options.limit, predict, distance)
     }
 
-    invariant is_ascending_below(live, tracking.tracks.size)
-    invariant every id in live { tracking.tracks[id].gap_before(list) <= options.max_gap }
+    invariant tracking.links_at_lowest_cost(lists[..list], options, predict, distance)
+    invariant are_live(live, tracking.tracks, list, options.max_gap)
 
-    rows = live.map(id => {
-      candidates(tracking.tracks[id], list, items, options.limit, predict, distance)
-    })
-
-    is_open = live.map(id => tracking.tracks[id].gap_before(list) == 0)
-    holders = link_then_join(rows, is_open, items.size, options.limit)
-    for contest in rivals.close_contests(rows, holders, margin) {
-      tracking.close_calls.push(CloseCall {
-        link: tracking.link_for(contest.chosen, live),
-        rival: tracking.link_for(contest.rival, live),
-      })
-    }
-
-    spec before = tracking.tracks
-    ids = add_items(edit tracking.tracks, edit live, list, items, holders)
-    proof adding_stays_within(
-      before, tracking.tracks, list, items, ids, options.limit, predict, distance,
-    )
-    tracking.track_of.push(ids)
-    live.retain(id => tracking.tracks[id].gap_before(list + 1) <= options.max_gap)
+    spec before = tracking
+    tracking.add_list(edit live, list, items, options, margin, predict, distance)
+    proof adding_keeps_the_rules(before, tracking, lists, list, options, predict, distance)
   }
 
   tracking
+}
+
+// Links one more list to the live tracks, and notes its close calls.
+fn Tracking.add_list<T: Copy + Owned, P: Owned, E>(
+  edit self,
+  edit live: List<Size>,
+  list: Size,
+  items: [T],
+  options: Options,
+  margin: F64,
+  predict: fn([Sighting<T>], Size) -> P fails E,
+  distance: fn(P, T) -> F64 fails E,
+) fails Problem | E {
+  proved require options.limit >= 0.0 and @track_of.size == list
+  proved require are_live(live, @tracks, list, options.max_gap) and are_all_before(@tracks, list)
+  claim if succeeds { are_live(live, @tracks, list + 1, options.max_gap) }
+  claim if succeeds {
+    is_next(old self, self, list, items, options, predict, distance)
+  }
+
+  rows = live.map(id => candidates(@tracks[id], list, items, options.limit, predict, distance))
+  is_open = live.map(id => @tracks[id].gap_before(list) == 0)
+  holders = link_then_join(rows, is_open, items.size, options.limit)
+  spec round = Round { live, is_open, rows, holders }
+  for contest in rivals.close_contests(rows, holders, margin) {
+    @close_calls.push(CloseCall {
+      link: @link_for(contest.chosen, live),
+      rival: @link_for(contest.rival, live),
+    })
+  }
+
+  ids = add_items(edit @tracks, edit live, list, items, holders)
+  @track_of.push(ids)
+  proof adds_round(old self, self, round, list, items, options, predict, distance)
+  spec grown = live
+  live.retain(id => @tracks[id].gap_before(list + 1) <= options.max_gap)
+  proof stay_live(
+    old @tracks,
+    @tracks,
+    old live,
+    grown,
+    live,
+    list,
+    items,
+    @track_of[list],
+    options.max_gap,
+  )
 }
 
 // Returns the items of a list that are within the limit of where a track is expected.
@@ -172,20 +212,15 @@ fn candidates<T: Copy + Owned, P: Owned, E>(
   distance: fn(P, T) -> F64 fails E,
 ) -> List<Candidate> fails Problem | E {
   proved require limit >= 0.0
-  claim if succeeds { matching.is_ascending_below(result, items.size) }
   claim if succeeds {
-    every candidate in result {
-      candidate.column < items.size
-        and candidate.distance >= 0.0
-        and predict(track.sightings, list) returns position
-        and distance(position, items[candidate.column]) returns length
-        and length <= limit
-    }
+    are_candidates(result, track.sightings, list, items, limit, predict, distance)
   }
 
   expected = predict(track.sightings, list)
   var found = List<Candidate>()
   for index, item in items {
+    invariant are_within_limit(found, expected, items[..index], limit, distance)
+
     length = distance(expected, item)
     if length > limit { continue }
     if not (length >= 0.0) {
@@ -244,6 +279,7 @@ fn add_items<T: Copy + Owned>(
   claim result.size == items.size and has_added(old tracks, tracks, list, items, result)
   claim follows_holders(result, holders, old live, old tracks.size)
   claim is_ascending_below(live, tracks.size)
+    and gains_new_tracks(old live, live, old tracks.size, tracks.size)
 
   var ids = List<Size>()
   for index, item in items {
@@ -252,6 +288,7 @@ fn add_items<T: Copy + Owned>(
 
     // New tracks go at the end, so each holder still names the track that it was matched with.
     invariant (old live).is_prefix_of(live) and is_ascending_below(live, tracks.size)
+    invariant gains_new_tracks(old live, live, old tracks.size, tracks.size)
 
     sighting = Sighting { place: Place { list, index }, item }
     if holders[index] is some(row) {

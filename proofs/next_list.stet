@@ -49,6 +49,136 @@ spec fn follows_holders(ids: [Size], holders: [Size?], live: [Size], track_count
   }
 }
 
+spec fn gains_new_tracks(before: [Size], after: [Size], old_count: Int, new_count: Int) -> Bool {
+  before.is_prefix_of(after) and every id in old_count..new_count {
+    any each in after { each == id }
+  }
+}
+
+// These are the numbers of just the tracks that can continue in this list.
+spec fn are_live<T: Copy + Owned>(
+  live: [Size],
+  tracks: [Track<T>],
+  list: Int,
+  max_gap: Int,
+) -> Bool {
+  is_ascending_below(live, tracks.size) and every id, track in tracks {
+    live.has(id) == was_seen_within(track.sightings, list, max_gap)
+  }
+}
+
+spec fn are_all_before<T: Copy + Owned>(tracks: [Track<T>], list: Int) -> Bool {
+  every track in tracks {
+    every sighting in track.sightings { sighting.place.list < list }
+  }
+}
+
+proof fn stay_live<T: Copy + Owned>(
+  before: [Track<T>],
+  after: [Track<T>],
+  was_live: [Size],
+  grown: [Size],
+  live: [Size],
+  list: Size,
+  items: [T],
+  ids: [Size],
+  max_gap: Int,
+) {
+  require has_added(before, after, list, items, ids), are_live(was_live, before, list, max_gap)
+  require every id in ids { id >= before.size or was_live.has(id) }
+  require is_ascending_below(grown, after.size),
+    gains_new_tracks(was_live, grown, before.size, after.size)
+  require is_ascending_below(live, after.size)
+  require every id, track in after {
+    live.has(id) == (grown.has(id) and was_seen_within(track.sightings, list + 1, max_gap))
+  }
+
+  claim are_live(live, after, list + 1, max_gap)
+}
+
+// `after` is `before` with the items of one more list.
+spec fn adds_list<T: Copy + Owned>(
+  before: Tracking<T>,
+  after: Tracking<T>,
+  list: Size,
+  items: [T],
+) -> Bool {
+  before.track_of.size == list
+    and after.track_of.size == list + 1
+    and before.track_of.is_prefix_of(after.track_of)
+    and after.track_of[list].size == items.size
+    and has_added(before.tracks, after.tracks, list, items, after.track_of[list])
+}
+
+// The same, and the new links keep the rules.
+spec fn is_next<T: Copy + Owned, P: Owned, E>(
+  before: Tracking<T>,
+  after: Tracking<T>,
+  list: Size,
+  items: [T],
+  options: Options,
+  predict: fn([Sighting<T>], Size) -> P fails E,
+  distance: fn(P, T) -> F64 fails E,
+) -> Bool {
+  opaque
+
+  adds_list(before, after, list, items)
+    and (every index, id in after.track_of[list] {
+      if id < before.tracks.size {
+        was_seen_within(before.tracks[id].sightings, list, options.max_gap)
+          and predict(before.tracks[id].sightings, list) returns expected
+          and distance(expected, items[index]) returns length
+          and length <= options.limit
+      }
+    })
+    and any round: Round {
+      after.had_round(round, list, items, options, predict, distance)
+        and round.is_cheapest(options.limit)
+    }
+}
+
+proof fn adding_keeps_the_rules<T: Copy + Owned, P: Owned, E>(
+  before: Tracking<T>,
+  after: Tracking<T>,
+  lists: [List<T>],
+  list: Size,
+  options: Options,
+  predict: fn([Sighting<T>], Size) -> P fails E,
+  distance: fn(P, T) -> F64 fails E,
+) {
+  require list < lists.size, is_next(before, after, list, lists[list], options, predict, distance)
+  require before.has_each_item_once(lists[..list])
+  claim after.has_each_item_once(lists[..=list])
+  claim if every track in before.tracks {
+    track.is_in_order() and track.bridges_at_most(options.max_gap)
+  } {
+    every track in after.tracks {
+      track.is_in_order() and track.bridges_at_most(options.max_gap)
+    }
+  }
+
+  claim if every track in before.tracks { track.stays_within(options.limit, predict, distance) } {
+    every track in after.tracks { track.stays_within(options.limit, predict, distance) }
+  } by {
+    adding_stays_within(
+      before.tracks,
+      after.tracks,
+      list,
+      lists[list],
+      after.track_of[list],
+      options.limit,
+      predict,
+      distance,
+    )
+  }
+
+  claim if before.links_at_lowest_cost(lists[..list], options, predict, distance) {
+    after.links_at_lowest_cost(lists[..=list], options, predict, distance)
+  } by {
+    keeps_rounds(before, after, lists, list, options, predict, distance)
+  }
+}
+
 proof fn adding_stays_within<T: Copy + Owned, P: Owned, E>(
   before: [Track<T>],
   after: [Track<T>],
