@@ -101,6 +101,7 @@ data Round {
   is_open: List<Bool>,          // By row: whether that track was in the previous list.
   rows: List<List<Candidate>>,  // By row: the items that were within its limit.
   holders: List<Size?>,         // By item: the row that it went to.
+  contests: List<Contest>,      // The close calls, by their rows and items.
 }
 
 // Each list was linked to the open tracks at the lowest cost, and what was left of it was joined to
@@ -125,6 +126,59 @@ pub spec fn Tracking.links_at_lowest_cost<T: Copy + Owned, P: Owned, E>(
 spec fn Round.is_cheapest(self, limit: F64) -> Bool {
   matching.is_matching(@rows, @holders)
     and is_cheapest_in_turn(@rows, @is_open, @holders, Scale.new(@rows, limit))
+}
+
+// The close calls are just the links that had a rival within the margin, each with its nearest one,
+// in the order of the items that they lead to.
+pub spec fn Tracking.has_just_the_close_calls<T: Copy + Owned, P: Owned, E>(
+  self,
+  lists: [List<T>],
+  options: Options,
+  predict: fn([Sighting<T>], Size) -> P fails E,
+  distance: fn(P, T) -> F64 fails E,
+) -> Bool {
+  opaque
+
+  are_in_list_order(@close_calls, lists.size) and every list in 0..lists.size {
+    any round: Round {
+      @had_round(round, list, lists[list], options, predict, distance)
+        and round.has_just_the_close_contests(options)
+        and @reports(round, list)
+    }
+  }
+}
+
+spec fn are_in_list_order(calls: [CloseCall], list_count: Int) -> Bool {
+  every at, call in calls {
+    call.link.to.list < list_count
+      and every earlier in 0..at { calls[earlier].link.to.list <= call.link.to.list }
+  }
+}
+
+spec fn Round.has_just_the_close_contests(self, options: Options) -> Bool {
+  margin = options.rival_margin else (options.limit / 10.0)
+  rivals.are_the_close_contests(@rows, @holders, margin, @contests)
+}
+
+// The close calls that lead to this list are the round's contests.
+spec fn Tracking.reports(self, round: Round, list: Int) -> Bool {
+  opaque
+
+  calls = @close_calls.filter(call => call.link.to.list == list)
+  calls.size == round.contests.size and every at, contest in round.contests {
+    @is_link_for(calls[at].link, contest.chosen, round.live, list)
+      and @is_link_for(calls[at].rival, contest.rival, round.live, list)
+  }
+}
+
+spec fn Tracking.is_link_for(self, link: Link, pair: Pair, live: [Size], list: Int) -> Bool {
+  live.get(pair.row) is some(id)
+    and id < @tracks.size
+    and @tracks[id].seen_before(list).last() is some(end)
+    and link.from == end.place
+    and link.to.list == list
+    and link.to.index == pair.column
+    and identical(link.distance, pair.distance)
 }
 
 // The round is the one that the finished tracks show for this list. It leaves out no track that

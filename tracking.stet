@@ -4,7 +4,7 @@
 pub module
 
 import ./matching { Candidate, Scale }
-import ./rivals { Pair }
+import ./rivals { Contest, Pair }
 
 part rules, proofs/next_list, proofs/rounds
 
@@ -97,6 +97,10 @@ pub fn link<T: Copy + Owned, E>(
     result.links_at_lowest_cost(lists, options, last_item, distance)
   }
 
+  claim if succeeds {
+    result.has_just_the_close_calls(lists, options, last_item, distance)
+  }
+
   link_predicted(lists, options, last_item, distance)
 }
 
@@ -126,6 +130,10 @@ pub fn link_predicted<T: Copy + Owned, P: Owned, E>(
     result.links_at_lowest_cost(lists, options, predict, distance)
   }
 
+  claim if succeeds {
+    result.has_just_the_close_calls(lists, options, predict, distance)
+  }
+
   if not (options.limit >= 0.0) { fail Problem.bad_limit }
   margin = options.rival_margin else (options.limit / 10.0)
   if not (margin >= 0.0) { fail Problem.bad_rival_margin }
@@ -145,6 +153,7 @@ pub fn link_predicted<T: Copy + Owned, P: Owned, E>(
     }
 
     invariant tracking.links_at_lowest_cost(lists[..list], options, predict, distance)
+    invariant tracking.has_just_the_close_calls(lists[..list], options, predict, distance)
     invariant are_live(live, tracking.tracks, list, options.max_gap)
 
     spec before = tracking
@@ -167,6 +176,7 @@ fn Tracking.add_list<T: Copy + Owned, P: Owned, E>(
   distance: fn(P, T) -> F64 fails E,
 ) fails Problem | E {
   proved require options.limit >= 0.0 and @track_of.size == list
+  proved require identical(margin, options.rival_margin else (options.limit / 10.0))
   proved require are_live(live, @tracks, list, options.max_gap) and are_all_before(@tracks, list)
   claim if succeeds { are_live(live, @tracks, list + 1, options.max_gap) }
   claim if succeeds {
@@ -176,8 +186,11 @@ fn Tracking.add_list<T: Copy + Owned, P: Owned, E>(
   rows = live.map(id => candidates(@tracks[id], list, items, options.limit, predict, distance))
   is_open = live.map(id => @tracks[id].gap_before(list) == 0)
   holders = link_then_join(rows, is_open, items.size, options.limit)
-  spec round = Round { live, is_open, rows, holders }
-  for contest in rivals.close_contests(rows, holders, margin) {
+  contests = rivals.close_contests(rows, holders, margin)
+  spec round = Round { live, is_open, rows, holders, contests }
+  for at, contest in contests {
+    invariant adds_calls(old self, self, contests[..at], live, list)
+
     @close_calls.push(CloseCall {
       link: @link_for(contest.chosen, live),
       rival: @link_for(contest.rival, live),

@@ -131,9 +131,13 @@ spec fn is_next<T: Copy + Owned, P: Owned, E>(
           and length <= options.limit
       }
     })
+    and before.close_calls.is_prefix_of(after.close_calls)
+    and (every call in after.close_calls[before.close_calls.size..] { call.link.to.list == list })
     and any round: Round {
       after.had_round(round, list, items, options, predict, distance)
         and round.is_cheapest(options.limit)
+        and round.has_just_the_close_contests(options)
+        and if are_in_list_order(before.close_calls, list) { after.reports(round, list) }
     }
 }
 
@@ -176,6 +180,13 @@ proof fn adding_keeps_the_rules<T: Copy + Owned, P: Owned, E>(
     after.links_at_lowest_cost(lists[..=list], options, predict, distance)
   } by {
     keeps_rounds(before, after, lists, list, options, predict, distance)
+  }
+
+  claim if before.has_just_the_close_calls(lists[..list], options, predict, distance) {
+    after.has_just_the_close_calls(lists[..=list], options, predict, distance)
+  } by {
+    keeps_rounds(before, after, lists, list, options, predict, distance)
+    keeps_reports(before, after, list, lists[list])
   }
 }
 

@@ -41,6 +41,77 @@ proof fn keeps_rounds<T: Copy + Owned, P: Owned, E>(
   }
 }
 
+proof fn keeps_reports<T: Copy + Owned>(
+  before: Tracking<T>,
+  after: Tracking<T>,
+  list: Size,
+  items: [T],
+) {
+  require adds_list(before, after, list, items), before.close_calls.is_prefix_of(after.close_calls)
+  require every call in after.close_calls[before.close_calls.size..] { call.link.to.list == list }
+  claim every earlier in 0..list {
+    every round: Round {
+      if before.reports(round, earlier) { after.reports(round, earlier) }
+    }
+  } by {
+    keeps_the_past(before, after, list, items, earlier)
+    spec added = after.close_calls[before.close_calls.size..]
+    prove identical(after.close_calls, before.close_calls + added)
+    filter_none(added, call => call.link.to.list == earlier)
+  }
+}
+
+// A close call was added for each contest, with the ends that the tracks had before.
+spec fn adds_calls<T: Copy + Owned>(
+  before: Tracking<T>,
+  after: Tracking<T>,
+  contests: [Contest],
+  live: [Size],
+  list: Size,
+) -> Bool {
+  before.close_calls.is_prefix_of(after.close_calls)
+    and after.close_calls.size == before.close_calls.size + contests.size
+    and every at, contest in contests {
+      call = after.close_calls[before.close_calls.size + at]
+      leaves_end(call.link, contest.chosen, before.tracks, live, list)
+        and leaves_end(call.rival, contest.rival, before.tracks, live, list)
+    }
+}
+
+spec fn leaves_end<T: Copy + Owned>(
+  link: Link,
+  pair: Pair,
+  tracks: [Track<T>],
+  live: [Size],
+  list: Size,
+) -> Bool {
+  live.get(pair.row) is some(id) and id < tracks.size and identical(link, Link {
+    from: tracks[id].end().place,
+    to: Place { list, index: pair.column },
+    distance: pair.distance,
+  })
+}
+
+proof fn adds_reports<T: Copy + Owned>(
+  before: Tracking<T>,
+  after: Tracking<T>,
+  round: Round,
+  list: Size,
+  items: [T],
+) {
+  require adds_list(before, after, list, items), are_all_before(before.tracks, list)
+  require are_in_list_order(before.close_calls, list),
+    adds_calls(before, after, round.contests, round.live, list)
+  claim after.reports(round, list)
+
+  keeps_the_past(before, after, list, items, list)
+  prove every track in before.tracks { identical(track.seen_before(list), track.sightings) }
+  spec added = after.close_calls[before.close_calls.size..]
+  prove identical(after.close_calls, before.close_calls + added)
+  filter_none(before.close_calls, call => call.link.to.list == list)
+  filter_all(added, call => call.link.to.list == list)
+}
+
 proof fn adds_round<T: Copy + Owned, P: Owned, E>(
   before: Tracking<T>,
   after: Tracking<T>,
@@ -62,9 +133,15 @@ proof fn adds_round<T: Copy + Owned, P: Owned, E>(
 
   require round.holders.size == items.size, round.is_cheapest(options.limit)
   require follows_holders(after.track_of[list], round.holders, round.live, before.tracks.size)
+  require round.has_just_the_close_contests(options),
+    adds_calls(before, after, round.contests, round.live, list)
   claim is_next(before, after, list, items, options, predict, distance)
 
   keeps_the_past(before, after, list, items, list)
   prove every track in before.tracks { identical(track.seen_before(list), track.sightings) }
+  prove if are_in_list_order(before.close_calls, list) { after.reports(round, list) } by {
+    adds_reports(before, after, round, list, items)
+  }
+
   prove after.had_round(round, list, items, options, predict, distance)
 }
