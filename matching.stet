@@ -83,13 +83,11 @@ pub spec fn held_by(rows: [List<Candidate>], holders: [Size?], row: Int) -> Cand
 
 // The sum of the matches' rounded distances, plus just over the limit for each row that has none.
 pub spec fn total(rows: [List<Candidate>], holders: [Size?], scale: Scale) -> Int {
-  range_list(0, rows.size).sum(row => {
-    if held_by(rows, holders, row) is some(candidate) {
-      scale.rounded(candidate.distance)
-    } else {
-      scale.limit_cost + 1
-    }
-  })
+  range_list(0, rows.size).sum(row => scale.paid_for(held_by(rows, holders, row)))
+}
+
+spec fn Scale.paid_for(self, held: Candidate?) -> Int {
+  if held is some(candidate) { @rounded(candidate.distance) } else { @limit_cost + 1 }
 }
 
 spec fn Scale.rounded(self, distance: F64) -> Int {

@@ -55,6 +55,35 @@ pub spec fn Track.stays_within<T: Copy + Owned, P: Owned, E>(
   }
 }
 
+// No track ends while an item that it could have continued with starts another. This doesn't depend
+// on how distances are rounded.
+pub spec fn Tracking.breaks_no_track<T: Copy + Owned, P: Owned, E>(
+  self,
+  options: Options,
+  predict: fn([Sighting<T>], Size) -> P fails E,
+  distance: fn(P, T) -> F64 fails E,
+) -> Bool {
+  every earlier in @tracks {
+    every later in @tracks {
+      if 0 <= later.start().place.list - earlier.end().place.list - 1 <= options.max_gap {
+        is_out_of_reach(earlier, later.start(), options.limit, predict, distance)
+      }
+    }
+  }
+}
+
+spec fn is_out_of_reach<T: Copy + Owned, P: Owned, E>(
+  track: Track<T>,
+  next: Sighting<T>,
+  limit: F64,
+  predict: fn([Sighting<T>], Size) -> P fails E,
+  distance: fn(P, T) -> F64 fails E,
+) -> Bool {
+  predict(track.sightings, next.place.list) returns expected
+    and distance(expected, next.item) returns length
+    and (length > limit or not length.is_finite())
+}
+
 // No way of linking the open tracks costs less, and nor does any way of joining the absent ones to
 // the items that those left. `holders` has each item's row, and so has each other way.
 spec fn is_cheapest_in_turn(

@@ -6,7 +6,7 @@ pub module
 import ./matching { Candidate, Scale }
 import ./rivals { Contest, Pair }
 
-part rules, proofs/next_list, proofs/rounds
+part rules, proofs/next_list, proofs/rounds, proofs/unbroken
 
 pub data Options {
   // The longest distance that a link may have. It's also the cost of leaving a track without an
@@ -101,6 +101,18 @@ pub fn link<T: Copy + Owned, E>(
     result.has_just_the_close_calls(lists, options, last_item, distance)
   }
 
+  // No track ends while an item within its limit starts another.
+  claim if succeeds {
+    every earlier in result.tracks {
+      every later in result.tracks {
+        if 0 <= later.start().place.list - earlier.end().place.list - 1 <= options.max_gap {
+          distance(earlier.end().item, later.start().item) returns length
+            and (length > options.limit or not length.is_finite())
+        }
+      }
+    }
+  }
+
   link_predicted(lists, options, last_item, distance)
 }
 
@@ -134,6 +146,8 @@ pub fn link_predicted<T: Copy + Owned, P: Owned, E>(
     result.has_just_the_close_calls(lists, options, predict, distance)
   }
 
+  claim if succeeds { result.breaks_no_track(options, predict, distance) }
+
   if not (options.limit >= 0.0) { fail Problem.bad_limit }
   margin = options.rival_margin else (options.limit / 10.0)
   if not (margin >= 0.0) { fail Problem.bad_rival_margin }
@@ -161,6 +175,7 @@ pub fn link_predicted<T: Copy + Owned, P: Owned, E>(
     proof adding_keeps_the_rules(before, tracking, lists, list, options, predict, distance)
   }
 
+  proof lowest_cost_breaks_no_track(tracking, lists, options, predict, distance)
   tracking
 }
 

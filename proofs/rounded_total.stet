@@ -71,3 +71,29 @@ proof fn keeps_lowest_total(
     prove assignment.is_assignment(offers, holders.size, choices_for(rows, other, scale))
   }
 }
+
+// Giving a free column to a row that has none always lowers the total.
+pub proof fn one_more_is_cheaper(
+  rows: [List<Candidate>],
+  holders: [Size?],
+  scale: Scale,
+  row: Size,
+  column: Size,
+) {
+  require row < rows.size, any candidate in rows[row] { candidate.column == column }
+  require column < holders.size, holders[column] is none, not holders.has(row)
+  claim total(rows, holders.with_item_at(column, row), scale) < total(rows, holders, scale)
+
+  spec more = holders.with_item_at(column, row)
+  prove every other in 0..rows.size {
+    other == row or identical(held_by(rows, more, other), held_by(rows, holders, other))
+  }
+
+  prove held_by(rows, holders, row) is none and held_by(rows, more, row) is not none
+  sum_differs_at(
+    range_list(0, rows.size),
+    row,
+    each => scale.paid_for(held_by(rows, more, each)),
+    each => scale.paid_for(held_by(rows, holders, each)),
+  )
+}

@@ -1,0 +1,88 @@
+// Why no track ends while an item within its limit starts another. Linking the two would have cost
+// less.
+
+part of tracking
+
+proof fn leaves_no_pair_unlinked(round: Round, limit: F64, row: Size, index: Size) {
+  require round.is_cheapest(limit), round.is_open.size == round.rows.size
+  require row < round.rows.size, any candidate in round.rows[row] { candidate.column == index }
+  require index < round.holders.size
+  claim round.holders[index] is not none or round.holders.has(row)
+
+  if round.holders[index] is none and not round.holders.has(row) {
+    spec holders = only_where(round.holders, round.is_open, round.is_open[row])
+    matching.one_more_is_cheaper(round.rows, holders, Scale.new(round.rows, limit), row, index)
+    prove matching.is_matching(round.rows, holders.with_item_at(index, row))
+  }
+}
+
+proof fn lowest_cost_breaks_no_track<T: Copy + Owned, P: Owned, E>(
+  tracking: Tracking<T>,
+  lists: [List<T>],
+  options: Options,
+  predict: fn([Sighting<T>], Size) -> P fails E,
+  distance: fn(P, T) -> F64 fails E,
+) {
+  require tracking.has_each_item_once(lists), every track in tracking.tracks { track.is_in_order() }
+  require options.limit >= 0.0
+  require tracking.links_at_lowest_cost(lists, options, predict, distance)
+  claim tracking.breaks_no_track(options, predict, distance)
+
+  prove every earlier in 0..tracking.tracks.size {
+    every later in 0..tracking.tracks.size {
+      every round: Round {
+        start = tracking.tracks[later].start()
+        if 0 <= start.place.list - tracking.tracks[earlier].end().place.list - 1 <= options.max_gap
+            and tracking.had_round(
+              round,
+              start.place.list,
+              lists[start.place.list],
+              options,
+              predict,
+              distance,
+            )
+            and round.is_cheapest(options.limit) {
+          is_out_of_reach(tracking.tracks[earlier], start, options.limit, predict, distance)
+        }
+      }
+    }
+  } by {
+    starts_out_of_reach(tracking, lists, round, earlier, later, options, predict, distance)
+  }
+}
+
+proof fn starts_out_of_reach<T: Copy + Owned, P: Owned, E>(
+  tracking: Tracking<T>,
+  lists: [List<T>],
+  round: Round,
+  earlier: Int,
+  later: Int,
+  options: Options,
+  predict: fn([Sighting<T>], Size) -> P fails E,
+  distance: fn(P, T) -> F64 fails E,
+) {
+  require tracking.has_each_item_once(lists), every track in tracking.tracks { track.is_in_order() }
+  require options.limit >= 0.0
+  require 0 <= earlier < tracking.tracks.size, 0 <= later < tracking.tracks.size
+
+  spec ended = tracking.tracks[earlier]
+  spec start = tracking.tracks[later].start()
+  spec list = start.place.list
+
+  require 0 <= list - ended.end().place.list - 1 <= options.max_gap
+  require tracking.had_round(round, list, lists[list], options, predict, distance),
+    round.is_cheapest(options.limit)
+
+  claim is_out_of_reach(ended, start, options.limit, predict, distance)
+
+  filter_all(ended.sightings, sighting => sighting.place.list < list)
+  filter_none(tracking.tracks[later].sightings, sighting => sighting.place.list < list)
+  prove round.holders[start.place.index] is none
+  prove round.live.has(earlier)
+  if round.live.find(earlier) is some(row) {
+    prove not round.holders.has(row)
+    if round.rows[row].any(candidate => candidate.column == start.place.index) {
+      leaves_no_pair_unlinked(round, options.limit, row, start.place.index)
+    }
+  }
+}
