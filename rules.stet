@@ -2,6 +2,21 @@
 
 part of tracking
 
+spec fn Options.has_bad_margin(self) -> Bool {
+  @rival_margin is some(margin) and not (margin >= 0.0)
+}
+
+// The caller's function gave this item a distance that's negative or NaN.
+spec fn has_bad_distance<T: Copy + Owned, P: Owned, E>(
+  items: [T],
+  index: Size,
+  distance: fn(P, T) -> F64 fails E,
+) -> Bool {
+  index < items.size and any expected: P {
+    distance(expected, items[index]) returns length and not (length >= 0.0)
+  }
+}
+
 // Every item is in the track that `track_of` names and in no other, and the tracks hold nothing
 // else.
 pub spec fn Tracking.has_each_item_once(self, lists: [List<T>]) -> Bool {

@@ -77,6 +77,12 @@ pub fn link<T: Copy + Owned, E>(
   options: Options,
   distance: fn(T, T) -> F64 fails E,
 ) -> Tracking<T> fails Problem | E {
+  claim (fails :bad_limit) == not (options.limit >= 0.0)
+  claim (fails :bad_rival_margin) == (options.limit >= 0.0 and options.has_bad_margin())
+  claim if fails :bad_distance(_, to) {
+    to.list < lists.size and has_bad_distance(lists[to.list], to.index, distance)
+  }
+
   claim if succeeds { result.has_each_item_once(lists) }
   claim if succeeds {
     every track in result.tracks {
@@ -127,6 +133,12 @@ pub fn link_predicted<T: Copy + Owned, P: Owned, E>(
   predict: fn([Sighting<T>], Size) -> P fails E,
   distance: fn(P, T) -> F64 fails E,
 ) -> Tracking<T> fails Problem | E {
+  claim (fails :bad_limit) == not (options.limit >= 0.0)
+  claim (fails :bad_rival_margin) == (options.limit >= 0.0 and options.has_bad_margin())
+  claim if fails :bad_distance(_, to) {
+    to.list < lists.size and has_bad_distance(lists[to.list], to.index, distance)
+  }
+
   claim if succeeds { result.has_each_item_once(lists) }
   claim if succeeds {
     every track in result.tracks {
@@ -193,6 +205,11 @@ fn Tracking.add_list<T: Copy + Owned, P: Owned, E>(
   proved require options.limit >= 0.0 and @track_of.size == list
   proved require identical(margin, options.rival_margin else (options.limit / 10.0))
   proved require are_live(live, @tracks, list, options.max_gap) and are_all_before(@tracks, list)
+  claim never fails :bad_limit, not fails :bad_rival_margin
+  claim if fails :bad_distance(_, to) {
+    to.list == list and has_bad_distance(items, to.index, distance)
+  }
+
   claim if succeeds { are_live(live, @tracks, list + 1, options.max_gap) }
   claim if succeeds {
     is_next(old self, self, list, items, options, predict, distance)
@@ -240,6 +257,11 @@ fn candidates<T: Copy + Owned, P: Owned, E>(
   distance: fn(P, T) -> F64 fails E,
 ) -> List<Candidate> fails Problem | E {
   proved require limit >= 0.0
+  claim never fails :bad_limit, not fails :bad_rival_margin
+  claim if fails :bad_distance(_, to) {
+    to.list == list and has_bad_distance(items, to.index, distance)
+  }
+
   claim if succeeds {
     are_candidates(result, track.sightings, list, items, limit, predict, distance)
   }
