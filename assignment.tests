@@ -68,6 +68,29 @@ test "no way of placing the rows is cheaper" (seed: u32) {
   expect total == lowest_total(rows, [], skip_cost)
 }
 
+// These are too large to search exhaustively. But `solve` panics unless its answer is the cheapest,
+// and the total can't depend on the order of the rows.
+test "large problems with long chains are solved, in either order" (seed: u32) {
+  var rng = random.new(seed)
+  highest = [1, 3, 1000, 1 << 61][rng.below(4)]
+  lowest = if rng.chance(0.3) { highest - 1 } else { 0 }
+  density = [0.05, 0.2, 1.0][rng.below(3)]
+  column_count = rng.between(20, 60)
+  rows = List.filled_by(rng.between(20, 60), _ => {
+    columns = List.filled_by(column_count, column => column).filter(_ => rng.chance(density))
+    columns.map(column => Offer { column, cost: rng.between(lowest, highest) })
+  })
+
+  expect solved_total(rows, column_count, highest)
+    == solved_total(rows.reversed(), column_count, highest)
+}
+
+fn solved_total(rows: [List<Offer>], column_count: Size, skip_cost: Cost) -> i128 {
+  var total: i128 = 0
+  for choice in solve(rows, column_count, skip_cost) { total += choice?.cost else skip_cost }
+  total
+}
+
 test "the final check refuses a plan that's invalid or could be cheaper" {
   near = Offer { column: 0, cost: 1 }
   far = Offer { column: 1, cost: 4 }

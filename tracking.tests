@@ -61,6 +61,14 @@ test "a negative or NaN limit, margin or distance is refused" {
   }) fails :bad_distance(Place { list: 0, index: 0 }, Place { list: 1, index: 1 })
 }
 
+test "a bad distance is refused for an absent track too, and names the track's latest sighting" {
+  lists: List<List<F64>> = [[0.0], [9.0, 1.0], [], [2.0, 5.0]]
+  options = Options { limit: 2.0, max_gap: 1 }
+  expect link_predicted(lists, options, steady, (expected, item) => {
+    if expected == 3.0 and item == 5.0 { F64.nan() } else { apart(expected, item) }
+  }) fails :bad_distance(Place { list: 1, index: 1 }, Place { list: 3, index: 1 })
+}
+
 test "the options are checked even if there's nothing to link" {
   lists = List.filled(each(0, 2), List<F64>())
   bad = each(-5e-324, -F64.infinity(), F64.nan())

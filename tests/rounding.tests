@@ -102,3 +102,19 @@ test "rounding never settles a tie between whole distances" {
     }
   }
 }
+
+test "no mix of extreme distances and limits panics, or leaves a lone pair unlinked" {
+  extremes = [-0.0, 5e-324, F64.smallest_normal(), 1.0, 1e300, F64.max_value(), F64.infinity()]
+  for limit in extremes {
+    for first in extremes {
+      for second in extremes {
+        lists: List<List<F64>> = [[first, second], [first, second]]
+        found = tracking.link(lists, Options { limit }, (from, to) => {
+          if from == to { to } else { F64.infinity() }
+        })
+
+        expect found.tracks.size == 4 - lists[1].count(to => to.is_finite() and to <= limit)
+      }
+    }
+  }
+}
