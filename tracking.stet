@@ -169,17 +169,17 @@ pub fn link_predicted<T: Copy + Owned, P: Owned, E>(
   // The numbers of the tracks that can still continue. Each has a row of candidates in each list.
   var live = List<Size>()
   for list, items in lists {
+    // Each rule holds of the lists so far.
     invariant tracking.has_each_item_once(lists[..list])
-    invariant every track in tracking.tracks {
-      track.is_in_order() and track.bridges_at_most(options.max_gap)
-    }
+      and tracking.links_at_lowest_cost(lists[..list], options, predict, distance)
+      and tracking.has_just_the_close_calls(lists[..list], options, predict, distance)
+      and every track in tracking.tracks {
+        track.is_in_order()
+          and track.bridges_at_most(options.max_gap)
+          and track.stays_within(options.limit, predict, distance)
+      }
 
-    invariant every track in tracking.tracks {
-      track.stays_within(options.limit, predict, distance)
-    }
-
-    invariant tracking.links_at_lowest_cost(lists[..list], options, predict, distance)
-    invariant tracking.has_just_the_close_calls(lists[..list], options, predict, distance)
+    // No track that could continue has been dropped.
     invariant are_live(live, tracking.tracks, list, options.max_gap)
 
     spec before = tracking
@@ -269,8 +269,6 @@ fn candidates<T: Copy + Owned, P: Owned, E>(
   expected = predict(track.sightings, list)
   var found = List<Candidate>()
   for index, item in items {
-    invariant are_within_limit(found, expected, items[..index], limit, distance)
-
     length = distance(expected, item)
     if length > limit { continue }
     if not (length >= 0.0) {
@@ -338,7 +336,6 @@ fn add_items<T: Copy + Owned>(
 
     // New tracks go at the end, so each holder still names the track that it was matched with.
     invariant (old live).is_prefix_of(live) and is_ascending_below(live, tracks.size)
-    invariant gains_new_tracks(old live, live, old tracks.size, tracks.size)
 
     sighting = Sighting { place: Place { list, index }, item }
     if holders[index] is some(row) {

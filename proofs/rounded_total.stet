@@ -85,11 +85,6 @@ pub proof fn one_more_is_cheaper(
   claim total(rows, holders.with_item_at(column, row), scale) < total(rows, holders, scale)
 
   spec more = holders.with_item_at(column, row)
-  prove every other in 0..rows.size {
-    other == row or identical(held_by(rows, more, other), held_by(rows, holders, other))
-  }
-
-  prove held_by(rows, holders, row) is none and held_by(rows, more, row) is not none
   sum_differs_at(
     range_list(0, rows.size),
     row,

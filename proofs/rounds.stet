@@ -36,8 +36,6 @@ proof fn keeps_rounds<T: Copy + Owned, P: Owned, E>(
         after.had_round(round, earlier, lists[earlier], options, predict, distance)
       }
     }
-  } by {
-    keeps_the_past(before, after, list, lists[list], earlier)
   }
 }
 
@@ -53,11 +51,6 @@ proof fn keeps_reports<T: Copy + Owned>(
     every round: Round {
       if before.reports(round, earlier) { after.reports(round, earlier) }
     }
-  } by {
-    keeps_the_past(before, after, list, items, earlier)
-    spec added = after.close_calls[before.close_calls.size..]
-    prove identical(after.close_calls, before.close_calls + added)
-    filter_none(added, call => call.link.to.list == earlier)
   }
 }
 
@@ -108,8 +101,6 @@ proof fn adds_reports<T: Copy + Owned>(
   prove every track in before.tracks { identical(track.seen_before(list), track.sightings) }
   spec added = after.close_calls[before.close_calls.size..]
   prove identical(after.close_calls, before.close_calls + added)
-  filter_none(before.close_calls, call => call.link.to.list == list)
-  filter_all(added, call => call.link.to.list == list)
 }
 
 proof fn adds_round<T: Copy + Owned, P: Owned, E>(
