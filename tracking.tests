@@ -80,6 +80,9 @@ test "the options are checked even if there's nothing to link" {
   expect link_predicted(lists, bad_margin, steady, apart) fails :bad_rival_margin
 }
 
+expect "{Problem.bad_limit}" == "the limit is negative or not a number"
+expect "{Problem.bad_rival_margin}" == "the rival margin is negative or not a number"
+
 expect "{Problem.bad_distance(at(0, 2), at(1, 3))}"
   == "the distance from item 2 of list 0 to item 3 of list 1 is negative or not a number"
 
