@@ -14,6 +14,10 @@
 4. **What is "nearly as good"?** We take a rival to be another pair within the limit that shares the
    link's track or its item, and is at most a margin longer than the link. The caller can set the
    margin, which is otherwise a tenth of the limit.
+5. **What if the distances span more than 17 digits?** Under a huge or infinite limit, one item that's
+   1e20 away rounds distances of 1 and 10 to the same cost, so near items can be linked the wrong way.
+   Rule 5 then holds only of the rounded distances. Mending that takes wider costs and a slower
+   search, or a new failure. For now README.md tells callers to set a limit.
 
 ## Rules that must always hold
 1. Every item belongs to exactly one track, even if it is alone there.
@@ -30,5 +34,6 @@
 - When two ways of linking cost the same, the one with more links is taken. After that the order of
   the items decides, so the same input always gives the same tracks. A track takes the first of two
   equal items, and an item goes to the first of two equal tracks, in the order of their starts.
-- Of two equal rivals, a close call names the one from the earlier track, or else to the earlier item.
+- Of two equal rivals, a close call names the one from the earlier track, or if they share a track,
+  the one to the earlier item.
 - The options are checked even if there are no lists.

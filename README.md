@@ -59,6 +59,16 @@ the distance, and square the limit.
 A link's *rival* is another pair within the limit that has the same track or the same item. It's
 judged by its own distance, even if its other end was needed elsewhere, so it can be the shorter.
 
+## Rounding
+To compare totals exactly, each distance is first rounded down, by less than a 10^17th of the limit.
+Whole distances aren't rounded at all if the limit is under 2^60. The limit and the close calls
+always go by the distances as you gave them.
+
+A huge or infinite limit counts here as the list's longest distance within it, times the number of
+tracks that could continue. So with no limit, one item that's 1e20 away makes distances of 1 and 10
+look alike. Set a limit if you may have such an item, and forbid a link with infinity, and not with
+a large number.
+
 ## Speed
 `distance` is called for every pair of an item and a track that could continue, and the pairs within
 the limit are kept in memory for one list at a time. In bench/main.stet, on one core, a picture of
@@ -71,16 +81,27 @@ one would panic. For calls that return, these are proved of both `link` and `lin
 - Every item is in exactly one track, the one that `track_of` names, and tracks hold nothing else.
 - A track holds at most one item from each list, in the order of the lists.
 - No link bridges more than `max_gap` missing lists.
-- No link is longer than the limit, by your distance and prediction, as long as those have no effects
-  and edit nothing.
+- No link is longer than the limit.
+- No other way of linking a list to the open tracks has a lower total of rounded distances, and nor
+  does any other way of joining what's left of it to the absent tracks. This rests on the check.
+- No track ends while an item within its limit and `max_gap` starts another, unless their distance
+  is infinite. This rests on the check too, but not on the rounding.
+- The close calls are just the links that had a rival within the margin. Each is reported once, in
+  order, with its nearest rival, or the first of equal ones.
+- A bad limit or margin is refused, even with no lists, and a good one isn't. `bad_distance` only
+  names an item to which your function can give a negative or NaN distance, and a call that succeeds
+  met no such distance.
 
-The proofs are checked for items of Int, and of the types in the demo and the benchmark.
+Those that mention a distance suppose that your distance and prediction return, have no effects and
+edit nothing. The proofs are checked for items of Int, and for the types and functions in the demo
+and the benchmark. To check them for yours, repeat the claim on your own function that calls the
+package. rules.stet defines their terms.
 
-It's also proved that an answer which passes the check has the lowest total of the whole-number costs
-that the search was given. Finding all the candidates and turning their distances into those costs is
-only tested. It keeps about 15 digits of the limit, so totals that are closer than that may be taken
-for a tie.
-
-The lowest cost from end to end, the close calls, the order of the tracks and the failures are **only
-tested**. The first three are judged on random scenes, where the cost is compared with an exhaustive
-search. That calls finish without a panic is only tested too.
+These are **only tested**:
+- That the rounding keeps as many digits as [Rounding](#rounding) says. The proof of the lowest total
+  takes the code's choice of scale as given. Random scenes are compared with an exhaustive search on
+  the exact distances, including some whose totals differ only in the sixteenth digit.
+- That with no limit, as many tracks are linked as can be. Chains of up to 1,025 are tried.
+- Which of two equal ways of linking is taken, and the order of the tracks.
+- Which track a `bad_distance` names, and that your own failure is passed on.
+- That calls finish without a panic, and so that the search passes its check.
