@@ -94,6 +94,8 @@ spec fn is_out_of_reach<T: Copy + Owned, P: Owned, E>(
   predict: fn([Sighting<T>], Size) -> P fails E,
   distance: fn(P, T) -> F64 fails E,
 ) -> Bool {
+  opaque
+
   predict(track.sightings, next.place.list) returns expected
     and distance(expected, next.item) returns length
     and (length > limit or not length.is_finite())
@@ -278,6 +280,8 @@ spec fn are_candidates<T: Copy + Owned, P: Owned, E>(
   predict: fn([Sighting<T>], Size) -> P fails E,
   distance: fn(P, T) -> F64 fails E,
 ) -> Bool {
+  opaque
+
   Size.of(list) is some(number)
     and predict(seen, number) returns expected
     and are_within_limit(found, expected, items, limit, distance)

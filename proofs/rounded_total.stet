@@ -35,6 +35,62 @@ spec fn is_inverse(holders: [Size?], choices: [Offer?]) -> Bool {
     }
 }
 
+// Each row's offers are the candidates that it's offered, at their rounded costs.
+spec fn are_offers_for(
+  rows: [List<Candidate>],
+  offers: [List<Offer>],
+  scale: Scale,
+  is_offered: fn(Size, Size) -> Bool,
+) -> Bool {
+  offers.size == rows.size and every row, candidates in rows {
+    (every offer in offers[row] {
+      any candidate in candidates { offer == scale.offer(candidate) }
+    })
+      and every candidate in candidates {
+        if Size.of(row) is some(at) and is_offered(at, candidate.column) {
+          offers[row].has(scale.offer(candidate))
+        }
+      }
+  }
+}
+
+proof fn chosen_total(
+  rows: List<List<Candidate>>,
+  offers: [List<Offer>],
+  choices: [Offer?],
+  holders: [Size?],
+  scale: Scale,
+  is_offered: fn(Size, Size) -> Bool,
+) {
+  require is_in_column_order(rows, holders.size), are_offers_for(rows, offers, scale, is_offered)
+  require assignment.is_assignment(offers, holders.size, choices), is_inverse(holders, choices)
+  claim assignment.total(choices, scale.limit_cost + 1) == total(rows, holders, scale)
+
+  same_total(rows, holders, scale, choices)
+}
+
+proof fn stands_for_assignment(
+  rows: List<List<Candidate>>,
+  offers: [List<Offer>],
+  column_count: Int,
+  holders: List<Size?>,
+  scale: Scale,
+  is_offered: fn(Size, Size) -> Bool,
+) {
+  require rows.size <= 1 << 48, holders.size <= 1 << 48
+  require is_in_column_order(rows, column_count), are_offers_for(rows, offers, scale, is_offered)
+  require is_all_offered(holders, is_offered)
+
+  spec choices = choices_for(rows, holders, scale)
+  claim any same: List<Offer?> {
+    assignment.is_assignment(offers, column_count, same)
+      and assignment.total(same, scale.limit_cost + 1) == total(rows, holders, scale)
+  }
+
+  same_total(rows, holders, scale, choices)
+  prove assignment.is_assignment(offers, column_count, choices)
+}
+
 proof fn keeps_lowest_total(
   rows: List<List<Candidate>>,
   offers: [List<Offer>],
@@ -43,16 +99,8 @@ proof fn keeps_lowest_total(
   scale: Scale,
   is_offered: fn(Size, Size) -> Bool,
 ) {
-  require rows.size <= 1 << 56, offers.size == rows.size, is_in_column_order(rows, holders.size)
-  require every row, candidates in rows {
-    (every offer in offers[row] {
-      any candidate in candidates { offer == scale.offer(candidate) }
-    })
-      and every candidate in candidates {
-        if is_offered(row, candidate.column) { offers[row].has(scale.offer(candidate)) }
-      }
-  }
-
+  require rows.size <= 1 << 48
+  require is_in_column_order(rows, holders.size), are_offers_for(rows, offers, scale, is_offered)
   require assignment.is_assignment(offers, holders.size, choices), is_inverse(holders, choices)
   require every other: List<Offer?> {
     if assignment.is_assignment(offers, holders.size, other) {
@@ -62,13 +110,12 @@ proof fn keeps_lowest_total(
   }
 
   claim every other: List<Size?> {
-    if is_matching(rows, other) and is_all_offered(other, is_offered) {
+    if is_all_offered(other, is_offered) {
       total(rows, holders, scale) <= total(rows, other, scale)
     }
   } by {
-    same_total(rows, holders, scale, choices)
-    same_total(rows, other, scale, choices_for(rows, other, scale))
-    prove assignment.is_assignment(offers, holders.size, choices_for(rows, other, scale))
+    chosen_total(rows, offers, choices, holders, scale, is_offered)
+    stands_for_assignment(rows, offers, holders.size, other, scale, is_offered)
   }
 }
 
