@@ -95,7 +95,7 @@ one would panic. For calls that return, these are proved of both `link` and `lin
 Those that mention a distance suppose that your distance and prediction return, have no effects and
 edit nothing. The proofs are checked for items of Int, and for the types and functions in the demo
 and the benchmark. To check them for yours, repeat the claim on your own function that calls the
-package. rules.stet defines their terms.
+package. The claims are in tracking.stet, and their main terms are in rules.stet.
 
 These are **only tested**:
 - That the rounding keeps as many digits as [Rounding](#rounding) says. The proof of the lowest total

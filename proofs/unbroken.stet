@@ -76,10 +76,11 @@ proof fn starts_out_of_reach<T: Copy + Owned, P: Owned, E>(
   claim is_out_of_reach(ended, start, options.limit, predict, distance)
 
   filter_all(ended.sightings, sighting => sighting.place.list < list)
-  filter_none(tracking.tracks[later].sightings, sighting => sighting.place.list < list)
   prove identical(ended.seen_before(list), ended.sightings)
-  prove round.holders[start.place.index] is none
-  prove round.live.has(earlier)
+
+  // The item started a track, so it went to no row. The track that ended had a row, and got no
+  // item.
+  prove round.holders[start.place.index] is none and round.live.has(earlier)
   if round.live.find(earlier) is some(row) {
     prove not round.holders.has(row)
     prove are_candidates(
@@ -94,31 +95,5 @@ proof fn starts_out_of_reach<T: Copy + Owned, P: Owned, E>(
     if round.rows[row].any(candidate => candidate.column == start.place.index) {
       leaves_no_pair_unlinked(round, options.limit, row, start.place.index)
     }
-
-    others_are_out_of_reach(
-      round.rows[row],
-      ended,
-      start,
-      lists[list],
-      options.limit,
-      predict,
-      distance,
-    )
   }
-}
-
-proof fn others_are_out_of_reach<T: Copy + Owned, P: Owned, E>(
-  found: [Candidate],
-  track: Track<T>,
-  next: Sighting<T>,
-  items: [T],
-  limit: F64,
-  predict: fn([Sighting<T>], Size) -> P fails E,
-  distance: fn(P, T) -> F64 fails E,
-) {
-  require limit >= 0.0,
-    next.place.index < items.size and identical(next.item, items[next.place.index])
-  require are_candidates(found, track.sightings, next.place.list, items, limit, predict, distance)
-  require every candidate in found { candidate.column != next.place.index }
-  claim is_out_of_reach(track, next, limit, predict, distance)
 }
