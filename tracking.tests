@@ -141,6 +141,11 @@ test "of two tracks that are as near to an item, the one that started first take
     == [[side, side, 0.0], [-side]]
 }
 
+test "so it does when a third track has taken the item that it liked best" {
+  found = link([[0.0, 0.0, 1.0], [1.0, -2.0]], Options { limit: 2.5 }, apart)
+  expect found.paths() == [[0.0, -2.0], [0.0], [1.0, 1.0]]
+}
+
 test "items that are all at one spot are linked in order" {
   before = each(1..6)
   after = each(1..6)
