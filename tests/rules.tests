@@ -153,3 +153,29 @@ test "the close calls are just the links that had a rival nearly as good" (seed:
 
   expect found.close_calls.size == reported
 }
+
+test "a tie goes to the track that started first, and to the earlier item" (seed: u32) {
+  scene = random_scene(seed)
+  found = scene.run()
+  for list in 0..scene.lists.size {
+    chances = scene.chances(found, list)
+    for at, chance in chances {
+      link = chance.made else continue
+
+      // Open tracks only tie with open ones, and absent tracks with absent ones.
+      for earlier in chances[..at] {
+        if earlier.made is not none or (earlier.gap == 0) != (chance.gap == 0) { continue }
+        expect not earlier.allowed.any(other => {
+          other.to == link.to and other.distance == link.distance
+        })
+      }
+
+      for other in chance.allowed {
+        if other.to.index >= link.to.index or other.distance != link.distance { continue }
+        expect chances.any(taker => {
+          taker.made?.to == other.to and (taker.gap == 0 or chance.gap > 0)
+        })
+      }
+    }
+  }
+}
