@@ -32,8 +32,9 @@
 - A link of exactly the limit is made, if nothing competes with it.
 - With no limit, as many tracks are linked as can be.
 - When two ways of linking cost the same, the one with more links is taken. After that the order of
-  the items decides, so the same input always gives the same tracks. A track takes the first of two
-  equal items, and an item goes to the first of two equal tracks, in the order of their starts.
+  the items decides, so the same input always gives the same tracks. If one of two equally near
+  items is left over, it's the later. If one of two equally near tracks gets nothing, it's the one
+  that started later.
 - Of two equal rivals, a close call names the one from the earlier track, or if they share a track,
   the one to the earlier item.
 - The options are checked even if there are no lists.

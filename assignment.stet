@@ -28,6 +28,8 @@ pub fn solve(rows: [List<Offer>], column_count: Size, skip_cost: Cost) -> List<O
     plan.follow(chain.last_move, search.moves_into)
   }
 
+  plan.favor_earlier_rows(rows)
+
   // The search isn't proved, but its prices show whether it found the best.
   if not plan.is_settled(rows, column_count, skip_cost) { panic("the search missed the best plan") }
   prove every other: List<Offer?> {
@@ -90,6 +92,21 @@ fn Plan.follow(edit self, last_move: Move, moves_into: [Move?]) {
     if move.offer is some(offer) { @holders[offer.column] = move.row }
     vacated = replace(edit @choices[move.row], move.offer) else return
     move = moves_into[vacated.column] else panic("a chain only passes through reached columns")
+  }
+}
+
+// Where a row skips though a later one holds one of its columns at the same cost, has the later one
+// skip instead. That doesn't change the total, so the prices still fit.
+fn Plan.favor_earlier_rows(edit self, rows: [List<Offer>]) {
+  for row, offers in rows {
+    if @choices[row] is not none { continue }
+    for offer in offers {
+      if @holders[offer.column] is some(holder) and holder > row and @choices[holder] == offer {
+        @choices.swap(row, holder)
+        @holders[offer.column] = row
+        break
+      }
+    }
   }
 }
 
