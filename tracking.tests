@@ -248,3 +248,7 @@ test "a rival has to be within the margin and the limit" {
   expect is_close_call(10.0, Options { limit: 10.0, rival_margin: 50.0 })
   expect not is_close_call(10.01, Options { limit: 10.0, rival_margin: 50.0 })
 }
+
+test "with no limit, a rival that's a million times as far isn't nearly as good" {
+  expect not is_close_call(2e6, Options { limit: F64.infinity() })
+}
