@@ -27,6 +27,21 @@ test "400 cells that jitter and blink are each followed through 40 pictures" {
   }
 }
 
+// This doesn't look at how the margin is worked out. Each cell moves by about one unit, and is over
+// a hundred from the others, so only a cell that has a twin can be in doubt.
+test "with the default margin, only the cells that have a twin are close calls" (seed: u32) {
+  var rng = random.new(seed)
+  unit = 1.0.ldexp(rng.between(-100, 100))
+  before = List.filled_by(rng.between(1, 10), id => Cell { id, x: F64(id) * 200.0 * unit, y: 0.0 })
+  twinned = before.filter(_ => rng.chance(0.3))
+  after = (before + twinned).map(cell => Cell { ..cell, y: (1.0 + rng.float() * 0.05) * unit })
+
+  limit = if rng.chance(0.5) { F64.infinity() } else { F64(rng.between(2, 1000)) * unit }
+  found = tracking.link([before, after], Options { limit }, apart)
+  expect found.close_calls.map(call => before[call.link.from.index].id).sorted()
+    == twinned.map(cell => cell.id)
+}
+
 // When a whole crowd moves by one step, the true links have the lowest total of squared distances,
 // although most cells land nearer to where some other cell was.
 test "a crowd of 600 that drifts past itself is untangled" {
