@@ -37,7 +37,7 @@ a `Problem`. If your own function fails, its failure is passed on.
 |-|-|-|
 | `limit` | The longest distance that a link may have. It may be infinite. | Required |
 | `max_gap` | How many lists in a row a track may be missing from | 0 |
-| `rival_margin` | How much longer than a link a rival may be, and still make it a close call | A tenth of the limit, so set it if the limit is huge |
+| `rival_margin` | How much longer than a link a rival may be, and still make it a close call | A tenth of the limit, so set it if the limit is huge. With no limit, a tenth of the link |
 
 | Result | Meaning |
 |-|-|

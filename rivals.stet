@@ -9,9 +9,12 @@ pub data Pair { row: Size, column: Size, distance: F64 }
 // The rival has the same row or the same column as the pair that was chosen.
 pub data Contest { chosen: Pair, rival: Pair }
 
-// Returns each match whose nearest rival is at most `margin` longer, in the order of the columns.
+// How much longer than a match its rival may be, and still be close.
+pub type Margin = fixed(F64) | tenth_of_match
+
+// Returns each match whose nearest rival is within the margin, in the order of the columns.
 // `holders` has each column's row.
-pub fn close_contests(rows: [List<Candidate>], holders: [Size?], margin: F64) -> List<Contest> {
+pub fn close_contests(rows: [List<Candidate>], holders: [Size?], margin: Margin) -> List<Contest> {
   proved require matching.is_in_column_order(rows, holders.size)
     and matching.is_matching(rows, holders)
   proved require every candidates in rows {
@@ -51,7 +54,8 @@ pub fn close_contests(rows: [List<Candidate>], holders: [Size?], margin: F64) ->
     invariant are_the_close_contests(rows, holders[..column], margin, contests)
 
     if chosen[column] is some(pair) and nearest is some(rival) {
-      if rival.distance <= pair.distance + margin { contests.push(Contest { chosen: pair, rival }) }
+      slack = if margin is :fixed(length) { length } else { pair.distance / 10.0 }
+      if rival.distance <= pair.distance + slack { contests.push(Contest { chosen: pair, rival }) }
     }
   }
 
@@ -63,7 +67,7 @@ pub fn close_contests(rows: [List<Candidate>], holders: [Size?], margin: F64) ->
 pub spec fn are_the_close_contests(
   rows: [List<Candidate>],
   holders: [Size?],
-  margin: F64,
+  margin: Margin,
   contests: [Contest],
 ) -> Bool {
   opaque
@@ -73,7 +77,7 @@ pub spec fn are_the_close_contests(
       and contest.chosen.is_held(holders)
       and contest.rival.is_in(rows)
       and contest.rival.competes_with(contest.chosen)
-      and contest.rival.distance <= contest.chosen.distance + margin
+      and contest.rival.is_close_to(contest.chosen, margin)
       and (every other: Pair {
         if other.is_in(rows) and other.competes_with(contest.chosen) {
           not other.is_nearer_than(contest.rival)
@@ -87,7 +91,7 @@ pub spec fn are_the_close_contests(
             and chosen.is_held(holders)
             and rival.is_in(rows)
             and rival.competes_with(chosen)
-            and rival.distance <= chosen.distance + margin {
+            and rival.is_close_to(chosen, margin) {
           any contest in contests { identical(contest.chosen, chosen) }
         }
       }
@@ -106,6 +110,13 @@ spec fn Pair.is_held(self, holders: [Size?]) -> Bool {
 
 spec fn Pair.competes_with(self, other: Pair) -> Bool {
   (@row == other.row) != (@column == other.column)
+}
+
+spec fn Pair.is_close_to(self, chosen: Pair, margin: Margin) -> Bool {
+  match margin {
+    :fixed(length) => @distance <= chosen.distance + length
+    :tenth_of_match => @distance <= chosen.distance + chosen.distance / 10.0
+  }
 }
 
 // Of two at the same distance, the one in the earlier row counts as nearer, or else the one in the

@@ -202,7 +202,12 @@ spec fn are_in_list_order(calls: [CloseCall], list_count: Int) -> Bool {
 }
 
 spec fn Round.has_just_the_close_contests(self, options: Options) -> Bool {
-  margin = options.rival_margin else (options.limit / 10.0)
+  margin: Margin = match options.rival_margin {
+    some(length) => :fixed(length)
+    none if options.limit.is_finite() => :fixed(options.limit / 10.0)
+    none => :tenth_of_match
+  }
+
   rivals.are_the_close_contests(@rows, @holders, margin, @contests)
 }
 

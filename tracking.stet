@@ -4,7 +4,7 @@
 pub module
 
 import ./matching { Candidate, Scale }
-import ./rivals { Contest, Pair }
+import ./rivals { Contest, Margin, Pair }
 
 part rules, proofs/next_list, proofs/rounds, proofs/unbroken
 
@@ -17,8 +17,13 @@ pub data Options {
   max_gap: Size = 0,
 
   // How much longer than a link its rival may be, and still make it a close call. If this is none,
-  // it's a tenth of the limit.
+  // it's a tenth of the limit, or if that's infinite, a tenth of the link.
   rival_margin: F64? = none,
+}
+
+fn Options.margin(self) -> Margin {
+  if @rival_margin is some(length) { return :fixed(length) }
+  if @limit.is_finite() { :fixed(@limit / 10.0) } else { :tenth_of_match }
 }
 
 // Where an item is in the caller's lists, as in `lists[list][index]`.
@@ -161,8 +166,7 @@ pub fn link_predicted<T: Copy + Owned, P: Owned, E>(
   claim if succeeds { result.breaks_no_track(options, predict, distance) }
 
   if not (options.limit >= 0.0) { fail Problem.bad_limit }
-  margin = options.rival_margin else (options.limit / 10.0)
-  if not (margin >= 0.0) { fail Problem.bad_rival_margin }
+  if options.rival_margin is some(margin) and not (margin >= 0.0) { fail Problem.bad_rival_margin }
 
   var tracking = Tracking<T> {}
 
@@ -183,7 +187,7 @@ pub fn link_predicted<T: Copy + Owned, P: Owned, E>(
     invariant are_live(live, tracking.tracks, list, options.max_gap)
 
     spec before = tracking
-    tracking.add_list(edit live, list, items, options, margin, predict, distance)
+    tracking.add_list(edit live, list, items, options, predict, distance)
     proof adding_keeps_the_rules(before, tracking, lists, list, options, predict, distance)
   }
 
@@ -198,12 +202,10 @@ fn Tracking.add_list<T: Copy + Owned, P: Owned, E>(
   list: Size,
   items: [T],
   options: Options,
-  margin: F64,
   predict: fn([Sighting<T>], Size) -> P fails E,
   distance: fn(P, T) -> F64 fails E,
 ) fails Problem | E {
   proved require options.limit >= 0.0 and @track_of.size == list
-  proved require identical(margin, options.rival_margin else (options.limit / 10.0))
   proved require are_live(live, @tracks, list, options.max_gap) and are_all_before(@tracks, list)
   claim never fails :bad_limit, not fails :bad_rival_margin
   claim if fails :bad_distance(_, to) {
@@ -218,7 +220,7 @@ fn Tracking.add_list<T: Copy + Owned, P: Owned, E>(
   rows = live.map(id => candidates(@tracks[id], list, items, options.limit, predict, distance))
   is_open = live.map(id => @tracks[id].gap_before(list) == 0)
   holders = link_then_join(rows, is_open, items.size, options.limit)
-  contests = rivals.close_contests(rows, holders, margin)
+  contests = rivals.close_contests(rows, holders, options.margin())
   spec round = Round { live, is_open, rows, holders, contests }
   for at, contest in contests {
     invariant adds_calls(old self, self, contests[..at], live, list)

@@ -252,3 +252,9 @@ test "a rival has to be within the margin and the limit" {
 test "with no limit, a rival that's a million times as far isn't nearly as good" {
   expect not is_close_call(2e6, Options { limit: F64.infinity() })
 }
+
+test "with no limit, the margin is a tenth of the link, unless it's given" {
+  expect is_close_call(2.2, Options { limit: F64.infinity() })
+  expect not is_close_call(2.21, Options { limit: F64.infinity() })
+  expect is_close_call(2e6, Options { limit: F64.infinity(), rival_margin: F64.infinity() })
+}

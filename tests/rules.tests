@@ -134,12 +134,14 @@ test "the open tracks are linked at the lowest cost, and then the absent ones ar
 test "the close calls are just the links that had a rival nearly as good" (seed: u32) {
   scene = random_scene(seed)
   found = scene.run()
-  margin = scene.options.rival_margin else (scene.options.limit / 10.0)
+  limit = scene.options.limit
   var reported = 0
   for list in 0..scene.lists.size {
     chances = scene.chances(found, list)
     allowed = chances.flat_map(chance => chance.allowed)
     for link in chances.filter_map(chance => chance.made).sorted_by(link => link.to.index) {
+      margin = scene.options.rival_margin
+        else ((if limit.is_finite() { limit } else { link.distance }) / 10.0)
       rivals = allowed.filter(other => (other.from == link.from) != (other.to == link.to))
       if not rivals.any(rival => rival.distance <= link.distance + margin) { continue }
 
