@@ -118,3 +118,15 @@ test "no mix of extreme distances and limits panics, or leaves a lone pair unlin
     }
   }
 }
+
+test "an item that's far away doesn't change how the near ones are linked" {
+  lists: List<List<F64>> = [[0.0, 10.0], [11.0, 1.0, each(1e10, 1e20, 1e150)]]
+  options = Options { limit: each(1e300, F64.infinity()) }
+  expect tracking.link(lists, options, (a, b) => (a - b).powi(2)).track_of[1] == [1, 0, 2]
+}
+
+test "nor does a distance that grows steeply" {
+  lists: List<List<F64>> = [[0.0, 2.0, 9.0], [2.1, 0.1, 9.1]]
+  found = tracking.link(lists, Options { limit: F64.infinity() }, (a, b) => (a - b).powi(2).exp())
+  expect found.track_of[1] == [1, 0, 2]
+}
