@@ -5,25 +5,25 @@
 // while rows compete for it, and each row holds the offer that's cheapest once prices are added.
 // A search only visits the rows that compete with the new one, so sparse problems are quick.
 
+import ./costs { Cost }
+
 part proofs/lowest_total
 
-// The search adds up at most three numbers of this size, and their sum fits in an Int.
-pub type Cost = Int where 0 <= it <= 1 << 61
+pub data Offer<C: Cost> { column: Size, cost: C }
 
-pub data Offer { column: Size, cost: Cost }
-
-// Returns the offer that each row takes, or none for a row that skips.
-pub fn solve(rows: [List<Offer>], column_count: Size, skip_cost: Cost) -> List<Offer?> {
+// Returns the offer that each row takes, or none for a row that skips. No cost may be negative, and
+// C needs room for the sum of three of them.
+pub fn solve<C: Cost>(rows: [List<Offer<C>>], column_count: Size, skip_cost: C) -> List<Offer<C>?> {
   claim is_assignment(rows, column_count, result)
-  claim every other: List<Offer?> {
+  claim every other: List<Offer<C>?> {
     if is_assignment(rows, column_count, other) {
-      total(result, skip_cost) <= total(other, skip_cost)
+      total(result, skip_cost.amount()) <= total(other, skip_cost.amount())
     }
   }
 
-  var plan = Plan.new(rows.size, column_count), search = Search.new(column_count)
+  var plan = Plan<C>.new(rows.size, column_count), search = Search.new(column_count, skip_cost)
   for row in 0..rows.size {
-    chain = search.cheapest_chain(rows, skip_cost, plan, row)
+    chain = search.cheapest_chain(rows, plan, row)
     search.raise_prices(edit plan.prices, chain.cost)
     plan.follow(chain.last_move, search.moves_into)
   }
@@ -32,19 +32,23 @@ pub fn solve(rows: [List<Offer>], column_count: Size, skip_cost: Cost) -> List<O
 
   // The search isn't proved, but its prices show whether it found the best.
   if not plan.is_settled(rows, column_count, skip_cost) { panic("the search missed the best plan") }
-  prove every other: List<Offer?> {
+  prove every other: List<Offer<C>?> {
     if is_assignment(rows, column_count, other) {
-      total(plan.choices, skip_cost) <= total(other, skip_cost)
+      total(plan.choices, skip_cost.amount()) <= total(other, skip_cost.amount())
     }
   } by {
-    settled_is_lowest(rows, plan.choices, plan.prices, skip_cost, other)
+    settled_is_lowest(rows, plan.choices, plan.prices, skip_cost.amount(), other)
   }
 
   plan.choices
 }
 
 // Each row skips or takes one of its own offers, and no two rows take the same column.
-pub spec fn is_assignment(rows: [List<Offer>], column_count: Int, choices: [Offer?]) -> Bool {
+pub spec fn is_assignment<C: Cost>(
+  rows: [List<Offer<C>>],
+  column_count: Int,
+  choices: [Offer<C>?],
+) -> Bool {
   choices.size == rows.size
     and (every row, choice in choices {
       if choice is some(offer) { rows[row].has(offer) and offer.column < column_count }
@@ -52,7 +56,7 @@ pub spec fn is_assignment(rows: [List<Offer>], column_count: Int, choices: [Offe
     and shares_no_column(choices)
 }
 
-pub spec fn shares_no_column(choices: [Offer?]) -> Bool {
+pub spec fn shares_no_column<C: Cost>(choices: [Offer<C>?]) -> Bool {
   every row, choice in choices {
     every other_row, other_choice in choices {
       if choice is some(a) and other_choice is some(b) and a.column == b.column { row == other_row }
@@ -60,33 +64,33 @@ pub spec fn shares_no_column(choices: [Offer?]) -> Bool {
   }
 }
 
-pub spec fn total(choices: [Offer?], skip_cost: Int) -> Int {
-  choices.sum(choice => if choice is some(offer) { offer.cost } else { skip_cost })
+pub spec fn total<C: Cost>(choices: [Offer<C>?], skip_cost: Int) -> Int {
+  choices.sum(choice => if choice is some(offer) { offer.cost.amount() } else { skip_cost })
 }
 
-type Plan {
-  choices: List<Offer?>,  // By row.
-  holders: List<Size?>,   // By column.
-  prices: List<Int>,      // By column.
+type Plan<C: Cost> {
+  choices: List<Offer<C>?>,  // By row.
+  holders: List<Size?>,      // By column.
+  prices: List<C>,           // By column.
 }
 
 // A row leaves the column that it holds, if any, and takes an offer or skips.
-type Move { row: Size, offer: Offer? }
+type Move<C: Cost> { row: Size, offer: Offer<C>? }
 
 // A way to fit in a new row. It takes a column, whose holder takes another, and so on, until some
 // row takes a free column or skips.
-type Chain { cost: Int, last_move: Move }
+type Chain<C: Cost> { cost: C, last_move: Move<C> }
 
-fn Plan.new(row_count: Size, column_count: Size) -> Plan {
+fn Plan.new(row_count: Size, column_count: Size) -> Plan<C> {
   Plan {
     choices: List.filled(row_count, none),
     holders: List.filled(column_count, none),
-    prices: List.filled(column_count, 0),
+    prices: List.filled(column_count, costs.zero<C>()),
   }
 }
 
 // Makes a chain's moves from the last to the first, so that each frees a column for the next.
-fn Plan.follow(edit self, last_move: Move, moves_into: [Move?]) {
+fn Plan.follow(edit self, last_move: Move<C>, moves_into: [Move<C>?]) {
   var move = last_move
   loop {
     if move.offer is some(offer) { @holders[offer.column] = move.row }
@@ -97,7 +101,7 @@ fn Plan.follow(edit self, last_move: Move, moves_into: [Move?]) {
 
 // Where a row skips though a later one holds one of its columns at the same cost, has the later one
 // skip instead. That doesn't change the total, so the prices still fit.
-fn Plan.favor_earlier_rows(edit self, rows: [List<Offer>]) {
+fn Plan.favor_earlier_rows(edit self, rows: [List<Offer<C>>]) {
   for row, offers in rows {
     if @choices[row] is not none { continue }
     for offer in offers {
@@ -112,11 +116,11 @@ fn Plan.favor_earlier_rows(edit self, rows: [List<Offer>]) {
 
 // Whether the plan is valid, no row would rather move at these prices, and free columns cost
 // nothing.
-fn Plan.is_settled(self, rows: [List<Offer>], column_count: Size, skip_cost: Cost) -> Bool {
+fn Plan.is_settled(self, rows: [List<Offer<C>>], column_count: Size, skip_cost: C) -> Bool {
   claim if result {
     @prices.size == column_count
       and is_assignment(rows, column_count, @choices)
-      and is_equilibrium(rows, @choices, @prices, skip_cost)
+      and is_equilibrium(rows, @choices, @prices, skip_cost.amount())
   }
 
   if @choices.size != rows.size or @prices.size != column_count { return false }
@@ -125,57 +129,61 @@ fn Plan.is_settled(self, rows: [List<Offer>], column_count: Size, skip_cost: Cos
       return false
     }
 
-    paid = if choice is some(offer) { offer.cost + @prices[offer.column] } else { skip_cost }
-    if paid > skip_cost or rows[row].any(offer => offer.cost + @prices[offer.column] < paid) {
+    paid = if choice is some(offer) { offer.cost.plus(@prices[offer.column]) } else { skip_cost }
+    if skip_cost.is_below(paid)
+        or rows[row].any(offer => offer.cost.plus(@prices[offer.column]).is_below(paid)) {
       return false
     }
   }
 
+  zero = costs.zero<C>()
   for column, price in @prices {
     is_held = @holders[column] is some(row) and @choices[row]?.column == column
-    if price < 0 or (price > 0 and not is_held) { return false }
+    if price.is_below(zero) or (zero.is_below(price) and not is_held) { return false }
   }
 
   true
 }
 
-const unreached = Int.max_value()
-
 // The state of Dijkstra's search over held columns. It's kept from one row to the next, so that a
 // search that reaches few columns takes little time.
-type Search {
-  costs: List<Int>,  // By column: the cost of the cheapest known moves that end by taking it.
-  moves_into: List<Move?>,  // By column: the last of those moves.
+type Search<C: Cost> {
+  skip_cost: C,
+
+  // By column: the cost of the cheapest known moves that end by taking it. That's `skip_cost` until
+  // it's reached, since only cheaper moves are worth following.
+  costs: List<C>,
+  moves_into: List<Move<C>?>,  // By column: the last of those moves.
   reached: List<Size> = [],
-  queue: Heap<Queued> = Heap(),
+  queue: Heap<Queued<C>> = Heap(),
 }
 
-type Queued { cost: Int, column: Size }
+type Queued<C: Cost> { cost: C, column: Size }
 
-fn is_cheaper(a: Queued, b: Queued) -> Bool { a.cost < b.cost }
+fn is_cheaper<C: Cost>(a: Queued<C>, b: Queued<C>) -> Bool { a.cost.is_below(b.cost) }
 
-fn Search.new(column_count: Size) -> Search {
+fn Search.new(column_count: Size, skip_cost: C) -> Search<C> {
   Search {
-    costs: List.filled(column_count, unreached),
+    skip_cost,
+    costs: List.filled(column_count, skip_cost),
     moves_into: List.filled(column_count, none),
   }
 }
 
 fn Search.cheapest_chain(
   edit self,
-  rows: [List<Offer>],
-  skip_cost: Cost,
-  plan: Plan,
+  rows: [List<Offer<C>>],
+  plan: Plan<C>,
   new_row: Size,
-) -> Chain {
-  var best = Chain { cost: skip_cost, last_move: Move { row: new_row, offer: none } }
+) -> Chain<C> {
+  var best = Chain<C> { cost: @skip_cost, last_move: Move { row: new_row, offer: none } }
 
   // The row that has to move, and the chain's cost before it pays for its new place.
-  var row = new_row, spent = 0
+  var row = new_row, spent = costs.zero<C>()
   loop {
     for offer in rows[row] {
-      cost = spent + offer.cost + plan.prices[offer.column]
-      if cost >= best.cost or cost >= @costs[offer.column] { continue }
+      cost = spent.plus(offer.cost).plus(plan.prices[offer.column])
+      if not (cost.is_below(@costs[offer.column]) and cost.is_below(best.cost)) { continue }
 
       move = Move { row, offer }
       if plan.holders[offer.column] is none {
@@ -188,23 +196,24 @@ fn Search.cheapest_chain(
     column = @next_column_under(best.cost) else return best
     row = plan.holders[column] else panic("only held columns are queued")
     held = plan.choices[row] else panic("a column's holder has chosen it")
-    spent = @costs[column] - held.cost - plan.prices[column]
-    if spent + skip_cost < best.cost {
-      best = Chain { cost: spent + skip_cost, last_move: Move { row, offer: none } }
+    spent = @costs[column].minus(held.cost).minus(plan.prices[column])
+    with_skip = spent.plus(@skip_cost)
+    if with_skip.is_below(best.cost) {
+      best = Chain { cost: with_skip, last_move: Move { row, offer: none } }
     }
   }
 }
 
-fn Search.reach(edit self, column: Size, cost: Int, move: Move) {
-  if @costs[column] == unreached { @reached.push(column) }
+fn Search.reach(edit self, column: Size, cost: C, move: Move<C>) {
+  if @costs[column] == @skip_cost { @reached.push(column) }
   @costs[column] = cost
   @moves_into[column] = move
   @queue.push(Queued { cost, column }, is_cheaper)
 }
 
 // Takes the cheapest column off the queue, unless it costs `bound` or more.
-fn Search.next_column_under(edit self, bound: Int) -> Size? {
-  while @queue.pop(is_cheaper) is some(next) and next.cost < bound {
+fn Search.next_column_under(edit self, bound: C) -> Size? {
+  while @queue.pop(is_cheaper) is some(next) and next.cost.is_below(bound) {
     // A column that was reached again more cheaply has left an old entry behind.
     if next.cost == @costs[next.column] { return next.column }
   }
@@ -213,10 +222,13 @@ fn Search.next_column_under(edit self, bound: Int) -> Size? {
 }
 
 // Raises prices until each of the chain's moves is its row's best, and ends the search.
-fn Search.raise_prices(edit self, edit prices: [Int], chain_cost: Int) {
+fn Search.raise_prices(edit self, edit prices: [C], chain_cost: C) {
   for column in @reached {
-    if @costs[column] < chain_cost { prices[column] += chain_cost - @costs[column] }
-    @costs[column] = unreached
+    if @costs[column].is_below(chain_cost) {
+      prices[column] = prices[column].plus(chain_cost.minus(@costs[column]))
+    }
+
+    @costs[column] = @skip_cost
   }
 
   @reached.clear()

@@ -1,9 +1,10 @@
+import big { Integer }
 import random
 
 // Returns each row's column. A cost of -1 means that the column isn't offered.
-fn columns_for(costs: [List<Int>], skip_cost: Cost) -> List<Size?> {
+fn columns_for(costs: [List<Int>], skip_cost: i128) -> List<Size?> {
   rows = costs.map(row => {
-    var offers = List<Offer>()
+    var offers = List<Offer<i128>>()
     for column, cost in row {
       if cost >= 0 { offers.push(Offer { column, cost }) }
     }
@@ -33,7 +34,7 @@ test "a row skips when making room for it costs more" {
 }
 
 // Tries every way to place the rows.
-fn lowest_total(rows: [List<Offer>], taken: [Size], skip_cost: Cost) -> i128 {
+fn lowest_total(rows: [List<Offer<i128>>], taken: [Size], skip_cost: i128) -> i128 {
   row = rows.first() else return 0
   var lowest = lowest_total(rows[1..], taken, skip_cost) + skip_cost
   for offer in row {
@@ -47,13 +48,13 @@ fn lowest_total(rows: [List<Offer>], taken: [Size], skip_cost: Cost) -> i128 {
 test "no way of placing the rows is cheaper" (seed: u32) {
   var rng = random.new(seed)
 
-  // Small costs make ties, and the largest would show an overflow.
+  // Small costs make ties, and large ones need all of their digits.
   highest = [2, 20, 1 << 61][rng.below(3)]
-  skip_cost = if rng.chance(0.5) { highest } else { rng.between(0, highest) }
+  skip_cost: i128 = if rng.chance(0.5) { highest } else { rng.between(0, highest) }
   column_count = rng.below(7)
   rows = List.filled_by(rng.below(7), _ => {
     columns = List.filled_by(column_count, column => column).filter(_ => rng.chance(0.7))
-    columns.map(column => Offer { column, cost: rng.between(0, highest) })
+    columns.map(column => Offer<i128> { column, cost: rng.between(0, highest) })
   })
 
   var total: i128 = 0, taken = Set<Size>()
@@ -78,30 +79,47 @@ test "large problems with long chains are solved, in either order" (seed: u32) {
   column_count = rng.between(20, 60)
   rows = List.filled_by(rng.between(20, 60), _ => {
     columns = List.filled_by(column_count, column => column).filter(_ => rng.chance(density))
-    columns.map(column => Offer { column, cost: rng.between(lowest, highest) })
+    columns.map(column => Offer<i128> { column, cost: rng.between(lowest, highest) })
   })
 
   expect solved_total(rows, column_count, highest)
     == solved_total(rows.reversed(), column_count, highest)
+
+  // Nor can the choices depend on the unit or the type. The largest i128s would show an overflow.
+  columns = solve(rows, column_count, highest).map(choice => choice?.column)
+  expect columns_in_units(rows, column_count, highest, cost => cost << 64) == columns
+  expect columns_in_units(rows, column_count, highest, cost => Integer.from_i128(cost).shl(200))
+    == columns
 }
 
-fn solved_total(rows: [List<Offer>], column_count: Size, skip_cost: Cost) -> i128 {
+fn columns_in_units<C: Cost>(
+  rows: [List<Offer<i128>>],
+  column_count: Size,
+  skip_cost: i128,
+  convert: fn(i128) -> C,
+) -> List<Size?> {
+  converted =
+    rows.map(row => row.map(offer => Offer { column: offer.column, cost: convert(offer.cost) }))
+  solve(converted, column_count, convert(skip_cost)).map(choice => choice?.column)
+}
+
+fn solved_total(rows: [List<Offer<i128>>], column_count: Size, skip_cost: i128) -> i128 {
   var total: i128 = 0
   for choice in solve(rows, column_count, skip_cost) { total += choice?.cost else skip_cost }
   total
 }
 
 test "the final check refuses a plan that's invalid or could be cheaper" {
-  near = Offer { column: 0, cost: 1 }
-  far = Offer { column: 1, cost: 4 }
-  rows: List<List<Offer>> = [[near, far], [near]]
-  best = Plan { choices: [far, near], holders: [1, 0], prices: [3, 0] }
+  near = Offer<i128> { column: 0, cost: 1 }
+  far = Offer<i128> { column: 1, cost: 4 }
+  rows: List<List<Offer<i128>>> = [[near, far], [near]]
+  best = Plan<i128> { choices: [far, near], holders: [1, 0], prices: [3, 0] }
   expect best.is_settled(rows, 2, 9)
 
-  shared_column = Plan { choices: [near, near], holders: [1, none], prices: [0, 0] }
-  not_offered = Plan { choices: [near, far], holders: [0, 1], prices: [3, 0] }
-  needless_skip = Plan { choices: [near, none], holders: [0, none], prices: [3, 0] }
-  priced_but_free = Plan { ..needless_skip, prices: [8, 5] }
+  shared_column = Plan<i128> { choices: [near, near], holders: [1, none], prices: [0, 0] }
+  not_offered = Plan<i128> { choices: [near, far], holders: [0, 1], prices: [3, 0] }
+  needless_skip = Plan<i128> { choices: [near, none], holders: [0, none], prices: [3, 0] }
+  priced_but_free = Plan<i128> { ..needless_skip, prices: [8, 5] }
   for plan in [shared_column, not_offered, needless_skip, priced_but_free] {
     expect not plan.is_settled(rows, 2, 9)
   }

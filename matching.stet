@@ -1,7 +1,7 @@
 // Matches rows with columns by their distances. Distances are turned into whole numbers first, so
 // that the solver's sums are exact, and rounding can't mislead its search.
 
-import ./assignment { Cost, Offer }
+import ./assignment { Offer }
 
 part proofs/rounded_total
 
@@ -120,9 +120,9 @@ pub fn Scale.new(rows: [List<Candidate>], limit: F64) -> Scale {
 // Returns the lowest n for which 2^n is above the number, or 0 for 0.
 fn exponent_above(number: F64) -> Int { number.frexp().1 }
 
-fn Scale.cost(self, distance: F64) -> Cost {
+fn Scale.cost(self, distance: F64) -> i128 {
   distance.ldexp(@shift).to_int(0, @limit_cost) else panic("a candidate is within the limit")
 }
 
 // Skipping costs a little more than the limit, so that a link of exactly that length is made.
-fn Scale.skip_cost(self) -> Cost { @limit_cost + 1 }
+fn Scale.skip_cost(self) -> i128 { @limit_cost + 1 }

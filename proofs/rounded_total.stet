@@ -3,26 +3,36 @@
 
 part of matching
 
-spec fn Scale.offer(self, candidate: Candidate) -> Offer {
+spec fn Scale.offer(self, candidate: Candidate) -> Offer<i128> {
   Offer { column: candidate.column, cost: @rounded(candidate.distance) }
 }
 
-spec fn choice_for(rows: [List<Candidate>], holders: [Size?], scale: Scale, row: Int) -> Offer? {
+spec fn choice_for(
+  rows: [List<Candidate>],
+  holders: [Size?],
+  scale: Scale,
+  row: Int,
+) -> Offer<i128>? {
   if held_by(rows, holders, row) is some(candidate) { scale.offer(candidate) } else { none }
 }
 
-spec fn choices_for(rows: [List<Candidate>], holders: [Size?], scale: Scale) -> [Offer?] {
+spec fn choices_for(rows: [List<Candidate>], holders: [Size?], scale: Scale) -> [Offer<i128>?] {
   range_list(0, rows.size).map(row => choice_for(rows, holders, scale, row))
 }
 
-proof fn same_total(rows: [List<Candidate>], holders: [Size?], scale: Scale, choices: [Offer?]) {
+proof fn same_total(
+  rows: [List<Candidate>],
+  holders: [Size?],
+  scale: Scale,
+  choices: [Offer<i128>?],
+) {
   require choices.size == rows.size
   require every row, choice in choices { choice == choice_for(rows, holders, scale, row) }
   claim assignment.total(choices, scale.limit_cost + 1) == total(rows, holders, scale)
 }
 
 // `holders` says by column just what `choices` says by row.
-spec fn is_inverse(holders: [Size?], choices: [Offer?]) -> Bool {
+spec fn is_inverse(holders: [Size?], choices: [Offer<i128>?]) -> Bool {
   (every column, holder in holders {
     if holder is some(row) {
       row < choices.size and choices[row] is some(offer) and offer.column == column
@@ -38,7 +48,7 @@ spec fn is_inverse(holders: [Size?], choices: [Offer?]) -> Bool {
 // Each row's offers are the candidates that it's offered, at their rounded costs.
 spec fn are_offers_for(
   rows: [List<Candidate>],
-  offers: [List<Offer>],
+  offers: [List<Offer<i128>>],
   scale: Scale,
   is_offered: fn(Size, Size) -> Bool,
 ) -> Bool {
@@ -56,8 +66,8 @@ spec fn are_offers_for(
 
 proof fn chosen_total(
   rows: List<List<Candidate>>,
-  offers: [List<Offer>],
-  choices: [Offer?],
+  offers: [List<Offer<i128>>],
+  choices: [Offer<i128>?],
   holders: [Size?],
   scale: Scale,
   is_offered: fn(Size, Size) -> Bool,
@@ -71,7 +81,7 @@ proof fn chosen_total(
 
 proof fn stands_for_assignment(
   rows: List<List<Candidate>>,
-  offers: [List<Offer>],
+  offers: [List<Offer<i128>>],
   column_count: Int,
   holders: List<Size?>,
   scale: Scale,
@@ -82,7 +92,7 @@ proof fn stands_for_assignment(
   require is_all_offered(holders, is_offered)
 
   spec choices = choices_for(rows, holders, scale)
-  claim any same: List<Offer?> {
+  claim any same: List<Offer<i128>?> {
     assignment.is_assignment(offers, column_count, same)
       and assignment.total(same, scale.limit_cost + 1) == total(rows, holders, scale)
   }
@@ -93,8 +103,8 @@ proof fn stands_for_assignment(
 
 proof fn keeps_lowest_total(
   rows: List<List<Candidate>>,
-  offers: [List<Offer>],
-  choices: [Offer?],
+  offers: [List<Offer<i128>>],
+  choices: [Offer<i128>?],
   holders: [Size?],
   scale: Scale,
   is_offered: fn(Size, Size) -> Bool,
@@ -102,7 +112,7 @@ proof fn keeps_lowest_total(
   require rows.size <= 1 << 48
   require is_in_column_order(rows, holders.size), are_offers_for(rows, offers, scale, is_offered)
   require assignment.is_assignment(offers, holders.size, choices), is_inverse(holders, choices)
-  require every other: List<Offer?> {
+  require every other: List<Offer<i128>?> {
     if assignment.is_assignment(offers, holders.size, other) {
       assignment.total(choices, scale.limit_cost + 1)
         <= assignment.total(other, scale.limit_cost + 1)
