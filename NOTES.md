@@ -14,10 +14,6 @@
 4. **What is "nearly as good"?** We take a rival to be another pair within the limit that shares the
    link's track or its item, and is at most a margin longer than the link. The caller can set the
    margin, which is otherwise a tenth of the limit, or with no limit, a tenth of the link.
-5. **What if the distances span more than 17 digits?** Under a huge or infinite limit, one item
-   that's 1e20 away rounds distances of 1 and 10 to the same cost, so near items can be linked the
-   wrong way. Rule 5 then holds only of the rounded distances. Mending that takes wider costs and a
-   slower search, or a new failure. For now README.md tells callers to set a limit.
 
 ## Rules that must always hold
 1. Every item belongs to exactly one track, even if it is alone there.

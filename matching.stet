@@ -1,9 +1,12 @@
 // Matches rows with columns by their distances. Distances are turned into whole numbers first, so
 // that the solver's sums are exact, and rounding can't mislead its search.
 
+import big { Integer }
 import ./assignment { Offer }
+import ./costs { Cost }
+import ./scales { Scale }
 
-part proofs/rounded_total
+part proofs/scaled_total
 
 // A column that's within the limit of a row. Its distance is finite, and isn't negative.
 pub data Candidate { column: Size, distance: F64 }
@@ -21,26 +24,37 @@ pub fn cheapest(
   claim is_all_offered(result, is_offered)
   claim every other: List<Size?> {
     if is_matching(rows, other) and is_all_offered(other, is_offered) {
-      total(rows, result, Scale.new(rows, limit)) <= total(rows, other, Scale.new(rows, limit))
+      is_as_good(rows, result, other, limit)
     }
   }
 
+  // The solver adds up three costs at most. Big integers are much slower, and are seldom needed.
   scale = Scale.new(rows, limit)
+  if scale.cost_bits() <= 125 {
+    cheapest_in<i128>(rows, column_count, scale, is_offered)
+  } else {
+    cheapest_in<Integer>(rows, column_count, scale, is_offered)
+  }
+}
+
+fn cheapest_in<C: Cost>(
+  rows: [List<Candidate>],
+  column_count: Size,
+  scale: Scale,
+  is_offered: fn(Size, Size) -> Bool,
+) -> List<Size?> {
   offers = List.filled_by(rows.size, row => {
     rows[row].filter_map(Candidate { column, distance } => {
-      if is_offered(row, column) { Offer { column, cost: scale.cost(distance) } } else { none }
+      if is_offered(row, column) { Offer { column, cost: scale.cost<C>(distance) } } else { none }
     })
   })
 
   var holders: List<Size?> = List.filled(column_count, none)
-  choices = assignment.solve(offers, column_count, scale.skip_cost())
+  choices = assignment.solve(offers, column_count, scale.skip_cost<C>())
   for row, choice in choices {
-    invariant holders.size == column_count and is_inverse(holders, choices[..row])
-
     if choice is some(offer) { holders[offer.column] = row }
   }
 
-  proof keeps_lowest_total(rows, offers, choices, holders, scale, is_offered)
   holders
 }
 
@@ -81,48 +95,33 @@ pub spec fn held_by(rows: [List<Candidate>], holders: [Size?], row: Int) -> Cand
   })
 }
 
-// The sum of the matches' rounded distances, plus just over the limit for each row that has none.
-pub spec fn total(rows: [List<Candidate>], holders: [Size?], scale: Scale) -> Int {
-  range_list(0, rows.size).sum(row => scale.paid_for(held_by(rows, holders, row)))
-}
-
-spec fn Scale.paid_for(self, held: Candidate?) -> Int {
-  if held is some(candidate) { @rounded(candidate.distance) } else { @limit_cost + 1 }
-}
-
-spec fn Scale.rounded(self, distance: F64) -> Int {
-  distance.ldexp(@shift).to_int(0, @limit_cost) else @limit_cost
-}
-
-const cost_bits = 60
-
-// Costs are distances times 2^shift, rounded down. Multiplying by a power of two loses nothing, so
-// whole distances whose totals tie have costs that tie too.
-pub type Scale { shift: Int, limit_cost: Int where 0 <= it <= 1 << cost_bits }
-
-pub fn Scale.new(rows: [List<Candidate>], limit: F64) -> Scale {
-  claim never panics
-
-  var longest = 0.0
-  for row in rows {
-    for candidate in row { longest = max(longest, candidate.distance) }
+// `holders` costs less than `other`, or the same with at least as many matches. The cost is the sum
+// of the distances, plus the limit for each row that has no match. With no limit, more matches are
+// always better.
+pub spec fn is_as_good(
+  rows: [List<Candidate>],
+  holders: [Size?],
+  other: [Size?],
+  limit: F64,
+) -> Bool {
+  longer_by = total_distance(rows, holders) - total_distance(rows, other)
+  more_matches = skips(rows, other) - skips(rows, holders)
+  if limit.is_finite() {
+    saved = more_matches * scales.exact(limit)
+    longer_by < saved or (longer_by == saved and more_matches >= 0)
+  } else {
+    more_matches > 0 or (more_matches == 0 and longer_by <= 0)
   }
-
-  // Once the limit is above any possible total, raising it changes nothing. So a huge or infinite
-  // one is lowered to a power of two past that point, where it doesn't round all the distances to
-  // nothing.
-  past_any_total = exponent_above(longest) + rows.size.bit_width()
-  top = if limit.is_finite() { min(exponent_above(limit), past_any_total) } else { past_any_total }
-  shift = cost_bits - top
-  Scale { shift, limit_cost: limit.ldexp(shift).to_int_clamped(0, 1 << cost_bits) }
 }
 
-// Returns the lowest n for which 2^n is above the number, or 0 for 0.
-fn exponent_above(number: F64) -> Int { number.frexp().1 }
-
-fn Scale.cost(self, distance: F64) -> i128 {
-  distance.ldexp(@shift).to_int(0, @limit_cost) else panic("a candidate is within the limit")
+spec fn total_distance(rows: [List<Candidate>], holders: [Size?]) -> Int {
+  range_list(0, rows.size).sum(row => distance_of(held_by(rows, holders, row)))
 }
 
-// Skipping costs a little more than the limit, so that a link of exactly that length is made.
-fn Scale.skip_cost(self) -> i128 { @limit_cost + 1 }
+spec fn distance_of(held: Candidate?) -> Int {
+  if held is some(candidate) { scales.exact(candidate.distance) } else { 0 }
+}
+
+spec fn skips(rows: [List<Candidate>], holders: [Size?]) -> Int {
+  range_list(0, rows.size).count(row => held_by(rows, holders, row) is none)
+}

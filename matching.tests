@@ -40,3 +40,14 @@ test "with no limit, as many rows are matched as can be" {
   expect cheapest(rows, 2, F64.infinity(), (_, _) => true) == [1, 0]
   expect cheapest(rows, 2, F64.infinity(), (row, _) => row == 0) == [0, none]
 }
+
+// As the gap grows, the costs fill an i128 and then outgrow it.
+test "a tiny distance decides between long ones, however far below them it is" {
+  long = 1.9999999999999998
+  limit = each(long, F64.infinity())
+  for gap in 1..=1074 {
+    tiny = long.ldexp(-gap)
+    expect holders_for([[tiny, long], [0.0, long], [long, long]], limit) == [1, 0]
+    expect holders_for([[0.0, long], [tiny, long], [long, long]], limit) == [0, 1]
+  }
+}

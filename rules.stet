@@ -70,8 +70,7 @@ pub spec fn Track.stays_within<T: Copy + Owned, P: Owned, E>(
   }
 }
 
-// No track ends while an item that it could have continued with starts another. This doesn't depend
-// on how distances are rounded.
+// No track ends while an item that it could have continued with starts another.
 pub spec fn Tracking.breaks_no_track<T: Copy + Owned, P: Owned, E>(
   self,
   options: Options,
@@ -107,7 +106,7 @@ spec fn is_cheapest_in_turn(
   rows: [List<Candidate>],
   is_open: [Bool],
   holders: [Size?],
-  scale: Scale,
+  limit: F64,
 ) -> Bool {
   opaque
 
@@ -118,7 +117,7 @@ spec fn is_cheapest_in_turn(
         and (every holder in other {
           if holder is some(row) { is_open.get(row) == true }
         }) {
-      matching.total(rows, links, scale) <= matching.total(rows, other, scale)
+      matching.is_as_good(rows, links, other, limit)
     }
   })
     and every other: List<Size?> {
@@ -128,7 +127,7 @@ spec fn is_cheapest_in_turn(
               is_open.get(row) == false and index < links.size and links[index] is none
             }
           }) {
-        matching.total(rows, joins, scale) <= matching.total(rows, other, scale)
+        matching.is_as_good(rows, joins, other, limit)
       }
     }
 }
@@ -151,7 +150,7 @@ data Round {
 }
 
 // Each list was linked to the open tracks at the lowest cost, and what was left of it was joined to
-// the absent tracks at the lowest cost. The costs are the distances as `Scale` rounds them.
+// the absent tracks at the lowest cost. The distances are added up exactly.
 pub spec fn Tracking.links_at_lowest_cost<T: Copy + Owned, P: Owned, E>(
   self,
   lists: [List<T>],
@@ -170,8 +169,7 @@ pub spec fn Tracking.links_at_lowest_cost<T: Copy + Owned, P: Owned, E>(
 }
 
 spec fn Round.is_cheapest(self, limit: F64) -> Bool {
-  matching.is_matching(@rows, @holders)
-    and is_cheapest_in_turn(@rows, @is_open, @holders, Scale.new(@rows, limit))
+  matching.is_matching(@rows, @holders) and is_cheapest_in_turn(@rows, @is_open, @holders, limit)
 }
 
 // The close calls are just the links that had a rival within the margin, each with its nearest one,

@@ -3,7 +3,7 @@
 
 pub module
 
-import ./matching { Candidate, Scale }
+import ./matching { Candidate }
 import ./rivals { Contest, Margin, Pair }
 
 part rules, proofs/next_list, proofs/rounds, proofs/unbroken
@@ -293,7 +293,7 @@ fn link_then_join(
 ) -> List<Size?> {
   proved require is_open.size == rows.size and matching.is_in_column_order(rows, item_count)
   claim result.size == item_count and matching.is_matching(rows, result)
-  claim is_cheapest_in_turn(rows, is_open, result, Scale.new(rows, limit))
+  claim is_cheapest_in_turn(rows, is_open, result, limit)
 
   links = matching.cheapest(rows, item_count, limit, (row, _) => is_open[row])
   joins = matching.cheapest(rows, item_count, limit, (row, index) => {

@@ -29,6 +29,11 @@ fn shifted_row(count: Size) -> List<List<Cell>> {
   [0, count / 2].map(shift => List.filled_by(count, id => Cell { id, x: F64(id + shift), y: 0.0 }))
 }
 
+// One cell in each picture is so far off that the costs don't fit in an i128.
+fn with_stray(lists: [List<Cell>]) -> List<List<Cell>> {
+  lists.map(cells => cells + [Cell { id: -1, x: 1e30, y: 0.0 }])
+}
+
 fn report(name: Str, lists: [List<Cell>], limit: F64) {
   started = Clock.monotonic()
   found = tracking.link(lists, Options { limit, max_gap: 3 }, apart)
@@ -51,6 +56,7 @@ fn main() {
   report("10,000 crowded cells in 5 pictures", wandering(10_000, 5, 2.0, 1.0), 10.0)
   report("2 cells in 500,000 pictures", wandering(2, 500_000, 30.0, 1.0), 6.0)
   report("2,000 cells in 5 pictures, no limit", wandering(2_000, 5, 30.0, 1.0), F64.infinity())
+  report("the same with a stray cell", with_stray(wandering(2_000, 5, 30.0, 1.0)), F64.infinity())
   report("2,000 cells at one spot, twice", wandering(2_000, 2, 0.0, 0.0), 1.0)
   report("a row of 2,000 that shifts, no limit", shifted_row(2_000), F64.infinity())
 }

@@ -6,12 +6,13 @@ part of tracking
 proof fn leaves_no_pair_unlinked(round: Round, limit: F64, row: Size, index: Size) {
   require round.is_cheapest(limit), round.is_open.size == round.rows.size
   require row < round.rows.size, any candidate in round.rows[row] { candidate.column == index }
+  require every candidate in round.rows[row] { 0.0 <= candidate.distance <= limit }
   require index < round.holders.size
   claim round.holders[index] is not none or round.holders.has(row)
 
   if round.holders[index] is none and not round.holders.has(row) {
     spec holders = only_where(round.holders, round.is_open, round.is_open[row])
-    matching.one_more_is_cheaper(round.rows, holders, Scale.new(round.rows, limit), row, index)
+    matching.one_more_is_better(round.rows, holders, limit, row, index)
     prove matching.is_matching(round.rows, holders.with_item_at(index, row))
   }
 }

@@ -1,5 +1,5 @@
-// Distances become whole-number costs before the search. These tests look for answers that the
-// rounding has changed.
+// Distances become whole-number costs before the search. These tests look for answers that
+// rounding them would change.
 
 import random
 import tracking { Options }
