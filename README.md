@@ -53,27 +53,23 @@ Each list goes through three steps.
    lowest cost too.
 3. Each item that's still left starts a track.
 
+Totals are compared exactly, however much the distances differ in size.
+
 Tracks never split or merge. To favor several short links over one long one, return the square of
 the distance, and square the limit.
 
 A link's *rival* is another pair within the limit that has the same track or the same item. It's
 judged by its own distance, even if its other end was needed elsewhere, so it can be the shorter.
 
-## Rounding
-To compare totals exactly, each distance is first rounded down, by less than a 10^17th of the limit.
-Whole distances aren't rounded at all if the limit is under 2^60. The limit and the close calls
-always go by the distances as you gave them.
-
-A huge or infinite limit counts here as the list's longest distance within it, times the number of
-tracks that could continue. So with no limit, one item that's 1e20 away makes distances of 1 and 10
-look alike. Set a limit if you may have such an item, and forbid a link with infinity, and not with
-a large number.
-
 ## Speed
 `distance` is called for every pair of an item and a track that could continue, and the pairs within
 the limit are kept in memory for one list at a time. In bench/main.stet, on one core, a picture of
 1,000 cells takes 2 ms and one of 10,000 takes 0.2 s. If nearly all pairs are within the limit and
-compete, the time can grow with the cube of the count: the worst scene there takes 5 s for 2,000.
+compete, the time can grow with the cube of the count: the worst scene there takes 14 s for 2,000.
+
+If a list's distances within the limit span more than about 14 powers of ten, the search may need
+big integers, which are slower. With no limit, one stray cell takes a picture of 2,000 from 0.4 s to
+1.4 s.
 
 ## What's proved
 The search for the cheapest links isn't proved. Its answer is **checked on every call**, and a wrong
@@ -82,10 +78,11 @@ one would panic. For calls that return, these are proved of both `link` and `lin
 - A track holds at most one item from each list, in the order of the lists.
 - No link bridges more than `max_gap` missing lists.
 - No link is longer than the limit.
-- No other way of linking a list to the open tracks has a lower total of rounded distances, and nor
-  does any other way of joining what's left of it to the absent tracks. This rests on the check.
+- No other way of linking a list to the open tracks costs less, or the same with more links. With
+  no limit, none has more links, or as many with a shorter total. The same goes for joining what's
+  left of it to the absent tracks. This rests on the check.
 - No track ends while an item within its limit and `max_gap` starts another, unless their distance
-  is infinite. This rests on the check too, but not on the rounding.
+  is infinite. This rests on the check too.
 - The close calls are just the links that had a rival within the margin. Each is reported once, in
   order, with its nearest rival, or the first of equal ones.
 - A bad limit or margin is refused, even with no lists, and a good one isn't. `bad_distance` only
@@ -95,13 +92,10 @@ one would panic. For calls that return, these are proved of both `link` and `lin
 Those that mention a distance suppose that your distance and prediction return, have no effects and
 edit nothing. The proofs are checked for items of Int, and for the types and functions in the demo
 and the benchmark. To check them for yours, repeat the claim on your own function that calls the
-package. The claims are in tracking.stet, and their main terms are in rules.stet.
+package. The claims are in tracking.stet, and their main terms are in rules.stet,
+matching.stet and rivals.stet.
 
 These are **only tested**:
-- That the rounding keeps as many digits as [Rounding](#rounding) says. The proof of the lowest total
-  takes the code's choice of scale as given. Random scenes are compared with an exhaustive search on
-  the exact distances, including some whose totals differ only in the sixteenth digit.
-- That with no limit, as many tracks are linked as can be. Chains of up to 1,025 are tried.
-- Which of two equal ways of linking is taken, and the order of the tracks.
+- Which of two ways with the same cost and as many links is taken, and the order of the tracks.
 - Which track a `bad_distance` names, and that your own failure is passed on.
 - That calls finish without a panic, and so that the search passes its check.

@@ -3,13 +3,20 @@
 import big { Integer }
 
 pub trait Cost: Copy + Owned + Equal {
+  // The number that it stands for.
   spec amount(self) -> Int
 
-  // Returns digits * 2^shift.
   shifted(digits: Size, shift: Size) -> Self uses nothing
+    claim result.amount() == digits * (1 << shift)
+
   plus(self, other: Self) -> Self uses nothing
+    claim result.amount() == @amount() + other.amount()
+
   minus(self, other: Self) -> Self uses nothing
+    claim result.amount() == @amount() - other.amount()
+
   is_below(self, other: Self) -> Bool uses nothing
+    claim result == (@amount() < other.amount())
 }
 
 pub fn zero<C: Cost>() -> C { C.shifted(0, 0) }
@@ -24,8 +31,23 @@ pub i128 is Cost {
 
 pub Integer is Cost {
   spec fn amount(self) -> Int { @value() }
-  fn shifted(digits: Size, shift: Size) -> Integer { Integer.from_int(digits).shl(shift) }
+
+  fn shifted(digits: Size, shift: Size) -> Integer {
+    proof big_power_is_shift(shift)
+    Integer.from_int(digits).shl(shift)
+  }
+
   fn plus(self, other: Integer) -> Integer { @add(other) }
   fn minus(self, other: Integer) -> Integer { @sub(other) }
   fn is_below(self, other: Integer) -> Bool { @compare(other) < 0 }
+}
+
+proof fn big_power_is_shift(n: Int) {
+  require n >= 0
+  claim big.power(2, n) == 1 << n
+
+  if n > 0 {
+    big_power_is_shift(n - 1)
+    shift_of_sum(n - 1, 1)
+  }
 }

@@ -30,11 +30,21 @@ pub fn cheapest(
 
   // The solver adds up three costs at most. Big integers are much slower, and are seldom needed.
   scale = Scale.new(rows, limit)
-  if scale.cost_bits() <= 125 {
+  holders = if scale.cost_bits() <= 125 {
     cheapest_in<i128>(rows, column_count, scale, is_offered)
   } else {
     cheapest_in<Integer>(rows, column_count, scale, is_offered)
   }
+
+  prove every other: List<Size?> {
+    if scaled_total(rows, holders, scale) <= scaled_total(rows, other, scale) {
+      is_as_good(rows, holders, other, limit)
+    }
+  } by {
+    lower_is_as_good(rows, holders, other, limit, scale)
+  }
+
+  holders
 }
 
 fn cheapest_in<C: Cost>(
@@ -43,19 +53,46 @@ fn cheapest_in<C: Cost>(
   scale: Scale,
   is_offered: fn(Size, Size) -> Bool,
 ) -> List<Size?> {
-  offers = List.filled_by(rows.size, row => {
-    rows[row].filter_map(Candidate { column, distance } => {
-      if is_offered(row, column) { Offer { column, cost: scale.cost<C>(distance) } } else { none }
-    })
-  })
+  proved require is_in_column_order(rows, column_count)
+  claim result.size == column_count and is_matching(rows, result)
+  claim is_all_offered(result, is_offered)
+  claim every other: List<Size?> {
+    if is_matching(rows, other) and is_all_offered(other, is_offered) {
+      scaled_total(rows, result, scale) <= scaled_total(rows, other, scale)
+    }
+  }
 
+  offers = List.filled_by(rows.size, row => offers_for<C>(rows[row], row, scale, is_offered))
   var holders: List<Size?> = List.filled(column_count, none)
   choices = assignment.solve(offers, column_count, scale.skip_cost<C>())
   for row, choice in choices {
+    invariant holders.size == column_count and is_inverse(holders, choices[..row])
+
     if choice is some(offer) { holders[offer.column] = row }
   }
 
+  proof keeps_lowest_total(rows, offers, choices, holders, scale, is_offered)
   holders
+}
+
+fn offers_for<C: Cost>(
+  candidates: [Candidate],
+  row: Size,
+  scale: Scale,
+  is_offered: fn(Size, Size) -> Bool,
+) -> List<Offer<C>> {
+  claim are_row_offers(candidates, row, result, scale, is_offered)
+
+  var offers = List<Offer<C>>()
+  for at, candidate in candidates {
+    invariant are_row_offers(candidates[..at], row, offers, scale, is_offered)
+
+    if is_offered(row, candidate.column) {
+      offers.push(Offer { column: candidate.column, cost: scale.cost<C>(candidate) })
+    }
+  }
+
+  offers
 }
 
 // Each column's holder has it as a candidate, and holds no other column.
@@ -104,6 +141,8 @@ pub spec fn is_as_good(
   other: [Size?],
   limit: F64,
 ) -> Bool {
+  opaque
+
   longer_by = total_distance(rows, holders) - total_distance(rows, other)
   more_matches = skips(rows, other) - skips(rows, holders)
   if limit.is_finite() {

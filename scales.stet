@@ -3,6 +3,8 @@
 import ./costs { Cost }
 import ./matching { Candidate }
 
+part proofs/exact_costs
+
 // A finite F64's magnitude, as a multiple of the smallest one. This is how IEEE 754 defines it.
 pub spec fn exact(length: F64) -> Int {
   fraction = Int(length.bits()) % (1 << 52)
@@ -16,6 +18,8 @@ const digit_bits = 53
 data Binary { digits: Int where 0 <= it < 1 << digit_bits, exponent: Size }
 
 fn Binary.new(length: F64) -> Binary {
+  claim result.digits * (1 << result.exponent) == exact(length)
+
   fraction = Int(length.bits() & ((1 << 52) - 1))
   biased = Int((length.bits() >> 52) & 0x7ff)
   if biased == 0 { return Binary { digits: fraction, exponent: 0 } }
@@ -34,6 +38,8 @@ pub type Scale {
 }
 
 pub fn Scale.new(rows: [List<Candidate>], limit: F64) -> Scale {
+  claim result.suits(rows, limit)
+
   var lowest = Int.max_value(), highest = 0
   for row in rows {
     for candidate in row {
@@ -54,17 +60,31 @@ pub fn Scale.new(rows: [List<Candidate>], limit: F64) -> Scale {
     past_any_total
   }
 
-  Scale { unit: min(lowest, lowered.exponent), tie_bits: count_bits, limit: lowered }
+  scale = Scale { unit: min(lowest, lowered.exponent), tie_bits: count_bits, limit: lowered }
+  proof scale_suits(scale, rows, limit)
+  scale
 }
 
 // Returns n such that no cost is above 2^n, including that of a skip.
 pub fn Scale.cost_bits(self) -> Int { digit_bits + @limit.exponent - @unit + @tie_bits }
 
-pub fn Scale.cost<C: Cost>(self, distance: F64) -> C { @scaled<C>(Binary.new(distance)) }
+pub fn Scale.cost<C: Cost>(self, candidate: Candidate) -> C {
+  claim result.amount() == @paid_for(candidate)
 
-pub fn Scale.skip_cost<C: Cost>(self) -> C { @scaled<C>(@limit).plus(C.shifted(1, 0)) }
+  @scaled<C>(Binary.new(candidate.distance))
+}
+
+pub fn Scale.skip_cost<C: Cost>(self) -> C {
+  claim result.amount() == @paid_for(none)
+
+  @scaled<C>(@limit).plus(C.shifted(1, 0))
+}
 
 fn Scale.scaled<C: Cost>(self, length: Binary) -> C {
+  require length.digits == 0 or length.exponent >= @unit
+  claim result.amount() == @tie_weight() * @units(length)
+
   if length.digits == 0 { return costs.zero<C>() }
+  proof shift_of_sum(length.exponent - @unit, @tie_bits)
   C.shifted(length.digits, length.exponent - @unit + @tie_bits)
 }
