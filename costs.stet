@@ -46,8 +46,5 @@ proof fn big_power_is_shift(n: Int) {
   require n >= 0
   claim big.power(2, n) == 1 << n
 
-  if n > 0 {
-    big_power_is_shift(n - 1)
-    shift_of_sum(n - 1, 1)
-  }
+  if n > 0 { big_power_is_shift(n - 1) }
 }

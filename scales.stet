@@ -85,6 +85,5 @@ fn Scale.scaled<C: Cost>(self, length: Binary) -> C {
   claim result.amount() == @tie_weight() * @units(length)
 
   if length.digits == 0 { return costs.zero<C>() }
-  proof shift_of_sum(length.exponent - @unit, @tie_bits)
   C.shifted(length.digits, length.exponent - @unit + @tie_bits)
 }

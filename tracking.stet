@@ -301,6 +301,8 @@ fn link_then_join(
   })
 
   holders = List.filled_by(item_count, index => links[index] else joins[index])
+
+  // Merging loses neither, since they share no row and no item.
   prove identical(only_where(holders, is_open, true), links)
   prove identical(only_where(holders, is_open, false), joins)
   holders

@@ -59,8 +59,6 @@ pub spec fn Scale.suits(self, rows: [List<Candidate>], limit: F64) -> Bool {
 proof fn loses_nothing(scale: Scale, length: Binary) {
   require length.digits == 0 or length.exponent >= scale.unit
   claim scale.unit_size() * scale.units(length) == length.digits * (1 << length.exponent)
-
-  if length.digits > 0 { shift_of_sum(scale.unit, length.exponent - scale.unit) }
 }
 
 proof fn stays_under_limit(scale: Scale, length: Binary) {
@@ -104,6 +102,7 @@ proof fn scale_suits(scale: Scale, rows: [List<Candidate>], limit: F64) {
       scale.unit_size() * scale.units_of(candidate) == exact(candidate.distance)
     }
   } by {
+    // Each distance is a whole number of units, because none has a lower exponent than the unit.
     loses_nothing(scale, Binary.new(candidate.distance))
   }
 
@@ -118,8 +117,6 @@ proof fn scale_suits(scale: Scale, rows: [List<Candidate>], limit: F64) {
 
     if limit.is_finite() {
       shift_of_sum(scale.limit.exponent, given.exponent - scale.limit.exponent)
-      prove given.digits >= 1 << 52
-      prove scale.unit_size() * scale.limit_units() <= exact(limit)
     }
   }
 }

@@ -95,8 +95,6 @@ proof fn stands_for_assignment<C: Cost>(
   }
 
   spec choices = range_list(0, rows.size).map(row => choice_for(offers, holders, row))
-  prove assignment.is_assignment(offers, column_count, choices)
-  prove is_inverse(holders, choices)
   same_total(rows, offers, choices, holders, column_count, scale, is_offered)
 }
 
@@ -165,7 +163,6 @@ proof fn totals_in_units(rows: [List<Candidate>], holders: [Size?], limit: F64, 
       0,
       scale.limit_units(),
     )
-    prove 0 <= scale.tie_weight() * units <= rows.size * scale.limit_units()
   }
 }
 
@@ -202,7 +199,6 @@ proof fn lower_is_as_good(
   prove scale.tie_weight() * (longer_by - saved) <= more_matches
   prove longer_by < saved or (longer_by == saved and more_matches >= 0)
   prove total_distance(rows, holders) - total_distance(rows, other) == scale.unit_size() * longer_by
-  if not scale.keeps(limit) { prove more_matches >= 0 }
 }
 
 // Giving a free column to a row that has none is always better.
