@@ -21,8 +21,9 @@ fn main() {
 [0, 1, 2, 3] from list 0 to 3
 [10, 11, 12] from list 0 to 3
 ```
-Items can be of any type that can be copied. demo/main.stet follows cells in two dimensions with a
-prediction, and prints a close call. Run it with `stet run demo/main.stet`.
+Items can be of any type that can be copied and borrows nothing, so use Text and not Str.
+demo/main.stet follows cells in two dimensions with a prediction, and prints a close call. Run it
+with `stet run demo/main.stet`.
 
 ## Calls
 - `link(lists, options, distance)` measures from each track's last item.
@@ -60,6 +61,7 @@ the distance, and square the limit.
 
 A link's *rival* is another pair within the limit that has the same track or the same item. It's
 judged by its own distance, even if its other end was needed elsewhere, so it can be the shorter.
+If two tracks could swap items at no extra cost, it may be that only the longer link is reported.
 
 ## Speed
 `distance` is called for every pair of an item and a track that could continue, and the pairs within
