@@ -111,6 +111,11 @@ test "the limit doesn't grow during an absence" {
   expect link([[0.0], [], [2.5]], Options { limit: 2.0, max_gap: 1 }, apart).tracks.size == 2
 }
 
+test "a join doesn't wait for a better item in a later list" {
+  found = link([[0.0], [], [1.9], [-0.5]], Options { limit: 2.0, max_gap: 2 }, apart)
+  expect found.paths() == [[0.0, 1.9], [-0.5]] and found.close_calls.is_empty()
+}
+
 test "an open track chooses before an absent one, even a nearer one" {
   found = link([[0.0, 3.0], [0.0], [2.0]], Options { limit: 2.5, max_gap: 1 }, apart)
   expect found.paths() == [[0.0, 0.0, 2.0], [3.0]]
@@ -257,4 +262,12 @@ test "with no limit, the margin is a tenth of the link, unless it's given" {
   expect is_close_call(2.2, Options { limit: F64.infinity() })
   expect not is_close_call(2.21, Options { limit: F64.infinity() })
   expect is_close_call(2e6, Options { limit: F64.infinity(), rival_margin: F64.infinity() })
+}
+
+test "a huge limit makes a huge margin" { expect is_close_call(1e6, Options { limit: 1e9 }) }
+
+test "of two links that could be swapped at no cost, only the longer may be a close call" {
+  found = link([[0.0, 5.0], [0.0, -5.0]], Options { limit: 20.0 }, apart)
+  expect found.paths() == [[0.0, 0.0], [5.0, -5.0]]
+  expect found.close_calls.map(call => call.link.distance) == [10.0]
 }
