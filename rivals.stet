@@ -13,47 +13,49 @@ pub data Contest { chosen: Pair, rival: Pair }
 pub type Margin = fixed(F64) | tenth_of_match
 
 // Returns each match whose nearest rival is within the margin, in the order of the columns.
-// `holders` has each column's row.
+// `holders` has each column's row. A row may hold several columns, which aren't each other's
+// rivals.
 pub fn close_contests(rows: [List<Candidate>], holders: [Size?], margin: Margin) -> List<Contest> {
   proved require matching.is_in_column_order(rows, holders.size)
-    and matching.is_matching(rows, holders)
   proved require every candidates in rows {
     every candidate in candidates { candidate.distance >= 0.0 }
   }
 
   claim are_the_close_contests(rows, holders, margin, result)
 
+  // By column, its match. And for each row and column, the nearest of its pairs that isn't a match.
   var chosen: List<Pair?> = List.filled(holders.size, none)
-  var nearest_rivals: List<Pair?> = List.filled(holders.size, none)
+  var by_row: List<Pair?> = List.filled(rows.size, none)
+  var by_column: List<Pair?> = List.filled(holders.size, none)
   for row, candidates in rows {
-    invariant has_weighed(rows, holders, chosen, nearest_rivals, row, 0)
+    invariant has_weighed(rows, holders, chosen, by_row, by_column, row, 0)
 
-    held = candidates.first_where(candidate => holders[candidate.column] == row)?.column
     for at, candidate in candidates {
       invariant has_weighed(
         rows,
         holders,
         chosen,
-        nearest_rivals,
+        by_row,
+        by_column,
         row,
         column_at(candidates, at, holders.size),
       )
 
       pair = Pair { row, column: candidate.column, distance: candidate.distance }
-      if pair.column == held {
+      if holders[pair.column] == row {
         chosen[pair.column] = pair
       } else {
-        keep_nearer(edit nearest_rivals[pair.column], pair)
-        if held is some(column) { keep_nearer(edit nearest_rivals[column], pair) }
+        keep_nearer(edit by_row[row], pair)
+        keep_nearer(edit by_column[pair.column], pair)
       }
     }
   }
 
   var contests = List<Contest>()
-  for column, nearest in nearest_rivals {
-    invariant are_the_close_contests(rows, holders[..column], margin, contests)
+  for column, choice in chosen {
+    invariant are_the_close_contests_before(rows, holders, margin, contests, column)
 
-    if chosen[column] is some(pair) and nearest is some(rival) {
+    if choice is some(pair) and nearer(by_row[pair.row], by_column[column]) is some(rival) {
       slack = if margin is :fixed(length) { length } else { pair.distance / 10.0 }
       if rival.distance <= pair.distance + slack { contests.push(Contest { chosen: pair, rival }) }
     }
@@ -72,14 +74,26 @@ pub spec fn are_the_close_contests(
 ) -> Bool {
   opaque
 
+  are_the_close_contests_before(rows, holders, margin, contests, holders.size)
+}
+
+// The same, for the matches in the columns before `end`.
+spec fn are_the_close_contests_before(
+  rows: [List<Candidate>],
+  holders: [Size?],
+  margin: Margin,
+  contests: [Contest],
+  end: Int,
+) -> Bool {
   (every at, contest in contests {
-    contest.chosen.is_in(rows)
+    contest.chosen.column < end
+      and contest.chosen.is_in(rows)
       and contest.chosen.is_held(holders)
       and contest.rival.is_in(rows)
-      and contest.rival.competes_with(contest.chosen)
+      and contest.rival.competes_with(contest.chosen, holders)
       and contest.rival.is_close_to(contest.chosen, margin)
       and (every other: Pair {
-        if other.is_in(rows) and other.competes_with(contest.chosen) {
+        if other.is_in(rows) and other.competes_with(contest.chosen, holders) {
           not other.is_nearer_than(contest.rival)
         }
       })
@@ -87,10 +101,11 @@ pub spec fn are_the_close_contests(
   })
     and every chosen: Pair {
       every rival: Pair {
-        if chosen.is_in(rows)
+        if chosen.column < end
+            and chosen.is_in(rows)
             and chosen.is_held(holders)
             and rival.is_in(rows)
-            and rival.competes_with(chosen)
+            and rival.competes_with(chosen, holders)
             and rival.is_close_to(chosen, margin) {
           any contest in contests { identical(contest.chosen, chosen) }
         }
@@ -108,8 +123,8 @@ spec fn Pair.is_held(self, holders: [Size?]) -> Bool {
   @column < holders.size and holders[@column] == @row
 }
 
-spec fn Pair.competes_with(self, other: Pair) -> Bool {
-  (@row == other.row) != (@column == other.column)
+spec fn Pair.competes_with(self, chosen: Pair, holders: [Size?]) -> Bool {
+  (@row == chosen.row or @column == chosen.column) and not @is_held(holders)
 }
 
 spec fn Pair.is_close_to(self, chosen: Pair, margin: Margin) -> Bool {
@@ -133,4 +148,11 @@ spec fn Pair.is_before(self, row: Int, column: Int) -> Bool {
 fn keep_nearer(edit nearest: Pair?, pair: Pair) {
   if nearest is some(kept) and kept.distance <= pair.distance { return }
   nearest = pair
+}
+
+// Returns the nearer of two pairs, or if they tie, the one in the earlier row.
+fn nearer(one: Pair?, other: Pair?) -> Pair? {
+  a = one else return other
+  b = other else return one
+  if a.distance < b.distance or (a.distance == b.distance and a.row < b.row) { a } else { b }
 }
