@@ -21,6 +21,11 @@ pub data Options {
   rival_margin: F64? = none,
 }
 
+fn Options.check(self) {
+  if not (@limit >= 0.0) { fail Problem.bad_limit }
+  if @rival_margin is some(margin) and not (margin >= 0.0) { fail Problem.bad_rival_margin }
+}
+
 fn Options.margin(self) -> Margin {
   if @rival_margin is some(length) { return :fixed(length) }
   if @limit.is_finite() { :fixed(@limit / 10.0) } else { :tenth_of_match }
@@ -165,9 +170,7 @@ pub fn link_predicted<T: Copy + Owned, P: Owned, E>(
 
   claim if succeeds { result.breaks_no_track(options, predict, distance) }
 
-  if not (options.limit >= 0.0) { fail Problem.bad_limit }
-  if options.rival_margin is some(margin) and not (margin >= 0.0) { fail Problem.bad_rival_margin }
-
+  options.check()
   var tracking = Tracking<T> {}
 
   // The numbers of the tracks that can still continue. Each has a row of candidates in each list.
@@ -217,20 +220,10 @@ fn Tracking.add_list<T: Copy + Owned, P: Owned, E>(
     is_next(old self, self, list, items, options, predict, distance)
   }
 
-  rows = live.map(id => candidates(@tracks[id], list, items, options.limit, predict, distance))
-  is_open = live.map(id => @tracks[id].gap_before(list) == 0)
-  holders = link_then_join(rows, is_open, items.size, options.limit)
+  Linking { is_open, rows, holders } = @choose_links(live, list, items, options, predict, distance)
   contests = rivals.close_contests(rows, holders, options.margin())
   spec round = Round { live, is_open, rows, holders, contests }
-  for at, contest in contests {
-    invariant adds_calls(old self, self, contests[..at], live, list)
-
-    @close_calls.push(CloseCall {
-      link: @link_for(contest.chosen, live),
-      rival: @link_for(contest.rival, live),
-    })
-  }
-
+  @add_close_calls(contests, live)
   ids = add_items(edit @tracks, edit live, list, items, holders)
   @track_of.push(ids)
   proof adds_round(old self, self, round, list, items, options, predict, distance)
@@ -247,6 +240,28 @@ fn Tracking.add_list<T: Copy + Owned, P: Owned, E>(
     @track_of[list],
     options.max_gap,
   )
+}
+
+// The links and joins that a list offers the live tracks, and those that were chosen.
+data Linking {
+  is_open: List<Bool>,          // By row: whether its track was in the previous list.
+  rows: List<List<Candidate>>,  // By row: the items that are within its limit.
+  holders: List<Size?>,         // By item: the row that it goes to.
+}
+
+fn Tracking.choose_links<T: Copy + Owned, P: Owned, E>(
+  self,
+  live: [Size],
+  list: Size,
+  items: [T],
+  options: Options,
+  predict: fn([Sighting<T>], Size) -> P fails E,
+  distance: fn(P, T) -> F64 fails E,
+) -> Linking fails Problem | E {
+  rows = live.map(id => candidates(@tracks[id], list, items, options.limit, predict, distance))
+  is_open = live.map(id => @tracks[id].gap_before(list) == 0)
+  holders = link_then_join(rows, is_open, items.size, options.limit)
+  Linking { is_open, rows, holders }
 }
 
 // Returns the items of a list that are within the limit of where a track is expected.
@@ -306,6 +321,20 @@ fn link_then_join(
   prove identical(only_where(holders, is_open, true), links)
   prove identical(only_where(holders, is_open, false), joins)
   holders
+}
+
+// Notes the close calls of the list that's about to be added.
+fn Tracking.add_close_calls<T: Copy + Owned>(edit self, contests: [Contest], live: [Size]) {
+  claim adds_calls(old self, self, contests, live, @track_of.size)
+
+  for at, contest in contests {
+    invariant adds_calls(old self, self, contests[..at], live, @track_of.size)
+
+    @close_calls.push(CloseCall {
+      link: @link_for(contest.chosen, live),
+      rival: @link_for(contest.rival, live),
+    })
+  }
 }
 
 // Returns the link that a pair stands for, in the list that's about to be added.
