@@ -6,7 +6,7 @@ pub module
 import ./matching { Candidate }
 import ./rivals { Contest, Margin, Pair }
 
-part rules, proofs/next_list, proofs/rounds, proofs/unbroken
+part divisions, rules, proofs/next_list, proofs/rounds, proofs/unbroken
 
 pub data Options {
   // The longest distance that a link may have. It's also the cost of leaving a track without an

@@ -1,0 +1,212 @@
+// Follows tracks through their divisions. These calls have their own result and failure types, so
+// that nothing changes for a program that builds a Track or matches each Problem.
+
+part of tracking
+
+pub data DivisionOptions {
+  // The highest score that a division may have. It's also the cost of each item that's left over.
+  // It may be infinite.
+  limit: F64,
+}
+
+// A track's place in its family. Tracks are named by their numbers.
+pub data Kin {
+  mother: Size? = none,
+  daughters: [Size; 2]? = none,  // These are in order.
+  founder: Size,                 // A track with no mother is its own founder, in generation 0.
+  generation: Size = 0,
+}
+
+pub data Division { mother: Size, daughters: [Size; 2], score: F64 }
+
+pub data Lineage<T> {
+  tracking: Tracking<T> = Tracking {},
+
+  // `kin[id]` is that of `tracking.tracks[id]`.
+  kin: List<Kin> = [],
+
+  // These are in the order of their first daughters.
+  divisions: List<Division> = [],
+}
+
+// Each of these is a number that was negative or NaN. A score's places are those of the mother's
+// last sighting, the item that she got, and the second item.
+pub type DivisionProblem = bad_division_limit | bad_score(Place, Place, Place)
+
+DivisionProblem is Shown {
+  fn text(self) -> Text {
+    match self {
+      :bad_division_limit => "the division limit is negative or not a number"
+      :bad_score(mother, got, second) =>
+        "the score for dividing {mother} into {got} and {second} is negative or not a number"
+    }
+  }
+}
+
+// Like `link`, but a track that gets an item may take a leftover one too, and divide. `score` is
+// given the track's sightings before this list, the item that it got, and the second item. Lower is
+// likelier, and infinity forbids the division.
+pub fn link_dividing<T: Copy + Owned, E>(
+  lists: [List<T>],
+  options: Options,
+  dividing: DivisionOptions,
+  distance: fn(T, T) -> F64 fails E,
+  score: fn([Sighting<T>], Sighting<T>, Sighting<T>) -> F64 fails E,
+) -> Lineage<T> fails Problem | DivisionProblem | E {
+  link_predicted_dividing(lists, options, dividing, last_item, distance, score)
+}
+
+// Like `link_dividing`, but distances are measured as in `link_predicted`. `predict` and `score`
+// are given only a daughter's own sightings, and not her mother's.
+pub fn link_predicted_dividing<T: Copy + Owned, P: Owned, E>(
+  lists: [List<T>],
+  options: Options,
+  dividing: DivisionOptions,
+  predict: fn([Sighting<T>], Size) -> P fails E,
+  distance: fn(P, T) -> F64 fails E,
+  score: fn([Sighting<T>], Sighting<T>, Sighting<T>) -> F64 fails E,
+) -> Lineage<T> fails Problem | DivisionProblem | E {
+  options.check()
+  if not (dividing.limit >= 0.0) { fail DivisionProblem.bad_division_limit }
+
+  var lineage = Lineage<T> {}, live = List<Size>()
+  for list, items in lists {
+    linking = lineage.tracking.choose_links(live, list, items, options, predict, distance)
+    splitting = lineage.choose_divisions(live, linking, list, items, dividing, score)
+    lineage.add_list(edit live, list, items, linking, splitting, options)
+  }
+
+  lineage
+}
+
+// The divisions that a list offers the live tracks, and those that were chosen.
+data Splitting {
+  scores: List<List<Candidate>>,  // By row: the items that it may take as well, with their scores.
+  seconds: List<Size?>,           // By item: the row that takes it as well.
+}
+
+// Charging the division limit for each row that doesn't divide, as `cheapest` does, ranks the
+// choices just as charging it for each leftover item would. A division saves one of either.
+fn Lineage.choose_divisions<T: Copy + Owned, E>(
+  self,
+  live: [Size],
+  linking: Linking,
+  list: Size,
+  items: [T],
+  dividing: DivisionOptions,
+  score: fn([Sighting<T>], Sighting<T>, Sighting<T>) -> F64 fails E,
+) -> Splitting fails DivisionProblem | E {
+  scores = List.filled_by(live.size, row => {
+    score_leftovers(@tracking.tracks[live[row]], row, linking, list, items, dividing.limit, score)
+  })
+
+  Splitting {
+    scores,
+    seconds: matching.cheapest(scores, items.size, dividing.limit, (_, _) => true),
+  }
+}
+
+// Returns the leftover items that are within a track's limit, and score within the division limit
+// beside the item that it got. It goes by the track's row, so no distance is measured again.
+fn score_leftovers<T: Copy + Owned, E>(
+  track: Track<T>,
+  row: Size,
+  linking: Linking,
+  list: Size,
+  items: [T],
+  limit: F64,
+  score: fn([Sighting<T>], Sighting<T>, Sighting<T>) -> F64 fails E,
+) -> List<Candidate> fails DivisionProblem | E {
+  held = held_in(linking.rows, linking.holders, row) else return []
+  got = sighting_at(list, items, held.column)
+  var found = List<Candidate>()
+  for candidate in linking.rows[row] {
+    if linking.holders[candidate.column] is not none { continue }
+
+    second = sighting_at(list, items, candidate.column)
+    value = score(track.sightings, got, second)
+    if not (value >= 0.0) {
+      fail DivisionProblem.bad_score(track.end().place, got.place, second.place)
+    }
+
+    if value <= limit and value.is_finite() {
+      found.push(Candidate { column: candidate.column, distance: value })
+    }
+  }
+
+  found
+}
+
+// Returns the candidate whose item went to this row, if any did.
+fn held_in(rows: [List<Candidate>], holders: [Size?], row: Size) -> Candidate? {
+  rows[row].first_where(candidate => holders[candidate.column] == row)
+}
+
+fn sighting_at<T: Copy + Owned>(list: Size, items: [T], index: Size) -> Sighting<T> {
+  Sighting { place: Place { list, index }, item: items[index] }
+}
+
+// The indexes of the two items that a row divides into, in order, and their score.
+data Split { first: Size, last: Size, score: F64 }
+
+fn Splitting.split_of(self, row: Size, linking: Linking) -> Split? {
+  second = try held_in(@scores, @seconds, row)
+  got = held_in(linking.rows, linking.holders, row) else panic("only a row with an item is scored")
+  Split {
+    first: min(got.column, second.column),
+    last: max(got.column, second.column),
+    score: second.distance,
+  }
+}
+
+// Adds one more list, once its links and divisions are chosen, and notes its close calls.
+fn Lineage.add_list<T: Copy + Owned>(
+  edit self,
+  edit live: List<Size>,
+  list: Size,
+  items: [T],
+  linking: Linking,
+  splitting: Splitting,
+  options: Options,
+) {
+  // By item: the row that it's linked from. Both steps from a mother are links.
+  sources =
+    List.filled_by(items.size, index => linking.holders[index] else splitting.seconds[index])
+  contests = rivals.close_contests(linking.rows, sources, options.margin())
+  @tracking.add_close_calls(contests, live)
+
+  // A mother keeps neither item, so each starts a track.
+  splits = List.filled_by(live.size, row => splitting.split_of(row, linking))
+  keepers = linking.holders.map(holder => if holder is some(row) and splits[row] is none {
+    holder
+  } else {
+    none
+  })
+
+  ids = add_items(edit @tracking.tracks, edit live, list, items, keepers)
+  for id in @kin.size..@tracking.tracks.size { @kin.push(Kin { founder: id }) }
+  for index, source in sources {
+    if source is some(row) and splits[row] is some(split) and split.first == index {
+      daughters = [ids[split.first], ids[split.last]]
+      @add_division(Division { mother: live[row], daughters, score: split.score })
+    }
+  }
+
+  @tracking.track_of.push(ids)
+  live.retain(id => {
+    @kin[id].daughters is none and @tracking.tracks[id].gap_before(list + 1) <= options.max_gap
+  })
+}
+
+fn Lineage.add_division(edit self, division: Division) {
+  edit mother = @kin[division.mother]
+  mother.daughters = division.daughters
+  daughter = Kin {
+    mother: division.mother,
+    founder: mother.founder,
+    generation: mother.generation + 1,
+  }
+
+  for id in division.daughters { @kin[id] = daughter }
+  @divisions.push(division)
+}
