@@ -7,6 +7,10 @@ pub data DivisionOptions {
   // The highest score that a division may have. It's also the cost of each item that's left over.
   // It may be infinite.
   limit: F64,
+
+  // A daughter can't divide until this many lists after the list of her start. It doesn't restrain
+  // a track with no mother, whose age is unknown.
+  shortest_cycle: Size = 0,
 }
 
 // A track's place in its family. Tracks are named by their numbers.
@@ -97,7 +101,13 @@ fn Lineage.choose_divisions<T: Copy + Owned, E>(
   score: fn([Sighting<T>], Sighting<T>, Sighting<T>) -> F64 fails E,
 ) -> Splitting fails DivisionProblem | E {
   scores = List.filled_by(live.size, row => {
-    score_leftovers(@tracking.tracks[live[row]], row, linking, list, items, dividing.limit, score)
+    track = @tracking.tracks[live[row]]
+    if @kin[live[row]].mother is not none
+        and list - track.start().place.list < dividing.shortest_cycle {
+      return []
+    }
+
+    score_leftovers(track, row, linking, list, items, dividing.limit, score)
   })
 
   Splitting {

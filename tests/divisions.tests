@@ -102,6 +102,42 @@ test "a track that was joined may divide, and a join comes before a division" {
   expect paths(joined.tracking) == [[10.0, 10.0, 11.5], [7.0, 8.0]] and joined.divisions.is_empty()
 }
 
+test "a daughter can't divide before the shortest cycle, but a track with no mother can" {
+  lists: List<List<F64>> = [[10.0], [8.0, 11.5], [8.0, 11.5], [7.0, 9.25, 11.5]]
+  found = divide(lists, dividing: DivisionOptions { limit: 1.0, shortest_cycle: 2 })
+  expect paths(found.tracking) == [[10.0], [8.0, 8.0], [11.5, 11.5, 11.5], [7.0], [9.25]]
+  expect found.divisions.map(each => (each.mother, each.daughters)) == [(0, [1, 2]), (1, [3, 4])]
+  granddaughter = Kin { mother: 1, founder: 0, generation: 2 }
+  expect found.kin[3..] == [granddaughter, granddaughter]
+
+  slower = divide(lists, dividing: DivisionOptions { limit: 1.0, shortest_cycle: each(3, 1 << 56) })
+  expect paths(slower.tracking) == [[10.0], [8.0, 8.0, 7.0], [11.5, 11.5, 11.5], [9.25]]
+  expect slower.divisions.map(each => (each.mother, each.daughters)) == [(0, [1, 2])]
+  expect slower.kin[3] == Kin { founder: 3 }
+}
+
+test "by default, a daughter can divide in the next list" {
+  expect divide([[10.0], [8.0, 11.5], [7.0, 8.5, 11.5]]).kin.map(kin => kin.generation)
+    == [0, 1, 1, 2, 2]
+}
+
+test "the cycle counts lists, including those that a daughter was missing from" {
+  lists: List<List<F64>> = [[10.0], [8.0, 11.5], [], [7.0, 9.25, 11.5]]
+  dividing = DivisionOptions { limit: 1.0, shortest_cycle: 2 }
+  expect divide(lists, Options { limit: 3.0, max_gap: 1 }, dividing).divisions.size == 2
+}
+
+test "a mother is never joined to a later item" {
+  found = divide(
+    [[10.0], [8.0, 11.5], [8.0, 10.0, 11.5]],
+    Options { limit: 3.0, max_gap: 2 },
+    DivisionOptions { limit: 1.0, shortest_cycle: 2 },
+  )
+
+  expect paths(found.tracking) == [[10.0], [8.0, 8.0], [11.5, 11.5], [10.0]]
+  expect found.kin[3] == Kin { founder: 3 }
+}
+
 test "of two leftovers that score the same, the earlier is the daughter" {
   found = divide([[10.0], [8.0, 10.5, 11.0]])
   expect paths(found.tracking) == [[10.0], [8.0], [10.5], [11.0]]
