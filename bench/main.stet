@@ -1,7 +1,7 @@
 // Times the package on large scenes, and on some that are awkward for it.
 
 import random
-import tracking { Options }
+import tracking { DivisionOptions, Options, Sighting }
 
 data Cell { id: Int, x: F64, y: F64 }
 
@@ -34,6 +34,26 @@ fn with_stray(lists: [List<Cell>]) -> List<List<Cell>> {
   lists.map(cells => cells + [Cell { id: -1, x: 1e30, y: 0.0 }])
 }
 
+// Wandering cells, of which this share divides in each picture. Daughters keep their mother's id.
+fn growing(count: Size, pictures: Size, spacing: F64, share: F64) -> List<List<Cell>> {
+  var rng = random.new(1), cells = wandering(count, 1, spacing, 1.0)[0]
+  List.filled_by(pictures, picture => {
+    cells = cells.flat_map(cell => {
+      moved = Cell { ..cell, x: cell.x + rng.normal(), y: cell.y + rng.normal() }
+      if picture == 0 or not rng.chance(share) { return [moved] }
+      [Cell { ..moved, x: moved.x - 2.0 }, Cell { ..moved, x: moved.x + 2.0 }]
+    })
+
+    rng.shuffle(edit cells)
+    cells
+  })
+}
+
+fn off_center(seen: [Sighting<Cell>], got: Sighting<Cell>, second: Sighting<Cell>) -> F64 {
+  (a, b) = (got.item, second.item)
+  apart(seen[seen.size - 1].item, Cell { ..a, x: (a.x + b.x) / 2.0, y: (a.y + b.y) / 2.0 })
+}
+
 fn report(name: Str, lists: [List<Cell>], limit: F64) {
   started = Clock.monotonic()
   found = tracking.link(lists, Options { limit, max_gap: 3 }, apart)
@@ -50,6 +70,22 @@ fn report(name: Str, lists: [List<Cell>], limit: F64) {
   Console.print("{name}: {elapsed.ms()} ms, {links} links, {wrong} to another cell")
 }
 
+fn report_divisions(
+  name: Str,
+  lists: [List<Cell>],
+  limit: F64,
+  score: fn([Sighting<Cell>], Sighting<Cell>, Sighting<Cell>) -> F64,
+) {
+  options = Options { limit, max_gap: 3 }
+  dividing = DivisionOptions { limit: F64.infinity() }
+  started = Clock.monotonic()
+  _ = tracking.link(lists, options, apart)
+  without = Clock.monotonic() - started
+  count = tracking.link_dividing(lists, options, dividing, apart, score).divisions.size
+  elapsed = Clock.monotonic() - started - without
+  Console.print("{name}: {elapsed.ms()} ms with {count} divisions, {without.ms()} ms without")
+}
+
 fn main() {
   report("1,000 cells in 1,000 pictures", wandering(1_000, 1_000, 30.0, 1.0), 6.0)
   report("10,000 cells in 20 pictures", wandering(10_000, 20, 30.0, 1.0), 6.0)
@@ -59,4 +95,13 @@ fn main() {
   report("the same with a stray cell", with_stray(wandering(2_000, 5, 30.0, 1.0)), F64.infinity())
   report("2,000 cells at one spot, twice", wandering(2_000, 2, 0.0, 0.0), 1.0)
   report("a row of 2,000 that shifts, no limit", shifted_row(2_000), F64.infinity())
+
+  report_divisions("10,000 cells in 10 pictures", growing(10_000, 10, 30.0, 0.02), 6.0, off_center)
+  report_divisions("10,000 that all divide", growing(10_000, 2, 30.0, 1.0), 6.0, off_center)
+  report_divisions("10,000 crowded cells", growing(10_000, 5, 2.0, 0.02), 10.0, off_center)
+  crowd = growing(10_000, 2, 2.0, 0.9)
+  report_divisions("10,000 crowded cells that mostly divide", crowd, 10.0, off_center)
+  report_divisions("the same, scored by the second item alone", crowd, 10.0, (_, _, second) => {
+    F64(second.place.index)
+  })
 }

@@ -1,7 +1,7 @@
 // Scenes that are too large to search exhaustively, but whose right answers are known.
 
 import random
-import tracking { Options }
+import tracking { DivisionOptions, Options }
 
 data Cell { id: Int, x: F64, y: F64 }
 
@@ -80,4 +80,56 @@ test "a chain shifts only if the limit is at least what that costs" {
   expect links_whole_chain(count, 3.0, F64.max_value())
   expect links_whole_chain(count, 3.0, 3.0 * F64(count))
   expect not links_whole_chain(count, 3.0, 3.0 * F64(count) - 0.001)
+}
+
+// Cell n has the daughters 2n and 2n + 1, so the ids give the true family tree. Each cell lives for
+// three to five pictures, and its daughters appear on either side of it, along each axis in turn.
+// They get nearer with each generation, and so do the wrong pairs.
+fn add_family(edit film: [List<Cell>], edit rng: random.Rng, cell: Cell, born: Size, reach: F64) {
+  divides = born + rng.between(3, 5)
+  for list in born..min(divides, film.size) { film[list].push(cell) }
+  if divides >= film.size { return }
+  for side in 0..2 {
+    step = if side == 0 { -reach } else { reach }
+    (x, y) = if cell.id.bit_width() % 2 == 0 { (step, 0.0) } else { (0.0, step) }
+    daughter = Cell { id: 2 * cell.id + side, x: cell.x + x, y: cell.y + y }
+    add_family(edit film, edit rng, daughter, divides, reach * 0.7)
+  }
+}
+
+test "the family trees of 64 founders are recovered, with no distance measured twice" {
+  var rng = random.new(7), film = List.filled(16, List<Cell>())
+  for n in 0..64 {
+    founder = Cell { id: 64 + n, x: F64(n % 8) * 100.0, y: F64(n / 8) * 100.0 }
+    add_family(edit film, edit rng, founder, 0, 8.0)
+  }
+
+  for edit cells in film { rng.shuffle(edit cells) }
+
+  var measured = 0
+  found = tracking.link_dividing(
+    film,
+    Options { limit: 9.0 },
+    DivisionOptions { limit: 0.5, shortest_cycle: 3 },
+    (a, b) => {
+      measured += 1
+      apart(a, b)
+    },
+    (seen, a, b) => {
+      middle = Cell { id: 0, x: (a.item.x + b.item.x) / 2.0, y: (a.item.y + b.item.y) / 2.0 }
+      apart(seen[seen.size - 1].item, middle)
+    },
+  )
+
+  ids = found.tracking.tracks.map(track => track.start().item.id)
+  expect ids.sorted() == Set.of(film.flat_map(cells => cells.map(cell => cell.id))).keys().sorted()
+  for track, kin in found.kin {
+    expect kin.mother.map(mother => ids[mother])
+      == if ids[track] >= 128 { ids[track] / 2 } else { none }
+    expect ids[kin.founder] == ids[track] >> kin.generation and ids[kin.founder] < 128
+  }
+
+  expect found.divisions.size > 400
+  expect measured
+    == List.filled_by(film.size - 1, list => film[list].size * film[list + 1].size).sum()
 }
