@@ -2,6 +2,7 @@
 A Stet package that links unlabeled items across a series of lists into tracks, such as the cells in
 each picture from a microscope. You give it the lists, a distance and a limit, and optionally a
 prediction. It returns the tracks, their starts and ends, and the links that were close calls.
+If you ask, it also follows cells through their [divisions](#divisions).
 
 Add it to a program with `stet add DIR lab/tracking`, where DIR is this folder.
 
@@ -22,8 +23,8 @@ fn main() {
 [10, 11, 12] from list 0 to 3
 ```
 Items can be of any type that can be copied and borrows nothing, so use Text and not Str.
-demo/main.stet follows cells in two dimensions with a prediction, and prints a close call. Run it
-with `stet run demo/main.stet`.
+demo/main.stet follows cells in two dimensions with a prediction, and prints a close call and a
+family tree. Run it with `stet run demo/main.stet`.
 
 ## Calls
 - `link(lists, options, distance)` measures from each track's last item.
@@ -56,12 +57,72 @@ Each list goes through three steps.
 
 Totals are compared exactly, however much the distances differ in size.
 
-Tracks never split or merge. To favor several short links over one long one, return the square of
-the distance, and square the limit.
+Tracks never merge, and only split if you ask for divisions. To favor several short links over one
+long one, return the square of the distance, and square the limit.
 
 A link's *rival* is another pair within the limit that has the same track or the same item. It's
 judged by its own distance, even if its other end was needed elsewhere, so it can be the shorter.
 If two tracks could swap items at no extra cost, it may be that only the longer link is reported.
+
+## Divisions
+- `link_dividing(lists, options, dividing, distance, score)` links as `link` does.
+- `link_predicted_dividing(lists, options, dividing, predict, distance, score)` links as
+  `link_predicted` does.
+
+In each list, after the links and joins, a track that got an item may take one leftover item as well,
+if that's within its `limit` too. `score(seen, got, second)` is asked about just those pairs, where
+the shortest cycle allows. `seen` is the track's sightings before this list, and the other two are
+sightings of this list. Lower is likelier, and infinity forbids the division.
+
+Divisions are chosen at the lowest cost, which is the sum of their scores, plus the division limit
+for each item that's still left. With no division limit, as many are made as can be. The mother's
+track then ends for good, before this list, and each of the two items starts a daughter's track.
+Predictions and scores see only a daughter's own sightings. Both steps from a mother are links, and
+may be close calls, but neither is the other's rival.
+
+| `dividing`, a `DivisionOptions` | Meaning | Default |
+|-|-|-|
+| `limit` | The highest score that a division may have. It may be infinite. | Required |
+| `shortest_cycle` | How many lists after the list of her start a daughter may first divide. It never restrains a track with no mother. | 0, for none |
+
+| Result, a `Lineage` | Meaning |
+|-|-|
+| `tracking` | The `tracks`, `track_of` and `close_calls`, as above |
+| `kin[id]` | A track's `mother` if any, its two `daughters` if any, in order, its `founder` and its `generation`. A track with no mother is its own founder, in generation 0. |
+| `divisions` | Each division's `mother`, `daughters` and `score`, in the order of their first daughters |
+
+A division limit or a score that's negative or NaN fails with a `DivisionProblem`. For a score, that
+names the mother's last sighting, the item that she got and the second item. Your score's own failure
+is passed on.
+
+### Rejecting debris by its size
+A speck of debris beside a cell is a leftover item within the limit, so by position alone it looks
+like a daughter. Sizes tell them apart, since real daughters share their mother's area about evenly.
+Keep the area in your item, return infinity if either item is too small to be a daughter, and
+otherwise score how far the two are from an even split. This is from the demo:
+
+```stet
+fn by_area(seen: [Sighting<Cell>], got: Sighting<Cell>, second: Sighting<Cell>) -> F64 {
+  mother = seen[seen.size - 1].item.area
+  (a, b) = (got.item.area, second.item.area)
+  if min(a, b) <= mother / 4.0 { return F64.infinity() }
+  ((a + b - mother).abs() + (a - b).abs()) / mother
+}
+
+fn apart_if_alike(a: Cell, b: Cell) -> F64 {
+  if min(a.area, b.area) <= max(a.area, b.area) / 4.0 { F64.infinity() } else { apart(a, b) }
+}
+```
+```stet
+dividing = DivisionOptions { limit: 0.5, shortest_cycle: 2 }
+found = tracking.link_dividing(pictures, Options { limit: 5.0 }, dividing, apart_if_alike, by_area)
+```
+A mother of 100 scores 0.04 with items of 52 and 48. With two of 100 she scores 1, so a neighbor that
+drifts into view is over the division limit, and with a speck of 6 she can't divide at all.
+
+Use size in the distance too, as `apart_if_alike` does. Links are made before any score is asked for,
+so otherwise a speck could take a cell's link, or a speck's own track could take a daughter. But let
+the distance allow an item of half the size, since each daughter has to be within the limit.
 
 ## Speed
 `distance` is called for every pair of an item and a track that could continue, and the pairs within
@@ -72,6 +133,11 @@ compete, the time can grow with the cube of the count: the worst scene there tak
 If a list's distances within the limit span more than about 14 powers of ten, the search may need
 big integers, which are slower. With no limit, one stray cell takes a picture of 2,000 from 0.4 s to
 1.4 s.
+
+Divisions measure no distance again, and add under 5% to the time for pictures of 10,000 cells. They
+cost more in a crowd where each cell has over a hundred items within its limit, and most divide at
+once. That takes 1.7 times as long, or 20 times with a score that looks only at the second item, so
+that all the mothers compete for the same ones.
 
 ## What's proved
 The search for the cheapest links isn't proved. Its answer is **checked on every call**, and a wrong
