@@ -57,6 +57,24 @@ pub fn link_dividing<T: Copy + Owned, E>(
   distance: fn(T, T) -> F64 fails E,
   score: fn([Sighting<T>], Sighting<T>, Sighting<T>) -> F64 fails E,
 ) -> Lineage<T> fails Problem | DivisionProblem | E {
+  claim (fails :bad_limit) == not (options.limit >= 0.0)
+  claim (fails :bad_rival_margin) == (options.limit >= 0.0 and options.has_bad_margin())
+  claim (fails :bad_division_limit)
+    == (options.limit >= 0.0 and not options.has_bad_margin() and not (dividing.limit >= 0.0))
+  claim if fails :bad_distance(_, to) {
+    to.list < lists.size and has_bad_distance(lists[to.list], to.index, distance)
+  }
+
+  claim if succeeds {
+    result.keeps_the_link_rules(lists, options, last_item, distance)
+  }
+
+  claim if succeeds {
+    result.tracking.breaks_no_track_among(options, last_item, distance, result.kin)
+  }
+
+  claim if succeeds { result.has_family_trees() }
+
   link_predicted_dividing(lists, options, dividing, last_item, distance, score)
 }
 
@@ -70,17 +88,144 @@ pub fn link_predicted_dividing<T: Copy + Owned, P: Owned, E>(
   distance: fn(P, T) -> F64 fails E,
   score: fn([Sighting<T>], Sighting<T>, Sighting<T>) -> F64 fails E,
 ) -> Lineage<T> fails Problem | DivisionProblem | E {
+  claim (fails :bad_limit) == not (options.limit >= 0.0)
+  claim (fails :bad_rival_margin) == (options.limit >= 0.0 and options.has_bad_margin())
+  claim (fails :bad_division_limit)
+    == (options.limit >= 0.0 and not options.has_bad_margin() and not (dividing.limit >= 0.0))
+  claim if fails :bad_distance(_, to) {
+    to.list < lists.size and has_bad_distance(lists[to.list], to.index, distance)
+  }
+
+  claim if succeeds {
+    result.keeps_the_link_rules(lists, options, predict, distance)
+  }
+
+  claim if succeeds {
+    result.tracking.breaks_no_track_among(options, predict, distance, result.kin)
+  }
+
+  claim if succeeds { result.has_family_trees() }
+
   options.check()
   if not (dividing.limit >= 0.0) { fail DivisionProblem.bad_division_limit }
 
   var lineage = Lineage<T> {}, live = List<Size>()
   for list, items in lists {
-    linking = lineage.tracking.choose_links(live, list, items, options, predict, distance)
-    splitting = lineage.choose_divisions(live, linking, list, items, dividing, score)
-    lineage.add_list(edit live, list, items, linking, splitting, options)
+    // Each rule holds of the lists so far.
+    invariant lineage.keeps_the_link_rules(lists[..list], options, predict, distance)
+      and lineage.has_family_trees()
+
+    // No track that could continue has been dropped, and no mother has been kept.
+    invariant are_live(live, lineage.tracking.tracks, list, options.max_gap, lineage.kin)
+
+    spec before = lineage
+    lineage.add_list(edit live, list, items, options, dividing, predict, distance, score)
+    proof adding_keeps_the_rules(
+      before.tracking, lineage.tracking, lists, list, options, predict, distance, before.kin,
+      lineage.kin,
+    )
   }
 
+  proof lowest_cost_breaks_no_track(
+    lineage.tracking, lists, options, predict, distance, lineage.kin,
+  )
   lineage
+}
+
+// Links one more list to the live tracks, makes its divisions, and notes its close calls.
+fn Lineage.add_list<T: Copy + Owned, P: Owned, E>(
+  edit self,
+  edit live: List<Size>,
+  list: Size,
+  items: [T],
+  options: Options,
+  dividing: DivisionOptions,
+  predict: fn([Sighting<T>], Size) -> P fails E,
+  distance: fn(P, T) -> F64 fails E,
+  score: fn([Sighting<T>], Sighting<T>, Sighting<T>) -> F64 fails E,
+) fails Problem | DivisionProblem | E {
+  proved require options.limit >= 0.0 and @tracking.track_of.size == list and @has_family_trees()
+  proved require are_live(live, @tracking.tracks, list, options.max_gap, @kin)
+    and are_all_before(@tracking.tracks, list)
+  claim never fails :bad_limit, not fails :bad_rival_margin, not fails :bad_division_limit
+  claim if fails :bad_distance(_, to) {
+    to.list == list and has_bad_distance(items, to.index, distance)
+  }
+
+  claim if succeeds {
+    are_live(live, @tracking.tracks, list + 1, options.max_gap, @kin)
+  }
+
+  claim if succeeds { @has_family_trees() }
+  claim if succeeds {
+    is_next(old @tracking, @tracking, list, items, options, predict, distance, old @kin, @kin)
+  }
+
+  linking = @tracking.choose_links(live, list, items, options, predict, distance)
+  splitting = @choose_divisions(live, linking, list, items, dividing, score)
+
+  // By item: the row that it's linked from. Both steps from a mother are links.
+  sources =
+    List.filled_by(items.size, index => linking.holders[index] else splitting.seconds[index])
+  contests = rivals.close_contests(linking.rows, sources, options.margin())
+  spec round = Round {
+    live,
+    is_open: linking.is_open,
+    rows: linking.rows,
+    holders: linking.holders,
+    sources,
+    contests,
+  }
+
+  @tracking.add_close_calls(contests, live)
+
+  // A mother keeps neither item, so each starts a track.
+  splits = List.filled_by(live.size, row => splitting.split_of(row, linking))
+  keepers = linking.holders.map(holder => if holder is some(row) and splits[row] is none {
+    holder
+  } else {
+    none
+  })
+
+  prove are_splits(splits, sources)
+  prove every index, source in sources {
+    keepers[index] == if source is some(row) and splits[row] is none { source } else { none }
+  }
+
+  ids = add_items(edit @tracking.tracks, edit live, list, items, keepers)
+  @tracking.track_of.push(ids)
+  @add_kin(live, sources, splits, ids)
+  prove round.leads_to(ids, @kin)
+  proof adds_round(
+    old @tracking,
+    @tracking,
+    round,
+    list,
+    items,
+    options,
+    predict,
+    distance,
+    old @kin,
+    @kin,
+  )
+  spec grown = live
+  live.retain(id => {
+    @kin[id].daughters is none and @tracking.tracks[id].gap_before(list + 1) <= options.max_gap
+  })
+
+  proof stay_live(
+    old @tracking.tracks,
+    @tracking.tracks,
+    old live,
+    grown,
+    live,
+    list,
+    items,
+    ids,
+    options.max_gap,
+    old @kin,
+    @kin,
+  )
 }
 
 // The divisions that a list offers the live tracks, and those that were chosen.
@@ -100,6 +245,10 @@ fn Lineage.choose_divisions<T: Copy + Owned, E>(
   dividing: DivisionOptions,
   score: fn([Sighting<T>], Sighting<T>, Sighting<T>) -> F64 fails E,
 ) -> Splitting fails DivisionProblem | E {
+  proved require linking.is_valid(live.size, items.size)
+  claim never fails :bad_division_limit
+  claim if succeeds { result.is_valid(linking) }
+
   scores = List.filled_by(live.size, row => {
     track = @tracking.tracks[live[row]]
     if @kin[live[row]].mother is not none
@@ -127,10 +276,19 @@ fn score_leftovers<T: Copy + Owned, E>(
   limit: F64,
   score: fn([Sighting<T>], Sighting<T>, Sighting<T>) -> F64 fails E,
 ) -> List<Candidate> fails DivisionProblem | E {
+  proved require row < linking.rows.size and linking.is_valid(linking.rows.size, items.size)
+  claim never fails :bad_division_limit
+  claim if succeeds { are_leftovers(result, row, linking) }
+
   held = held_in(linking.rows, linking.holders, row) else return []
   got = sighting_at(list, items, held.column)
   var found = List<Candidate>()
-  for candidate in linking.rows[row] {
+  for at, candidate in linking.rows[row] {
+    invariant are_leftovers(found, row, linking)
+    invariant every each in found {
+      any near in linking.rows[row][..at] { near.column == each.column }
+    }
+
     if linking.holders[candidate.column] is not none { continue }
 
     second = sighting_at(list, items, candidate.column)
@@ -169,46 +327,46 @@ fn Splitting.split_of(self, row: Size, linking: Linking) -> Split? {
   }
 }
 
-// Adds one more list, once its links and divisions are chosen, and notes its close calls.
-fn Lineage.add_list<T: Copy + Owned>(
+// Gives each new track its kin, and records the divisions. `ids` has each item's track.
+fn Lineage.add_kin<T: Copy + Owned>(
   edit self,
-  edit live: List<Size>,
-  list: Size,
-  items: [T],
-  linking: Linking,
-  splitting: Splitting,
-  options: Options,
+  live: [Size],
+  sources: [Size?],
+  splits: [Split?],
+  ids: [Size],
 ) {
-  // By item: the row that it's linked from. Both steps from a mother are links.
-  sources =
-    List.filled_by(items.size, index => linking.holders[index] else splitting.seconds[index])
-  contests = rivals.close_contests(linking.rows, sources, options.margin())
-  @tracking.add_close_calls(contests, live)
+  spec count = old @kin.size
+  proved require @kin.size <= @tracking.tracks.size
+    and is_family_tree(@kin)
+    and are_the_divisions(@divisions, @kin)
+  proved require are_splits(splits, sources)
+    and can_divide(splits, live, ids, @kin, @tracking.tracks.size)
+    and ids.size == sources.size
+  claim identical(@tracking, old @tracking) and @has_family_trees()
+  claim has_made_splits(old self, self, live, sources, splits, ids, ids.size)
 
-  // A mother keeps neither item, so each starts a track.
-  splits = List.filled_by(live.size, row => splitting.split_of(row, linking))
-  keepers = linking.holders.map(holder => if holder is some(row) and splits[row] is none {
-    holder
-  } else {
-    none
-  })
+  for id in @kin.size..@tracking.tracks.size {
+    invariant @kin.size == id and (old @kin).is_prefix_of(@kin)
+    invariant every each in count..id { identical(@kin[each], Kin { founder: each }) }
 
-  ids = add_items(edit @tracking.tracks, edit live, list, items, keepers)
-  for id in @kin.size..@tracking.tracks.size { @kin.push(Kin { founder: id }) }
+    @kin.push(Kin { founder: id })
+  }
+
   for index, source in sources {
+    invariant identical(@tracking, old @tracking) and @has_family_trees()
+    invariant has_made_splits(old self, self, live, sources, splits, ids, index)
+
     if source is some(row) and splits[row] is some(split) and split.first == index {
       daughters = [ids[split.first], ids[split.last]]
       @add_division(Division { mother: live[row], daughters, score: split.score })
     }
   }
-
-  @tracking.track_of.push(ids)
-  live.retain(id => {
-    @kin[id].daughters is none and @tracking.tracks[id].gap_before(list + 1) <= options.max_gap
-  })
 }
 
-fn Lineage.add_division(edit self, division: Division) {
+fn Lineage.add_division<T: Copy + Owned>(edit self, division: Division) {
+  proved require @has_family_trees() and is_next_division(division, @divisions, @kin)
+  claim @has_family_trees() and adds_division(old self, self, division)
+
   edit mother = @kin[division.mother]
   mother.daughters = division.daughters
   daughter = Kin {

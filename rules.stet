@@ -1,4 +1,5 @@
-// The terms that `link` and `link_predicted` use in their claims.
+// The terms that `link` and `link_predicted` use in their claims. The calls that follow
+// divisions use them too, with their `kin`, which is empty for the others.
 
 part of tracking
 
@@ -77,9 +78,23 @@ pub spec fn Tracking.breaks_no_track<T: Copy + Owned, P: Owned, E>(
   predict: fn([Sighting<T>], Size) -> P fails E,
   distance: fn(P, T) -> F64 fails E,
 ) -> Bool {
-  every earlier in @tracks {
-    every later in @tracks {
-      if 0 <= later.start().place.list - earlier.end().place.list - 1 <= options.max_gap {
+  @breaks_no_track_among(options, predict, distance, [])
+}
+
+// The same, among tracks that may divide. It concerns those without daughters, and starts without a
+// mother.
+pub spec fn Tracking.breaks_no_track_among<T: Copy + Owned, P: Owned, E>(
+  self,
+  options: Options,
+  predict: fn([Sighting<T>], Size) -> P fails E,
+  distance: fn(P, T) -> F64 fails E,
+  kin: [Kin],
+) -> Bool {
+  every earlier_id, earlier in @tracks {
+    every later_id, later in @tracks {
+      if 0 <= later.start().place.list - earlier.end().place.list - 1 <= options.max_gap
+          and daughters_of(kin, earlier_id) is none
+          and mother_of(kin, later_id) is none {
         is_out_of_reach(earlier, later.start(), options.limit, predict, distance)
       }
     }
@@ -145,7 +160,8 @@ data Round {
   live: List<Size>,             // By row: the number of a track that could continue.
   is_open: List<Bool>,          // By row: whether that track was in the previous list.
   rows: List<List<Candidate>>,  // By row: the items that were within its limit.
-  holders: List<Size?>,         // By item: the row that it went to.
+  holders: List<Size?>,         // By item: the row that it went to, by a link or a join.
+  sources: List<Size?>,         // By item: the same, or else the row that took it to divide.
   contests: List<Contest>,      // The close calls, by their rows and items.
 }
 
@@ -158,11 +174,23 @@ pub spec fn Tracking.links_at_lowest_cost<T: Copy + Owned, P: Owned, E>(
   predict: fn([Sighting<T>], Size) -> P fails E,
   distance: fn(P, T) -> F64 fails E,
 ) -> Bool {
+  @links_at_lowest_cost_among(lists, options, predict, distance, [])
+}
+
+// The same, among tracks that may divide.
+pub spec fn Tracking.links_at_lowest_cost_among<T: Copy + Owned, P: Owned, E>(
+  self,
+  lists: [List<T>],
+  options: Options,
+  predict: fn([Sighting<T>], Size) -> P fails E,
+  distance: fn(P, T) -> F64 fails E,
+  kin: [Kin],
+) -> Bool {
   opaque
 
   every list in 0..lists.size {
     any round: Round {
-      @had_round(round, list, lists[list], options, predict, distance)
+      @had_round(round, list, lists[list], options, predict, distance, kin)
         and round.is_cheapest(options.limit)
     }
   }
@@ -181,11 +209,23 @@ pub spec fn Tracking.has_just_the_close_calls<T: Copy + Owned, P: Owned, E>(
   predict: fn([Sighting<T>], Size) -> P fails E,
   distance: fn(P, T) -> F64 fails E,
 ) -> Bool {
+  @has_just_the_close_calls_among(lists, options, predict, distance, [])
+}
+
+// The same, among tracks that may divide.
+pub spec fn Tracking.has_just_the_close_calls_among<T: Copy + Owned, P: Owned, E>(
+  self,
+  lists: [List<T>],
+  options: Options,
+  predict: fn([Sighting<T>], Size) -> P fails E,
+  distance: fn(P, T) -> F64 fails E,
+  kin: [Kin],
+) -> Bool {
   opaque
 
   are_in_list_order(@close_calls, lists.size) and every list in 0..lists.size {
     any round: Round {
-      @had_round(round, list, lists[list], options, predict, distance)
+      @had_round(round, list, lists[list], options, predict, distance, kin)
         and round.has_just_the_close_contests(options)
         and @reports(round, list)
     }
@@ -206,7 +246,7 @@ spec fn Round.has_just_the_close_contests(self, options: Options) -> Bool {
     none => :tenth_of_match
   }
 
-  rivals.are_the_close_contests(@rows, @holders, margin, @contests)
+  rivals.are_the_close_contests(@rows, @sources, margin, @contests)
 }
 
 // The close calls that lead to this list are the round's contests.
@@ -240,13 +280,16 @@ spec fn Tracking.had_round<T: Copy + Owned, P: Owned, E>(
   options: Options,
   predict: fn([Sighting<T>], Size) -> P fails E,
   distance: fn(P, T) -> F64 fails E,
+  kin: [Kin],
 ) -> Bool {
   opaque
 
   0 <= list < @track_of.size
     and is_ascending_below(round.live, @tracks.size)
     and (every id, track in @tracks {
-      round.live.has(id) == was_seen_within(track.seen_before(list), list, options.max_gap)
+      round.live.has(id)
+        == (was_seen_within(track.seen_before(list), list, options.max_gap)
+          and not @has_divided_before(kin, id, list))
     })
     and round.is_open.size == round.live.size
     and round.rows.size == round.live.size
@@ -255,14 +298,35 @@ spec fn Tracking.had_round<T: Copy + Owned, P: Owned, E>(
       round.is_open[row] == was_seen_within(seen, list, 0)
         and are_candidates(round.rows[row], seen, list, items, options.limit, predict, distance)
     })
-    and round.holders.size == @track_of[list].size
-    and every index, id in @track_of[list] {
-      if round.holders[index] is some(row) {
-        round.live.get(row) == id
+    and (every id in @track_of[list] { id < @tracks.size })
+    and round.leads_to(@track_of[list], kin)
+}
+
+// `ids` has each item's track. An item with a source continues that row's track or is its daughter,
+// and one with none starts a track without a mother.
+spec fn Round.leads_to(self, ids: [Size], kin: [Kin]) -> Bool {
+  @holders.size == ids.size and @sources.size == ids.size and every index, id in ids {
+    from: Size? = if @live.has(id) { id } else { mother_of(kin, id) }
+    (if @sources[index] is some(row) {
+      row < @live.size and from == @live[row]
+    } else {
+      from is none
+    })
+      and if @holders[index] is none {
+        not @live.has(id)
       } else {
-        not round.live.has(id)
+        @sources[index] == @holders[index]
       }
-    }
+  }
+}
+
+spec fn mother_of(kin: [Kin], id: Int) -> Size? { (try kin.get(id)).mother }
+spec fn daughters_of(kin: [Kin], id: Int) -> [Size; 2]? { (try kin.get(id)).daughters }
+
+spec fn Tracking.has_divided_before(self, kin: [Kin], id: Int, list: Int) -> Bool {
+  daughters_of(kin, id) is some(daughters)
+    and daughters[0] < @tracks.size
+    and @tracks[daughters[0]].seen_before(list).size > 0
 }
 
 spec fn Track.seen_before(self, list: Int) -> [Sighting<T>] {

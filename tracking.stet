@@ -6,7 +6,13 @@ pub module
 import ./matching { Candidate }
 import ./rivals { Contest, Margin, Pair }
 
-part divisions, rules, proofs/next_list, proofs/rounds, proofs/unbroken
+part divisions
+part division_rules
+part rules
+part proofs/families
+part proofs/next_list
+part proofs/rounds
+part proofs/unbroken
 
 pub data Options {
   // The longest distance that a link may have. It's also the cost of leaving a track without an
@@ -187,14 +193,14 @@ pub fn link_predicted<T: Copy + Owned, P: Owned, E>(
       }
 
     // No track that could continue has been dropped.
-    invariant are_live(live, tracking.tracks, list, options.max_gap)
+    invariant are_live(live, tracking.tracks, list, options.max_gap, [])
 
     spec before = tracking
     tracking.add_list(edit live, list, items, options, predict, distance)
-    proof adding_keeps_the_rules(before, tracking, lists, list, options, predict, distance)
+    proof adding_keeps_the_rules(before, tracking, lists, list, options, predict, distance, [], [])
   }
 
-  proof lowest_cost_breaks_no_track(tracking, lists, options, predict, distance)
+  proof lowest_cost_breaks_no_track(tracking, lists, options, predict, distance, [])
   tracking
 }
 
@@ -209,24 +215,25 @@ fn Tracking.add_list<T: Copy + Owned, P: Owned, E>(
   distance: fn(P, T) -> F64 fails E,
 ) fails Problem | E {
   proved require options.limit >= 0.0 and @track_of.size == list
-  proved require are_live(live, @tracks, list, options.max_gap) and are_all_before(@tracks, list)
+  proved require are_live(live, @tracks, list, options.max_gap, [])
+    and are_all_before(@tracks, list)
   claim never fails :bad_limit, not fails :bad_rival_margin
   claim if fails :bad_distance(_, to) {
     to.list == list and has_bad_distance(items, to.index, distance)
   }
 
-  claim if succeeds { are_live(live, @tracks, list + 1, options.max_gap) }
+  claim if succeeds { are_live(live, @tracks, list + 1, options.max_gap, []) }
   claim if succeeds {
-    is_next(old self, self, list, items, options, predict, distance)
+    is_next(old self, self, list, items, options, predict, distance, [], [])
   }
 
   Linking { is_open, rows, holders } = @choose_links(live, list, items, options, predict, distance)
   contests = rivals.close_contests(rows, holders, options.margin())
-  spec round = Round { live, is_open, rows, holders, contests }
+  spec round = Round { live, is_open, rows, holders, sources: holders, contests }
   @add_close_calls(contests, live)
   ids = add_items(edit @tracks, edit live, list, items, holders)
   @track_of.push(ids)
-  proof adds_round(old self, self, round, list, items, options, predict, distance)
+  proof adds_round(old self, self, round, list, items, options, predict, distance, [], [])
   spec grown = live
   live.retain(id => @tracks[id].gap_before(list + 1) <= options.max_gap)
   proof stay_live(
@@ -239,6 +246,8 @@ fn Tracking.add_list<T: Copy + Owned, P: Owned, E>(
     items,
     @track_of[list],
     options.max_gap,
+    [],
+    [],
   )
 }
 
@@ -258,6 +267,23 @@ fn Tracking.choose_links<T: Copy + Owned, P: Owned, E>(
   predict: fn([Sighting<T>], Size) -> P fails E,
   distance: fn(P, T) -> F64 fails E,
 ) -> Linking fails Problem | E {
+  proved require options.limit >= 0.0 and is_ascending_below(live, @tracks.size)
+  proved require are_all_before(@tracks, list)
+  claim never fails :bad_limit, not fails :bad_rival_margin
+  claim if fails :bad_distance(_, to) {
+    to.list == list and has_bad_distance(items, to.index, distance)
+  }
+
+  claim if succeeds {
+    result.is_valid(live.size, items.size)
+      and is_cheapest_in_turn(result.rows, result.is_open, result.holders, options.limit)
+      and every row, id in live {
+        seen = @tracks[id].sightings
+        result.is_open[row] == was_seen_within(seen, list, 0)
+          and are_candidates(result.rows[row], seen, list, items, options.limit, predict, distance)
+      }
+  }
+
   rows = live.map(id => candidates(@tracks[id], list, items, options.limit, predict, distance))
   is_open = live.map(id => @tracks[id].gap_before(list) == 0)
   holders = link_then_join(rows, is_open, items.size, options.limit)
@@ -359,6 +385,7 @@ fn add_items<T: Copy + Owned>(
   proved require holders.size == items.size and holds_one_each(holders, live.size)
   claim result.size == items.size and has_added(old tracks, tracks, list, items, result)
   claim follows_holders(result, holders, old live, old tracks.size)
+  claim starts_in_order(result, old tracks.size)
   claim is_ascending_below(live, tracks.size)
     and gains_new_tracks(old live, live, old tracks.size, tracks.size)
 
@@ -366,6 +393,7 @@ fn add_items<T: Copy + Owned>(
   for index, item in items {
     invariant ids.size == index and has_added(old tracks, tracks, list, items, ids)
     invariant follows_holders(ids, holders, old live, old tracks.size)
+    invariant starts_in_order(ids, old tracks.size)
 
     // New tracks go at the end, so each holder still names the track that it was matched with.
     invariant (old live).is_prefix_of(live) and is_ascending_below(live, tracks.size)

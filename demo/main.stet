@@ -59,6 +59,7 @@ fn apart_if_alike(a: Cell, b: Cell) -> F64 {
   if min(a.area, b.area) <= max(a.area, b.area) / 4.0 { F64.infinity() } else { apart(a, b) }
 }
 
+// allow(may-not-terminate): daughters are later tracks than their mother.
 fn print_tree(found: Lineage<Cell>, id: Size) {
   track = found.tracking.tracks[id]
   indent = "  ".repeat(found.kin[id].generation)

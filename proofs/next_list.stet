@@ -49,6 +49,24 @@ spec fn follows_holders(ids: [Size], holders: [Size?], live: [Size], track_count
   }
 }
 
+// The new tracks are numbered in the order of their items.
+spec fn starts_in_order(ids: [Size], track_count: Int) -> Bool {
+  every index, id in ids {
+    every earlier in 0..index { id < track_count or ids[earlier] < id }
+  }
+}
+
+spec fn Linking.is_valid(self, row_count: Int, item_count: Int) -> Bool {
+  @is_open.size == row_count
+    and @rows.size == row_count
+    and @holders.size == item_count
+    and matching.is_in_column_order(@rows, item_count)
+    and matching.is_matching(@rows, @holders)
+    and every candidates in @rows {
+      every candidate in candidates { candidate.distance >= 0.0 }
+    }
+}
+
 spec fn gains_new_tracks(before: [Size], after: [Size], old_count: Int, new_count: Int) -> Bool {
   before.is_prefix_of(after) and every id in old_count..new_count {
     any each in after { each == id }
@@ -61,9 +79,11 @@ spec fn are_live<T: Copy + Owned>(
   tracks: [Track<T>],
   list: Int,
   max_gap: Int,
+  kin: [Kin],
 ) -> Bool {
   is_ascending_below(live, tracks.size) and every id, track in tracks {
-    live.has(id) == was_seen_within(track.sightings, list, max_gap)
+    live.has(id)
+      == (was_seen_within(track.sightings, list, max_gap) and daughters_of(kin, id) is none)
   }
 }
 
@@ -83,17 +103,24 @@ proof fn stay_live<T: Copy + Owned>(
   items: [T],
   ids: [Size],
   max_gap: Int,
+  old_kin: [Kin],
+  kin: [Kin],
 ) {
-  require has_added(before, after, list, items, ids), are_live(was_live, before, list, max_gap)
+  require has_added(before, after, list, items, ids),
+    are_live(was_live, before, list, max_gap, old_kin)
+  require extends_kin(old_kin, kin, before.size)
   require every id in ids { id >= before.size or was_live.has(id) }
   require is_ascending_below(grown, after.size),
     gains_new_tracks(was_live, grown, before.size, after.size)
   require is_ascending_below(live, after.size)
   require every id, track in after {
-    live.has(id) == (grown.has(id) and was_seen_within(track.sightings, list + 1, max_gap))
+    live.has(id)
+      == (grown.has(id)
+        and was_seen_within(track.sightings, list + 1, max_gap)
+        and daughters_of(kin, id) is none)
   }
 
-  claim are_live(live, after, list + 1, max_gap)
+  claim are_live(live, after, list + 1, max_gap, kin)
 }
 
 // `after` is `before` with the items of one more list.
@@ -110,7 +137,19 @@ spec fn adds_list<T: Copy + Owned>(
     and has_added(before.tracks, after.tracks, list, items, after.track_of[list])
 }
 
-// The same, and the new links keep the rules.
+// The first `count` tracks keep their mothers and daughters, and only gain later tracks as
+// daughters.
+spec fn extends_kin(before: [Kin], after: [Kin], count: Int) -> Bool {
+  every id in 0..count {
+    mother_of(after, id) == mother_of(before, id)
+      and (daughters_of(after, id) == daughters_of(before, id)
+        or (daughters_of(before, id) is none
+          and daughters_of(after, id) is some(daughters)
+          and daughters[0] >= count))
+  }
+}
+
+// One more list was added, and the new links keep the rules.
 spec fn is_next<T: Copy + Owned, P: Owned, E>(
   before: Tracking<T>,
   after: Tracking<T>,
@@ -119,10 +158,13 @@ spec fn is_next<T: Copy + Owned, P: Owned, E>(
   options: Options,
   predict: fn([Sighting<T>], Size) -> P fails E,
   distance: fn(P, T) -> F64 fails E,
+  old_kin: [Kin],
+  kin: [Kin],
 ) -> Bool {
   opaque
 
   adds_list(before, after, list, items)
+    and extends_kin(old_kin, kin, before.tracks.size)
     and (every index, id in after.track_of[list] {
       if id < before.tracks.size {
         was_seen_within(before.tracks[id].sightings, list, options.max_gap)
@@ -134,7 +176,7 @@ spec fn is_next<T: Copy + Owned, P: Owned, E>(
     and before.close_calls.is_prefix_of(after.close_calls)
     and (every call in after.close_calls[before.close_calls.size..] { call.link.to.list == list })
     and any round: Round {
-      after.had_round(round, list, items, options, predict, distance)
+      after.had_round(round, list, items, options, predict, distance, kin)
         and round.is_cheapest(options.limit)
         and round.has_just_the_close_contests(options)
         and if are_in_list_order(before.close_calls, list) { after.reports(round, list) }
@@ -149,8 +191,11 @@ proof fn adding_keeps_the_rules<T: Copy + Owned, P: Owned, E>(
   options: Options,
   predict: fn([Sighting<T>], Size) -> P fails E,
   distance: fn(P, T) -> F64 fails E,
+  old_kin: [Kin],
+  kin: [Kin],
 ) {
-  require list < lists.size, is_next(before, after, list, lists[list], options, predict, distance)
+  require list < lists.size,
+    is_next(before, after, list, lists[list], options, predict, distance, old_kin, kin)
   require before.has_each_item_once(lists[..list])
   claim after.has_each_item_once(lists[..=list])
   claim if every track in before.tracks {
@@ -176,16 +221,22 @@ proof fn adding_keeps_the_rules<T: Copy + Owned, P: Owned, E>(
     )
   }
 
-  claim if before.links_at_lowest_cost(lists[..list], options, predict, distance) {
-    after.links_at_lowest_cost(lists[..=list], options, predict, distance)
+  claim if before.links_at_lowest_cost_among(lists[..list], options, predict, distance, old_kin) {
+    after.links_at_lowest_cost_among(lists[..=list], options, predict, distance, kin)
   } by {
-    keeps_rounds(before, after, lists, list, options, predict, distance)
+    keeps_rounds(before, after, lists, list, options, predict, distance, old_kin, kin)
   }
 
-  claim if before.has_just_the_close_calls(lists[..list], options, predict, distance) {
-    after.has_just_the_close_calls(lists[..=list], options, predict, distance)
+  claim if before.has_just_the_close_calls_among(
+    lists[..list],
+    options,
+    predict,
+    distance,
+    old_kin,
+  ) {
+    after.has_just_the_close_calls_among(lists[..=list], options, predict, distance, kin)
   } by {
-    keeps_rounds(before, after, lists, list, options, predict, distance)
+    keeps_rounds(before, after, lists, list, options, predict, distance, old_kin, kin)
     keeps_reports(before, after, list, lists[list])
   }
 }

@@ -28,12 +28,15 @@ proof fn keeps_rounds<T: Copy + Owned, P: Owned, E>(
   options: Options,
   predict: fn([Sighting<T>], Size) -> P fails E,
   distance: fn(P, T) -> F64 fails E,
+  old_kin: [Kin],
+  kin: [Kin],
 ) {
   require list < lists.size, adds_list(before, after, list, lists[list])
+  require extends_kin(old_kin, kin, before.tracks.size)
   claim every earlier in 0..list {
     every round: Round {
-      if before.had_round(round, earlier, lists[earlier], options, predict, distance) {
-        after.had_round(round, earlier, lists[earlier], options, predict, distance)
+      if before.had_round(round, earlier, lists[earlier], options, predict, distance, old_kin) {
+        after.had_round(round, earlier, lists[earlier], options, predict, distance, kin)
       }
     }
   }
@@ -112,9 +115,16 @@ proof fn adds_round<T: Copy + Owned, P: Owned, E>(
   options: Options,
   predict: fn([Sighting<T>], Size) -> P fails E,
   distance: fn(P, T) -> F64 fails E,
+  old_kin: [Kin],
+  kin: [Kin],
 ) {
   require adds_list(before, after, list, items), are_all_before(before.tracks, list)
-  require are_live(round.live, before.tracks, list, options.max_gap)
+  require are_live(round.live, before.tracks, list, options.max_gap, old_kin)
+  require extends_kin(old_kin, kin, before.tracks.size)
+  require every each in old_kin {
+    if each.daughters is some(daughters) { daughters[0] < before.tracks.size }
+  }
+
   require round.is_open.size == round.live.size, round.rows.size == round.live.size
   require every row, id in round.live {
     seen = before.tracks[id].sightings
@@ -123,10 +133,11 @@ proof fn adds_round<T: Copy + Owned, P: Owned, E>(
   }
 
   require round.holders.size == items.size, round.is_cheapest(options.limit)
-  require follows_holders(after.track_of[list], round.holders, round.live, before.tracks.size)
+  require round.leads_to(after.track_of[list], kin)
+  require every id in after.track_of[list] { id >= before.tracks.size or round.live.has(id) }
   require round.has_just_the_close_contests(options),
     adds_calls(before, after, round.contests, round.live, list)
-  claim is_next(before, after, list, items, options, predict, distance)
+  claim is_next(before, after, list, items, options, predict, distance, old_kin, kin)
 
   keeps_the_past(before, after, list, items, list)
   prove every track in before.tracks { identical(track.seen_before(list), track.sightings) }
@@ -134,5 +145,5 @@ proof fn adds_round<T: Copy + Owned, P: Owned, E>(
     adds_reports(before, after, round, list, items)
   }
 
-  prove after.had_round(round, list, items, options, predict, distance)
+  prove after.had_round(round, list, items, options, predict, distance, kin)
 }

@@ -23,11 +23,12 @@ proof fn lowest_cost_breaks_no_track<T: Copy + Owned, P: Owned, E>(
   options: Options,
   predict: fn([Sighting<T>], Size) -> P fails E,
   distance: fn(P, T) -> F64 fails E,
+  kin: [Kin],
 ) {
   require tracking.has_each_item_once(lists), every track in tracking.tracks { track.is_in_order() }
-  require options.limit >= 0.0
-  require tracking.links_at_lowest_cost(lists, options, predict, distance)
-  claim tracking.breaks_no_track(options, predict, distance)
+  require options.limit >= 0.0, is_family_tree(kin)
+  require tracking.links_at_lowest_cost_among(lists, options, predict, distance, kin)
+  claim tracking.breaks_no_track_among(options, predict, distance, kin)
 
   prove every earlier in 0..tracking.tracks.size {
     every later in 0..tracking.tracks.size {
@@ -41,14 +42,17 @@ proof fn lowest_cost_breaks_no_track<T: Copy + Owned, P: Owned, E>(
               options,
               predict,
               distance,
+              kin,
             )
+            and daughters_of(kin, earlier) is none
+            and mother_of(kin, later) is none
             and round.is_cheapest(options.limit) {
           is_out_of_reach(tracking.tracks[earlier], start, options.limit, predict, distance)
         }
       }
     }
   } by {
-    starts_out_of_reach(tracking, lists, round, earlier, later, options, predict, distance)
+    starts_out_of_reach(tracking, lists, round, earlier, later, options, predict, distance, kin)
   }
 }
 
@@ -61,17 +65,19 @@ proof fn starts_out_of_reach<T: Copy + Owned, P: Owned, E>(
   options: Options,
   predict: fn([Sighting<T>], Size) -> P fails E,
   distance: fn(P, T) -> F64 fails E,
+  kin: [Kin],
 ) {
   require tracking.has_each_item_once(lists), every track in tracking.tracks { track.is_in_order() }
-  require options.limit >= 0.0
+  require options.limit >= 0.0, is_family_tree(kin)
   require 0 <= earlier < tracking.tracks.size, 0 <= later < tracking.tracks.size
+  require daughters_of(kin, earlier) is none, mother_of(kin, later) is none
 
   spec ended = tracking.tracks[earlier]
   spec start = tracking.tracks[later].start()
   spec list = start.place.list
 
   require 0 <= list - ended.end().place.list - 1 <= options.max_gap
-  require tracking.had_round(round, list, lists[list], options, predict, distance),
+  require tracking.had_round(round, list, lists[list], options, predict, distance, kin),
     round.is_cheapest(options.limit)
 
   claim is_out_of_reach(ended, start, options.limit, predict, distance)
