@@ -65,3 +65,216 @@ spec fn are_the_divisions(divisions: [Division], kin: [Kin]) -> Bool {
       }
     }
 }
+
+// The daughters start together, within the allowed gap after their mother's end and within the
+// limit of where she was expected. The score is within the division limit, and if the mother is a
+// daughter herself, she has waited out the shortest cycle.
+pub spec fn Lineage.allows<T: Copy + Owned, P: Owned, E>(
+  self,
+  division: Division,
+  options: Options,
+  dividing: DivisionOptions,
+  predict: fn([Sighting<T>], Size) -> P fails E,
+  distance: fn(P, T) -> F64 fails E,
+) -> Bool {
+  opaque
+
+  tracks = @tracking.tracks
+  mother = tracks.get(division.mother) else return false
+  first = tracks.get(division.daughters[0]) else return false
+  last = tracks.get(division.daughters[1]) else return false
+  list = first.start().place.list
+  last.start().place.list == list
+    and 0 <= list - mother.end().place.list - 1 <= options.max_gap
+    and is_within_reach(mother.sightings, first.start(), options.limit, predict, distance)
+    and is_within_reach(mother.sightings, last.start(), options.limit, predict, distance)
+    and 0.0 <= division.score <= dividing.limit
+    and division.score.is_finite()
+    and (mother_of(@kin, division.mother) is none
+      or list - mother.start().place.list >= dividing.shortest_cycle)
+}
+
+spec fn is_within_reach<T: Copy + Owned, P: Owned, E>(
+  seen: [Sighting<T>],
+  next: Sighting<T>,
+  limit: F64,
+  predict: fn([Sighting<T>], Size) -> P fails E,
+  distance: fn(P, T) -> F64 fails E,
+) -> Bool {
+  opaque
+
+  predict(seen, next.place.list) returns expected
+    and distance(expected, next.item) returns length
+    and length <= limit
+    and length.is_finite()
+}
+
+// Once each list was linked and joined at the lowest cost, no other choice of its divisions cost
+// less, or the same with more divisions. Each is reported with the score that it was chosen by.
+pub spec fn Lineage.divides_at_lowest_cost<T: Copy + Owned, P: Owned, E>(
+  self,
+  lists: [List<T>],
+  options: Options,
+  dividing: DivisionOptions,
+  predict: fn([Sighting<T>], Size) -> P fails E,
+  distance: fn(P, T) -> F64 fails E,
+  score: fn([Sighting<T>], Sighting<T>, Sighting<T>) -> F64 fails E,
+) -> Bool {
+  opaque
+
+  every list in 0..lists.size {
+    any round: Round {
+      any splitting: Splitting {
+        @tracking.had_round(round, list, lists[list], options, predict, distance, @kin)
+          and round.is_cheapest(options.limit)
+          and @had_splitting(splitting, round, list, lists[list], dividing, score)
+          and splitting.is_cheapest(dividing.limit)
+      }
+    }
+  }
+}
+
+spec fn Splitting.is_cheapest(self, limit: F64) -> Bool {
+  opaque
+
+  matching.is_matching(@scores, @seconds) and every other: List<Size?> {
+    if matching.is_matching(@scores, other) { matching.is_as_good(@scores, @seconds, other, limit) }
+  }
+}
+
+// The splitting has all the divisions that the round offered, and chose those that were made.
+spec fn Lineage.had_splitting<T: Copy + Owned, E>(
+  self,
+  splitting: Splitting,
+  round: Round,
+  list: Int,
+  items: [T],
+  dividing: DivisionOptions,
+  score: fn([Sighting<T>], Sighting<T>, Sighting<T>) -> F64 fails E,
+) -> Bool {
+  opaque
+
+  splitting.scores.size == round.live.size
+    and round.rows.size == round.live.size
+    and splitting.seconds.size == round.holders.size
+    and round.sources.size == round.holders.size
+    and (every index, source in round.sources {
+      source == (round.holders[index] else splitting.seconds[index])
+    })
+    and (every row, id in round.live {
+      id < @tracking.tracks.size
+        and are_offered(
+          splitting.scores[row],
+          @tracking.tracks[id].seen_before(list),
+          mother_of(@kin, id),
+          row,
+          round.rows[row],
+          round.holders,
+          list,
+          items,
+          dividing,
+          score,
+        )
+    })
+    and every row, id in round.live {
+      every second in splitting.scores[row] {
+        if second.column < splitting.seconds.size and splitting.seconds[second.column] == row {
+          any division in @divisions {
+            division.mother == id and identical(division.score, second.distance)
+          }
+        }
+      }
+    }
+}
+
+// `found` has the second items that a row may take, from those that are `near` it. There are none
+// unless it got an item, and has no mother or has waited out the shortest cycle.
+spec fn are_offered<T: Copy + Owned, E>(
+  found: [Candidate],
+  seen: [Sighting<T>],
+  mother: Size?,
+  row: Int,
+  near: [Candidate],
+  holders: [Size?],
+  list: Int,
+  items: [T],
+  dividing: DivisionOptions,
+  score: fn([Sighting<T>], Sighting<T>, Sighting<T>) -> F64 fails E,
+) -> Bool {
+  opaque
+
+  start = seen.first() else return false
+  got = holders.find_where(holder => holder is some(taker) and taker == row)
+    else return found.size == 0
+  if mother is not none and list - start.place.list < dividing.shortest_cycle {
+    return found.size == 0
+  }
+
+  matching.is_ascending_below(found, items.size)
+    and are_scored(found, seen, got, near, holders, list, items, dividing.limit, score)
+}
+
+// No leftover that's near has a negative or NaN score, and `found` has just those whose scores are
+// finite and within the division limit.
+spec fn are_scored<T: Copy + Owned, E>(
+  found: [Candidate],
+  seen: [Sighting<T>],
+  got: Int,
+  near: [Candidate],
+  holders: [Size?],
+  list: Int,
+  items: [T],
+  limit: F64,
+  score: fn([Sighting<T>], Sighting<T>, Sighting<T>) -> F64 fails E,
+) -> Bool {
+  (every second in found {
+    second.column < holders.size
+      and holders[second.column] is none
+      and (any each in near { each.column == second.column })
+      and score_for(seen, got, second.column, list, items, score) is some(value)
+      and identical(second.distance, value)
+      and 0.0 <= value <= limit
+      and value.is_finite()
+  })
+    and every each in near {
+      if each.column < holders.size and holders[each.column] is none {
+        score_for(seen, got, each.column, list, items, score) is some(value)
+          and value >= 0.0
+          and if value <= limit and value.is_finite() {
+            any second in found { second.column == each.column }
+          }
+      }
+    }
+}
+
+// What the caller's score returns for these two items of a list.
+spec fn score_for<T: Copy + Owned, E>(
+  seen: [Sighting<T>],
+  got: Int,
+  second: Int,
+  list: Int,
+  items: [T],
+  score: fn([Sighting<T>], Sighting<T>, Sighting<T>) -> F64 fails E,
+) -> F64? {
+  if not (0 <= got < items.size and 0 <= second < items.size) { return none }
+  number = try Size.of(list)
+  a = Sighting { place: Place { list: number, index: try Size.of(got) }, item: items[got] }
+  b = Sighting { place: Place { list: number, index: try Size.of(second) }, item: items[second] }
+  if score(seen, a, b) returns value { value } else { none }
+}
+
+// The caller's function gave these two items a score that's negative or NaN, for a track that ends
+// at `mother`.
+spec fn has_bad_score<T: Copy + Owned, E>(
+  mother: Place,
+  got: Place,
+  second: Place,
+  items: [T],
+  score: fn([Sighting<T>], Sighting<T>, Sighting<T>) -> F64 fails E,
+) -> Bool {
+  got.list == second.list and any track: Track<T> {
+    track.end().place == mother
+      and score_for(track.sightings, got.index, second.index, got.list, items, score) is some(value)
+      and not (value >= 0.0)
+  }
+}

@@ -65,6 +65,10 @@ pub fn link_dividing<T: Copy + Owned, E>(
     to.list < lists.size and has_bad_distance(lists[to.list], to.index, distance)
   }
 
+  claim if fails :bad_score(mother, got, second) {
+    got.list < lists.size and has_bad_score(mother, got, second, lists[got.list], score)
+  }
+
   claim if succeeds {
     result.keeps_the_link_rules(lists, options, last_item, distance)
   }
@@ -74,6 +78,15 @@ pub fn link_dividing<T: Copy + Owned, E>(
   }
 
   claim if succeeds { result.has_family_trees() }
+  claim if succeeds {
+    every division in result.divisions {
+      result.allows(division, options, dividing, last_item, distance)
+    }
+  }
+
+  claim if succeeds {
+    result.divides_at_lowest_cost(lists, options, dividing, last_item, distance, score)
+  }
 
   link_predicted_dividing(lists, options, dividing, last_item, distance, score)
 }
@@ -96,6 +109,10 @@ pub fn link_predicted_dividing<T: Copy + Owned, P: Owned, E>(
     to.list < lists.size and has_bad_distance(lists[to.list], to.index, distance)
   }
 
+  claim if fails :bad_score(mother, got, second) {
+    got.list < lists.size and has_bad_score(mother, got, second, lists[got.list], score)
+  }
+
   claim if succeeds {
     result.keeps_the_link_rules(lists, options, predict, distance)
   }
@@ -105,6 +122,15 @@ pub fn link_predicted_dividing<T: Copy + Owned, P: Owned, E>(
   }
 
   claim if succeeds { result.has_family_trees() }
+  claim if succeeds {
+    every division in result.divisions {
+      result.allows(division, options, dividing, predict, distance)
+    }
+  }
+
+  claim if succeeds {
+    result.divides_at_lowest_cost(lists, options, dividing, predict, distance, score)
+  }
 
   options.check()
   if not (dividing.limit >= 0.0) { fail DivisionProblem.bad_division_limit }
@@ -114,6 +140,10 @@ pub fn link_predicted_dividing<T: Copy + Owned, P: Owned, E>(
     // Each rule holds of the lists so far.
     invariant lineage.keeps_the_link_rules(lists[..list], options, predict, distance)
       and lineage.has_family_trees()
+      and lineage.divides_at_lowest_cost(lists[..list], options, dividing, predict, distance, score)
+      and every division in lineage.divisions {
+        lineage.allows(division, options, dividing, predict, distance)
+      }
 
     // No track that could continue has been dropped, and no mother has been kept.
     invariant are_live(live, lineage.tracking.tracks, list, options.max_gap, lineage.kin)
@@ -123,6 +153,9 @@ pub fn link_predicted_dividing<T: Copy + Owned, P: Owned, E>(
     proof adding_keeps_the_rules(
       before.tracking, lineage.tracking, lists, list, options, predict, distance, before.kin,
       lineage.kin,
+    )
+    proof dividing_keeps_the_rules(
+      before, lineage, lists, list, options, dividing, predict, distance, score,
     )
   }
 
@@ -161,6 +194,10 @@ fn Lineage.add_list<T: Copy + Owned, P: Owned, E>(
     is_next(old @tracking, @tracking, list, items, options, predict, distance, old @kin, @kin)
   }
 
+  claim if succeeds {
+    divides_next(old self, self, list, items, options, dividing, predict, distance, score)
+  }
+
   linking = @tracking.choose_links(live, list, items, options, predict, distance)
   splitting = @choose_divisions(live, linking, list, items, dividing, score)
 
@@ -187,7 +224,7 @@ fn Lineage.add_list<T: Copy + Owned, P: Owned, E>(
     none
   })
 
-  prove are_splits(splits, sources)
+  prove are_splits(splits, sources) and splitting.has_splits(splits)
   prove every index, source in sources {
     keepers[index] == if source is some(row) and splits[row] is none { source } else { none }
   }
@@ -207,6 +244,20 @@ fn Lineage.add_list<T: Copy + Owned, P: Owned, E>(
     distance,
     old @kin,
     @kin,
+  )
+  proof adds_divisions(
+    old self,
+    self,
+    round,
+    splitting,
+    splits,
+    list,
+    items,
+    options,
+    dividing,
+    predict,
+    distance,
+    score,
   )
   spec grown = live
   live.retain(id => {
@@ -247,16 +298,34 @@ fn Lineage.choose_divisions<T: Copy + Owned, E>(
 ) -> Splitting fails DivisionProblem | E {
   proved require linking.is_valid(live.size, items.size)
   claim never fails :bad_division_limit
-  claim if succeeds { result.is_valid(linking) }
+  claim if fails :bad_score(mother, got, second) {
+    got.list == list and has_bad_score(mother, got, second, items, score)
+  }
+
+  claim if succeeds {
+    result.is_valid(linking) and result.is_cheapest(dividing.limit)
+  }
+
+  claim if succeeds {
+    every row, id in live {
+      are_offered(
+        result.scores[row],
+        @tracking.tracks[id].sightings,
+        mother_of(@kin, id),
+        row,
+        linking.rows[row],
+        linking.holders,
+        list,
+        items,
+        dividing,
+        score,
+      )
+    }
+  }
 
   scores = List.filled_by(live.size, row => {
-    track = @tracking.tracks[live[row]]
-    if @kin[live[row]].mother is not none
-        and list - track.start().place.list < dividing.shortest_cycle {
-      return []
-    }
-
-    score_leftovers(track, row, linking, list, items, dividing.limit, score)
+    id = live[row]
+    score_leftovers(@tracking.tracks[id], @kin[id], row, linking, list, items, dividing, score)
   })
 
   Splitting {
@@ -266,28 +335,59 @@ fn Lineage.choose_divisions<T: Copy + Owned, E>(
 }
 
 // Returns the leftover items that are within a track's limit, and score within the division limit
-// beside the item that it got. It goes by the track's row, so no distance is measured again.
+// beside the item that it got, unless it's too young to divide. It goes by the track's row, so no
+// distance is measured again.
 fn score_leftovers<T: Copy + Owned, E>(
   track: Track<T>,
+  kin: Kin,
   row: Size,
   linking: Linking,
   list: Size,
   items: [T],
-  limit: F64,
+  dividing: DivisionOptions,
   score: fn([Sighting<T>], Sighting<T>, Sighting<T>) -> F64 fails E,
 ) -> List<Candidate> fails DivisionProblem | E {
   proved require row < linking.rows.size and linking.is_valid(linking.rows.size, items.size)
   claim never fails :bad_division_limit
+  claim if fails :bad_score(mother, got, second) {
+    got.list == list and has_bad_score(mother, got, second, items, score)
+  }
+
   claim if succeeds { are_leftovers(result, row, linking) }
+  claim if succeeds {
+    are_offered(
+      result,
+      track.sightings,
+      kin.mother,
+      row,
+      linking.rows[row],
+      linking.holders,
+      list,
+      items,
+      dividing,
+      score,
+    )
+  }
+
+  age = list - track.start().place.list
+  if kin.mother is not none and age < dividing.shortest_cycle { return [] }
 
   held = held_in(linking.rows, linking.holders, row) else return []
   got = sighting_at(list, items, held.column)
   var found = List<Candidate>()
   for at, candidate in linking.rows[row] {
     invariant are_leftovers(found, row, linking)
-    invariant every each in found {
-      any near in linking.rows[row][..at] { near.column == each.column }
-    }
+    invariant are_scored(
+      found,
+      track.sightings,
+      held.column,
+      linking.rows[row][..at],
+      linking.holders,
+      list,
+      items,
+      dividing.limit,
+      score,
+    )
 
     if linking.holders[candidate.column] is not none { continue }
 
@@ -297,7 +397,7 @@ fn score_leftovers<T: Copy + Owned, E>(
       fail DivisionProblem.bad_score(track.end().place, got.place, second.place)
     }
 
-    if value <= limit and value.is_finite() {
+    if value <= dividing.limit and value.is_finite() {
       found.push(Candidate { column: candidate.column, distance: value })
     }
   }

@@ -12,6 +12,7 @@ part rules
 part proofs/families
 part proofs/next_list
 part proofs/rounds
+part proofs/splittings
 part proofs/unbroken
 
 pub data Options {

@@ -137,6 +137,7 @@ proof fn adds_round<T: Copy + Owned, P: Owned, E>(
   require every id in after.track_of[list] { id >= before.tracks.size or round.live.has(id) }
   require round.has_just_the_close_contests(options),
     adds_calls(before, after, round.contests, round.live, list)
+  claim after.had_round(round, list, items, options, predict, distance, kin)
   claim is_next(before, after, list, items, options, predict, distance, old_kin, kin)
 
   keeps_the_past(before, after, list, items, list)
@@ -144,6 +145,4 @@ proof fn adds_round<T: Copy + Owned, P: Owned, E>(
   prove if are_in_list_order(before.close_calls, list) { after.reports(round, list) } by {
     adds_reports(before, after, round, list, items)
   }
-
-  prove after.had_round(round, list, items, options, predict, distance, kin)
 }

@@ -1,0 +1,217 @@
+// Why each division is allowed, and why the finished tracks show the choice of divisions that each
+// list had. Later lists change neither, since a mother is never continued.
+
+part of tracking
+
+// Just the rows that took a second item split, each with that item's score.
+spec fn Splitting.has_splits(self, splits: [Split?]) -> Bool {
+  splits.size == @scores.size
+    and (every row, each in splits {
+      if each is some(split) {
+        any second in @scores[row] { identical(second.distance, split.score) }
+      }
+    })
+    and every row, found in @scores {
+      every second in found {
+        if second.column < @seconds.size and @seconds[second.column] == row {
+          splits[row] is some(split) and identical(second.distance, split.score)
+        }
+      }
+    }
+}
+
+// One more list was added, and its divisions keep the rules.
+spec fn divides_next<T: Copy + Owned, P: Owned, E>(
+  before: Lineage<T>,
+  after: Lineage<T>,
+  list: Size,
+  items: [T],
+  options: Options,
+  dividing: DivisionOptions,
+  predict: fn([Sighting<T>], Size) -> P fails E,
+  distance: fn(P, T) -> F64 fails E,
+  score: fn([Sighting<T>], Sighting<T>, Sighting<T>) -> F64 fails E,
+) -> Bool {
+  opaque
+
+  follows(before, after, list, items)
+    and (every at in before.divisions.size..after.divisions.size {
+      after.allows(after.divisions[at], options, dividing, predict, distance)
+    })
+    and any round: Round {
+      any splitting: Splitting {
+        after.tracking.had_round(round, list, items, options, predict, distance, after.kin)
+          and round.is_cheapest(options.limit)
+          and after.had_splitting(splitting, round, list, items, dividing, score)
+          and splitting.is_cheapest(dividing.limit)
+      }
+    }
+}
+
+// `after` is `before` with one more list, which continues no mother.
+spec fn follows<T: Copy + Owned>(
+  before: Lineage<T>,
+  after: Lineage<T>,
+  list: Size,
+  items: [T],
+) -> Bool {
+  adds_list(before.tracking, after.tracking, list, items)
+    and extends_kin(before.kin, after.kin, before.tracking.tracks.size)
+    and before.divisions.is_prefix_of(after.divisions)
+    and every id in after.tracking.track_of[list] { daughters_of(before.kin, id) is none }
+}
+
+proof fn adds_divisions<T: Copy + Owned, P: Owned, E>(
+  before: Lineage<T>,
+  after: Lineage<T>,
+  round: Round,
+  splitting: Splitting,
+  splits: [Split?],
+  list: Size,
+  items: [T],
+  options: Options,
+  dividing: DivisionOptions,
+  predict: fn([Sighting<T>], Size) -> P fails E,
+  distance: fn(P, T) -> F64 fails E,
+  score: fn([Sighting<T>], Sighting<T>, Sighting<T>) -> F64 fails E,
+) {
+  require follows(before, after, list, items), are_all_before(before.tracking.tracks, list)
+
+  spec tracks = before.tracking.tracks
+  spec ids = after.tracking.track_of[list]
+
+  require before.kin.size == tracks.size,
+    are_live(round.live, tracks, list, options.max_gap, before.kin)
+  require after.tracking.had_round(round, list, items, options, predict, distance, after.kin)
+  require round.is_cheapest(options.limit), splitting.is_cheapest(dividing.limit)
+  require round.rows.size == round.live.size, splitting.scores.size == round.live.size
+  require round.holders.size == items.size,
+    round.sources.size == items.size,
+    splitting.seconds.size == items.size
+  require every index, source in round.sources {
+    source == (round.holders[index] else splitting.seconds[index])
+  }
+
+  require matching.is_matching(round.rows, round.holders)
+  require every index, source in round.sources {
+    if source is some(row) {
+      row < round.rows.size and any near in round.rows[row] { near.column == index }
+    }
+  }
+
+  require every row, id in round.live {
+    are_candidates(
+      round.rows[row],
+      tracks[id].sightings,
+      list,
+      items,
+      options.limit,
+      predict,
+      distance,
+    )
+      and are_offered(
+        splitting.scores[row],
+        tracks[id].sightings,
+        mother_of(before.kin, id),
+        row,
+        round.rows[row],
+        round.holders,
+        list,
+        items,
+        dividing,
+        score,
+      )
+  }
+
+  require splitting.has_splits(splits), are_splits(splits, round.sources)
+  require every row, each in splits {
+    if each is some(split) {
+      ids[split.first] >= tracks.size
+        and ids[split.last] >= tracks.size
+        and not ids.has(round.live[row])
+    }
+  }
+
+  require has_made_splits(before, after, round.live, round.sources, splits, ids, ids.size)
+
+  claim divides_next(before, after, list, items, options, dividing, predict, distance, score)
+
+  keeps_the_past(before.tracking, after.tracking, list, items, list)
+  prove every track in tracks { identical(track.seen_before(list), track.sightings) }
+  prove after.had_splitting(splitting, round, list, items, dividing, score)
+  prove every division in after.divisions {
+    every row, each in splits {
+      if each is some(split) and is_division_for(division, split, round.live[row], ids) {
+        after.allows(division, options, dividing, predict, distance)
+      }
+    }
+  }
+}
+
+proof fn dividing_keeps_the_rules<T: Copy + Owned, P: Owned, E>(
+  before: Lineage<T>,
+  after: Lineage<T>,
+  lists: [List<T>],
+  list: Size,
+  options: Options,
+  dividing: DivisionOptions,
+  predict: fn([Sighting<T>], Size) -> P fails E,
+  distance: fn(P, T) -> F64 fails E,
+  score: fn([Sighting<T>], Sighting<T>, Sighting<T>) -> F64 fails E,
+) {
+  require list < lists.size, before.has_family_trees()
+  require divides_next(
+    before,
+    after,
+    list,
+    lists[list],
+    options,
+    dividing,
+    predict,
+    distance,
+    score,
+  )
+  require every division in before.divisions {
+    before.allows(division, options, dividing, predict, distance)
+  }
+
+  require before.divides_at_lowest_cost(lists[..list], options, dividing, predict, distance, score)
+  claim every division in after.divisions {
+    after.allows(division, options, dividing, predict, distance)
+  }
+
+  claim after.divides_at_lowest_cost(
+    lists[..=list],
+    options,
+    dividing,
+    predict,
+    distance,
+    score,
+  ) by {
+    keeps_rounds(
+      before.tracking, after.tracking, lists, list, options, predict, distance, before.kin,
+      after.kin,
+    )
+    keeps_splittings(before, after, lists, list, dividing, score)
+  }
+}
+
+proof fn keeps_splittings<T: Copy + Owned, E>(
+  before: Lineage<T>,
+  after: Lineage<T>,
+  lists: [List<T>],
+  list: Size,
+  dividing: DivisionOptions,
+  score: fn([Sighting<T>], Sighting<T>, Sighting<T>) -> F64 fails E,
+) {
+  require list < lists.size, follows(before, after, list, lists[list])
+  claim every earlier in 0..list {
+    every round: Round {
+      every splitting: Splitting {
+        if before.had_splitting(splitting, round, earlier, lists[earlier], dividing, score) {
+          after.had_splitting(splitting, round, earlier, lists[earlier], dividing, score)
+        }
+      }
+    }
+  }
+}
