@@ -178,6 +178,28 @@ test "an infinite score forbids a division, even with no division limit" {
   expect divide_at(lists, each(0.0, -0.0), each(0.0, -0.0)).divisions.size == 1
 }
 
+// Items 0, 1 and 2 are each linked to themselves, and 3, 4 and 5 are left over.
+test "scores are added up exactly, so a huge one doesn't hide the difference between small ones" {
+  huge = each(1e20, 1e300)
+  never_divides = F64.infinity()
+  scores: List<List<F64>> = [
+    [1.0, 2.0, never_divides],
+    [2.0, 3.0000000000000004, never_divides],
+    [never_divides, never_divides, huge],
+  ]
+
+  lists: List<List<Size>> = [[0, 1, 2], [0, 1, 2, 3, 4, 5]]
+  found = tracking.link_dividing(
+    lists,
+    usual,
+    DivisionOptions { limit: each(huge, F64.infinity()) },
+    (a, b) => if a == b { 0.0 } else { 1.0 },
+    (_, got, second) => scores[got.item][second.item - 3],
+  )
+
+  expect found.divisions.map(division => division.score) == [2.0, 2.0, huge]
+}
+
 test "a negative or NaN division limit is refused, even with no lists" {
   lists = List.filled(each(0, 2), [0.0].list())
   bad = each(-5e-324, -F64.infinity(), F64.nan())
