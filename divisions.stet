@@ -224,6 +224,7 @@ fn Lineage.add_list<T: Copy + Owned, P: Owned, E>(
     none
   })
 
+  // Each item is one of a split's two, or stays with its source.
   prove are_splits(splits, sources) and splitting.has_splits(splits)
   prove every index, source in sources {
     keepers[index] == if source is some(row) and splits[row] is none { source } else { none }
@@ -376,7 +377,6 @@ fn score_leftovers<T: Copy + Owned, E>(
   got = sighting_at(list, items, held.column)
   var found = List<Candidate>()
   for at, candidate in linking.rows[row] {
-    invariant are_leftovers(found, row, linking)
     invariant are_scored(
       found,
       track.sightings,
@@ -453,7 +453,6 @@ fn Lineage.add_kin<T: Copy + Owned>(
   }
 
   for index, source in sources {
-    invariant identical(@tracking, old @tracking) and @has_family_trees()
     invariant has_made_splits(old self, self, live, sources, splits, ids, index)
 
     if source is some(row) and splits[row] is some(split) and split.first == index {

@@ -346,7 +346,7 @@ fn link_then_join(
 
   // Merging loses neither, since they share no row and no item.
   prove identical(only_where(holders, is_open, true), links)
-  prove identical(only_where(holders, is_open, false), joins)
+    and identical(only_where(holders, is_open, false), joins)
   holders
 }
 
@@ -354,9 +354,7 @@ fn link_then_join(
 fn Tracking.add_close_calls<T: Copy + Owned>(edit self, contests: [Contest], live: [Size]) {
   claim adds_calls(old self, self, contests, live, @track_of.size)
 
-  for at, contest in contests {
-    invariant adds_calls(old self, self, contests[..at], live, @track_of.size)
-
+  for contest in contests {
     @close_calls.push(CloseCall {
       link: @link_for(contest.chosen, live),
       rival: @link_for(contest.rival, live),
@@ -394,7 +392,6 @@ fn add_items<T: Copy + Owned>(
   for index, item in items {
     invariant ids.size == index and has_added(old tracks, tracks, list, items, ids)
     invariant follows_holders(ids, holders, old live, old tracks.size)
-    invariant starts_in_order(ids, old tracks.size)
 
     // New tracks go at the end, so each holder still names the track that it was matched with.
     invariant (old live).is_prefix_of(live) and is_ascending_below(live, tracks.size)

@@ -13,7 +13,6 @@ proof fn leaves_no_pair_unlinked(round: Round, limit: F64, row: Size, index: Siz
   if round.holders[index] is none and not round.holders.has(row) {
     spec holders = only_where(round.holders, round.is_open, round.is_open[row])
     matching.one_more_is_better(round.rows, holders, limit, row, index)
-    prove matching.is_matching(round.rows, holders.with_item_at(index, row))
   }
 }
 
@@ -83,7 +82,6 @@ proof fn starts_out_of_reach<T: Copy + Owned, P: Owned, E>(
   claim is_out_of_reach(ended, start, options.limit, predict, distance)
 
   filter_all(ended.sightings, sighting => sighting.place.list < list)
-  prove identical(ended.seen_before(list), ended.sightings)
 
   // The item started a track, so it went to no row. The track that ended had a row, and got no
   // item.
