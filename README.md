@@ -69,10 +69,10 @@ If two tracks could swap items at no extra cost, it may be that only the longer 
 - `link_predicted_dividing(lists, options, dividing, predict, distance, score)` links as
   `link_predicted` does.
 
-In each list, after the links and joins, a track that got an item may take one leftover item as well,
-if that's within its `limit` too. `score(seen, got, second)` is asked about just those pairs, where
-the shortest cycle allows. `seen` is the track's sightings before this list, and the other two are
-sightings of this list. Lower is likelier, and infinity forbids the division.
+In each list, after the links and joins, a track that got an item may take one leftover item as
+well, if that's within its `limit` too. `score(seen, got, second)` is asked about just those pairs,
+where the shortest cycle allows. `seen` is the track's sightings before this list, and the other two
+are sightings of this list. Lower is likelier, and infinity forbids the division.
 
 Divisions are chosen at the lowest cost, which is the sum of their scores, plus the division limit
 for each item that's still left. With no division limit, as many are made as can be. The mother's
@@ -92,8 +92,8 @@ may be close calls, but neither is the other's rival.
 | `divisions` | Each division's `mother`, `daughters` and `score`, in the order of their first daughters |
 
 A division limit or a score that's negative or NaN fails with a `DivisionProblem`. For a score, that
-names the mother's last sighting, the item that she got and the second item. Your score's own failure
-is passed on.
+names the mother's last sighting, the item that she got and the second item. Your score's own
+failure is passed on.
 
 ### Rejecting debris by its size
 A speck of debris beside a cell is a leftover item within the limit, so by position alone it looks
@@ -117,12 +117,12 @@ fn apart_if_alike(a: Cell, b: Cell) -> F64 {
 dividing = DivisionOptions { limit: 0.5, shortest_cycle: 2 }
 found = tracking.link_dividing(pictures, Options { limit: 5.0 }, dividing, apart_if_alike, by_area)
 ```
-A mother of 100 scores 0.04 with items of 52 and 48. With two of 100 she scores 1, so a neighbor that
-drifts into view is over the division limit, and with a speck of 6 she can't divide at all.
+A mother of 100 scores 0.04 with items of 52 and 48. With two of 100 she scores 1, so a neighbor
+that drifts into view is over the division limit, and with a speck of 6 she can't divide at all.
 
-Use size in the distance too, as `apart_if_alike` does. Links are made before any score is asked for,
-so otherwise a speck could take a cell's link, or a speck's own track could take a daughter. But let
-the distance allow an item of half the size, since each daughter has to be within the limit.
+Use size in the distance too, as `apart_if_alike` does. Links are made before any score is asked
+for, so otherwise a speck could take a cell's link, or a speck's own track could take a daughter.
+But let the distance allow an item of half the size, since each daughter has to be within the limit.
 
 ## Speed
 `distance` is called for every pair of an item and a track that could continue, and the pairs within
@@ -140,8 +140,9 @@ once. That takes 1.7 times as long, or 20 times with a score that looks only at 
 that all the mothers compete for the same ones.
 
 ## What's proved
-The search for the cheapest links isn't proved. Its answer is **checked on every call**, and a wrong
-one would panic. For calls that return, these are proved of both `link` and `link_predicted`:
+The search for the cheapest links or divisions isn't proved. Its answer is **checked on every
+call**, and a wrong one would panic. For calls that return, these are proved of both `link` and
+`link_predicted`:
 - Every item is in exactly one track, the one that `track_of` names, and tracks hold nothing else.
 - A track holds at most one item from each list, in the order of the lists.
 - No link bridges more than `max_gap` missing lists.
@@ -157,13 +158,34 @@ one would panic. For calls that return, these are proved of both `link` and `lin
   names an item to which your function can give a negative or NaN distance, and a call that succeeds
   met no such distance.
 
-Those that mention a distance suppose that your distance and prediction return, have no effects and
+All of those are proved of `link_dividing` and `link_predicted_dividing` too. There the lowest cost
+is that of the links and joins before any track divides, both steps from a mother are judged for
+close calls, and the rule on tracks that end is about those without daughters, and starts without a
+mother. These are proved as well:
+- A track has no daughters or two, in order, and just those name it as their mother. They have its
+  founder and the next generation. A track with no mother is its own founder, in generation 0.
+- `divisions` has one for each track with daughters, in the order of the first daughters, with the
+  score that your function gave it.
+- Daughters start together, in a list after their mother's end, within her limit and `max_gap`.
+- No division exceeds the division limit, or comes before the shortest cycle.
+- Given a list's links and joins, no other choice of its divisions costs less, or the same with more
+  divisions. With no division limit, none has more, or as many with a lower sum. This rests on the
+  check.
+- If the other options are good, a bad division limit is refused, even with no lists, and a good one
+  isn't. `bad_score` only names two items to which your function can give a negative or NaN score,
+  and in a call that succeeds, no pair that could divide had such a score.
+
+Those that mention a distance or a score suppose that your functions return, have no effects and
 edit nothing. The proofs are checked for items of Int, and for the types and functions in the demo
 and the benchmark. To check them for yours, repeat the claim on your own function that calls the
-package. The claims are in tracking.stet, and their main terms are in rules.stet,
-matching.stet and rivals.stet.
+package. For `divides_at_lowest_cost`, have that function take the score as a parameter, since the
+prover doesn't find the proof if the claim names it. The claims are in tracking.stet and
+divisions.stet, and their main terms are in rules.stet, division_rules.stet, matching.stet and
+rivals.stet.
 
 These are **only tested**:
-- Which of two ways with the same cost and as many links is taken, and the order of the tracks.
-- Which track a `bad_distance` names, and that your own failure is passed on.
+- Which of two ways with the same cost and as many links or divisions is taken, and the order of the
+  tracks.
+- That the score is asked once about each pair that could divide, and about no other.
+- Which track a `bad_distance` or a `bad_score` names, and that your own failure is passed on.
 - That calls finish without a panic, and so that the search passes its check.
