@@ -151,6 +151,26 @@ test "of two tracks that score the same, the one that started first divides" {
   expect found.divisions == [Division { mother: 0, daughters: [2, 3], score: 0.5 }]
 }
 
+// This is the example in NOTES.md's open question. Items 3 and 4 are its A and B.
+test "where the earlier track and the earlier item clash, a tie goes as it would for links" {
+  far = F64.infinity()
+  costs: List<List<F64>> = [[1.0, far], [far, 1.0], [0.0, 0.0]]
+  linking: List<List<Size>> = [[0, 1, 2], [3, 4]]
+  expect tracking.link(linking, usual, (track, item) => costs[track][item - 3]).track_of[1]
+    == [2, 1]
+
+  lists: List<List<Size>> = [[0, 1, 2], [0, 1, 2, 3, 4]]
+  found = tracking.link_dividing(
+    lists,
+    usual,
+    DivisionOptions { limit: usual.limit },
+    (a, b) => if a == b { 0.0 } else { 1.0 },
+    (_, got, second) => costs[got.item][second.item - 3],
+  )
+
+  expect found.tracking.track_of[1][3..].map(id => found.kin[id].mother) == [2, 1]
+}
+
 test "divisions are in the order of their first daughters, and not their mothers or seconds" {
   found = divide([[10.0, 20.0], [20.0, 9.0, 10.0, 21.0]])
   expect found.divisions.map(each => (each.mother, each.daughters)) == [(1, [2, 5]), (0, [3, 4])]
