@@ -1,27 +1,30 @@
 # Notes
 
 ## Open questions
-1. **In a tie, does the earlier track outrank the earlier item?** The ticket on divisions says that
-   their ties go as for links, to "the earlier track, and the earlier item". The two can clash. Say
-   that track 0 scores 1 with item A, track 1 scores 1 with item B, and track 2 scores 0 with
-   either. Links give track 2 the earlier item, A, so track 0 goes without, and not track 1. We do
-   the same for divisions. Always favoring the earlier track would make them differ from links, or
-   change the answers that links give today.
+1. **Should a pin outrank the limit or the allowed gap?** The ticket on pins says that a pinned link
+   is made, but SPEC.md says that no link exceeds either, and the ticket doesn't lift that. So such a
+   pin is one that can't be followed: with a limit of 3, a pin from 0 to 4 fails the call. With a
+   prediction, this means that a new pin can put a later one out of reach, by changing where its
+   track is expected.
 
 ## Rules that must always hold
 1. Every item belongs to exactly one track, even if it is alone there.
 2. A track holds at most one item from each list, in the order of the lists.
 3. No link is longer than the limit.
 4. No link bridges more missing lists than I allowed.
-5. No other way of linking a list to the open tracks costs less, and the same goes for joining what
-   is left of it to the absent tracks.
+5. No other way of linking a list to the open tracks that keeps the pins costs less, and the same
+   goes for joining what is left of it to the absent tracks.
 6. I'm told of every link that had a rival nearly as good, and of no other. Both steps from a mother
-   to her daughters are links, and neither is the other's rival.
+   to her daughters are links, and neither is the other's rival. A pair that a pin rules out is no
+   rival, so a pinned link is never a close call.
 7. No track without daughters ends while an item within its reach starts a track without a mother.
 8. A track has no daughters or exactly two. They name it as their mother, start together in a list
    after its end, and lie within the limit and the allowed gap of it.
 9. No division exceeds the division limit or comes before the shortest cycle, and no other choice of
-   a list's divisions costs less.
+   a list's divisions that keeps the pins costs less.
+10. In every result, each pin's two items are consecutive sightings of one track. A pin that can't be
+    followed fails the call, and the failure names it.
+11. With no pins, every answer is as it was before there were pins, and comes as fast.
 
 ## Other rules
 - Tracks are joined after each list, so a prediction always sees the whole track, and a join never
@@ -41,8 +44,16 @@
   the items decides, so the same input always gives the same tracks. If one of two equally near
   items is left over, it's the later. If one of two equally near tracks gets nothing, it's the one
   that started later. Ties between divisions go the same way.
+- Where the earlier track and the earlier item clash in a tie, divisions go as links do. Say that
+  track 0 scores 1 with item A, track 1 scores 1 with item B, and track 2 scores 0 with either.
+  Track 2 gets the earlier item, A, so track 0 goes without, and not track 1.
 - Of two equal rivals, a close call names the one from the earlier track, or if they share a track,
   the one to the earlier item.
 - A mother's track ends for good. She's never joined to a later item, and is no rival for one.
-- The options are checked even if there are no lists: the limit, then the margin, and then the
-  division limit.
+- The options are checked even if there are no lists: the limit, then the margin, then the division
+  limit, and then the pins.
+- The order of the pins doesn't even change which one a failure names. They're checked in the order
+  of their first places and then their second, so of two that clash, the later is named. A pin that's
+  out of reach is only found when its second item's list is linked.
+- Pins don't change what's measured. A waiting track is still predicted in each list, and a negative
+  or NaN distance fails the call even if a pin rules that pair out.
