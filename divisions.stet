@@ -134,6 +134,7 @@ pub fn link_predicted_dividing<T: Copy + Owned, P: Owned, E>(
 
   options.check()
   if not (dividing.limit >= 0.0) { fail DivisionProblem.bad_division_limit }
+  _ = index_pins(lists, options)
 
   var lineage = Lineage<T> {}, live = List<Size>()
   for list, items in lists {

@@ -8,6 +8,7 @@ import ./rivals { Contest, Margin, Pair }
 
 part divisions
 part division_rules
+part pins
 part rules
 part proofs/families
 part proofs/next_list
@@ -26,6 +27,9 @@ pub data Options {
   // How much longer than a link its rival may be, and still make it a close call. If this is none,
   // it's a tenth of the limit, or if that's infinite, a tenth of the link.
   rival_margin: F64? = none,
+
+  // Links that have to be made. Their order doesn't matter, and a repeated one counts once.
+  pins: List<Pin> = [],
 }
 
 fn Options.check(self) {
@@ -70,8 +74,12 @@ pub data Tracking<T> {
   close_calls: List<CloseCall> = [],
 }
 
-// Each of these is a number that was negative or NaN.
-pub type Problem = bad_limit | bad_rival_margin | bad_distance(Place, Place)
+// Each of these is a number that was negative or NaN, or else a pin that can't be followed.
+pub type Problem =
+  | bad_limit
+  | bad_rival_margin
+  | bad_distance(Place, Place)
+  | bad_pin(Pin, PinFault)
 
 Problem is Shown {
   fn text(self) -> Text {
@@ -79,6 +87,7 @@ Problem is Shown {
       :bad_limit => "the limit is negative or not a number"
       :bad_rival_margin => "the rival margin is negative or not a number"
       :bad_distance(from, to) => "the distance from {from} to {to} is negative or not a number"
+      :bad_pin(pin, fault) => "{pin} can't be followed, since {fault}"
     }
   }
 }
@@ -178,6 +187,7 @@ pub fn link_predicted<T: Copy + Owned, P: Owned, E>(
   claim if succeeds { result.breaks_no_track(options, predict, distance) }
 
   options.check()
+  _ = index_pins(lists, options)
   var tracking = Tracking<T> {}
 
   // The numbers of the tracks that can still continue. Each has a row of candidates in each list.

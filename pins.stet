@@ -1,0 +1,57 @@
+// Links that the caller has settled, such as those that were checked by eye.
+
+part of tracking
+
+// Says that the item at `to` is the very next sighting of the one at `from`.
+pub data Pin { from: Place, to: Place }
+
+// Why a pin can't be followed.
+pub type PinFault =
+  | no_such_item
+  | not_forward        // `to` isn't in a later list than `from`.
+  | gap_too_long       // It bridges more than `max_gap` lists.
+  | clashes_with(Pin)  // The two have the same `from` or the same `to`, but not both.
+
+PinFault is Shown {
+  fn text(self) -> Text {
+    match self {
+      :no_such_item => "there's no such item"
+      :not_forward => "it doesn't lead to a later list"
+      :gap_too_long => "it bridges more lists than allowed"
+      :clashes_with(other) => "it clashes with {other}"
+    }
+  }
+}
+
+Pin is Shown {
+  fn text(self) -> Text { "the pin from {@from} to {@to}" }
+}
+
+// The caller's pins, by each of their ends.
+data PinIndex { by_from: Map<Place, Pin> = Map(), by_to: Map<Place, Pin> = Map() }
+
+// Fails if a pin couldn't be followed whatever its distance.
+fn index_pins<T: Copy + Owned>(lists: [List<T>], options: Options) -> PinIndex fails Problem {
+  // They're sorted so that the caller's order doesn't decide which one a failure names.
+  pins = options.pins.sorted_by(pin => (pin.from.list, pin.from.index, pin.to.list, pin.to.index))
+  var index = PinIndex {}
+  for pin in pins {
+    if not (pin.from.is_in(lists) and pin.to.is_in(lists)) { fail :bad_pin(pin, :no_such_item) }
+
+    gap = pin.to.list - pin.from.list - 1
+    if gap < 0 { fail :bad_pin(pin, :not_forward) }
+    if gap > options.max_gap { fail :bad_pin(pin, :gap_too_long) }
+    if (index.by_from.get(pin.from) else index.by_to.get(pin.to)) is some(other) and other != pin {
+      fail :bad_pin(pin, :clashes_with(other))
+    }
+
+    index.by_from[pin.from] = pin
+    index.by_to[pin.to] = pin
+  }
+
+  index
+}
+
+fn Place.is_in<T: Copy + Owned>(self, lists: [List<T>]) -> Bool {
+  @list < lists.size and @index < lists[@list].size
+}
