@@ -134,7 +134,7 @@ pub fn link_predicted_dividing<T: Copy + Owned, P: Owned, E>(
 
   options.check()
   if not (dividing.limit >= 0.0) { fail DivisionProblem.bad_division_limit }
-  _ = index_pins(lists, options)
+  pins = index_pins(lists, options)
 
   var lineage = Lineage<T> {}, live = List<Size>()
   for list, items in lists {
@@ -150,7 +150,7 @@ pub fn link_predicted_dividing<T: Copy + Owned, P: Owned, E>(
     invariant are_live(live, lineage.tracking.tracks, list, options.max_gap, lineage.kin)
 
     spec before = lineage
-    lineage.add_list(edit live, list, items, options, dividing, predict, distance, score)
+    lineage.add_list(edit live, list, items, options, pins, dividing, predict, distance, score)
     proof adding_keeps_the_rules(
       before.tracking, lineage.tracking, lists, list, options, predict, distance, before.kin,
       lineage.kin,
@@ -173,6 +173,7 @@ fn Lineage.add_list<T: Copy + Owned, P: Owned, E>(
   list: Size,
   items: [T],
   options: Options,
+  pins: PinIndex,
   dividing: DivisionOptions,
   predict: fn([Sighting<T>], Size) -> P fails E,
   distance: fn(P, T) -> F64 fails E,
@@ -199,7 +200,7 @@ fn Lineage.add_list<T: Copy + Owned, P: Owned, E>(
     divides_next(old self, self, list, items, options, dividing, predict, distance, score)
   }
 
-  linking = @tracking.choose_links(live, list, items, options, predict, distance)
+  linking = @tracking.choose_links(live, list, items, options, pins, predict, distance)
   splitting = @choose_divisions(live, linking, list, items, dividing, score)
 
   // By item: the row that it's linked from. Both steps from a mother are links.

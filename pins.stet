@@ -11,6 +11,7 @@ pub type PinFault =
   | not_forward        // `to` isn't in a later list than `from`.
   | gap_too_long       // It bridges more than `max_gap` lists.
   | clashes_with(Pin)  // The two have the same `from` or the same `to`, but not both.
+  | out_of_reach       // Its distance is over the limit, or infinite.
 
 PinFault is Shown {
   fn text(self) -> Text {
@@ -19,6 +20,7 @@ PinFault is Shown {
       :not_forward => "it doesn't lead to a later list"
       :gap_too_long => "it bridges more lists than allowed"
       :clashes_with(other) => "it clashes with {other}"
+      :out_of_reach => "its distance is over the limit or infinite"
     }
   }
 }
@@ -54,4 +56,16 @@ fn index_pins<T: Copy + Owned>(lists: [List<T>], options: Options) -> PinIndex f
 
 fn Place.is_in<T: Copy + Owned>(self, lists: [List<T>]) -> Bool {
   @list < lists.size and @index < lists[@list].size
+}
+
+// Drops the candidates that a pin rules out, for the track that ends at `end`. Nothing else has to
+// know of pins: a pinned pair is left alone in its row and its column, so it's always linked, has
+// no rival, and offers no second item to divide with.
+fn PinIndex.narrow(self, edit found: List<Candidate>, end: Place, list: Size) fails Problem {
+  if @by_from.get(end) is some(pin) {
+    found.retain(candidate => pin.to == Place { list, index: candidate.column })
+    if pin.to.list == list and found.is_empty() { fail :bad_pin(pin, :out_of_reach) }
+  } else if not @by_to.is_empty() {
+    found.retain(candidate => not @by_to.has(Place { list, index: candidate.column }))
+  }
 }

@@ -187,7 +187,7 @@ pub fn link_predicted<T: Copy + Owned, P: Owned, E>(
   claim if succeeds { result.breaks_no_track(options, predict, distance) }
 
   options.check()
-  _ = index_pins(lists, options)
+  pins = index_pins(lists, options)
   var tracking = Tracking<T> {}
 
   // The numbers of the tracks that can still continue. Each has a row of candidates in each list.
@@ -207,7 +207,7 @@ pub fn link_predicted<T: Copy + Owned, P: Owned, E>(
     invariant are_live(live, tracking.tracks, list, options.max_gap, [])
 
     spec before = tracking
-    tracking.add_list(edit live, list, items, options, predict, distance)
+    tracking.add_list(edit live, list, items, options, pins, predict, distance)
     proof adding_keeps_the_rules(before, tracking, lists, list, options, predict, distance, [], [])
   }
 
@@ -222,6 +222,7 @@ fn Tracking.add_list<T: Copy + Owned, P: Owned, E>(
   list: Size,
   items: [T],
   options: Options,
+  pins: PinIndex,
   predict: fn([Sighting<T>], Size) -> P fails E,
   distance: fn(P, T) -> F64 fails E,
 ) fails Problem | E {
@@ -238,7 +239,8 @@ fn Tracking.add_list<T: Copy + Owned, P: Owned, E>(
     is_next(old self, self, list, items, options, predict, distance, [], [])
   }
 
-  Linking { is_open, rows, holders } = @choose_links(live, list, items, options, predict, distance)
+  Linking { is_open, rows, holders } =
+    @choose_links(live, list, items, options, pins, predict, distance)
   contests = rivals.close_contests(rows, holders, options.margin())
   spec round = Round { live, is_open, rows, holders, sources: holders, contests }
   @add_close_calls(contests, live)
@@ -265,7 +267,7 @@ fn Tracking.add_list<T: Copy + Owned, P: Owned, E>(
 // The links and joins that a list offers the live tracks, and those that were chosen.
 data Linking {
   is_open: List<Bool>,          // By row: whether its track was in the previous list.
-  rows: List<List<Candidate>>,  // By row: the items that are within its limit.
+  rows: List<List<Candidate>>,  // By row: the items within its limit that no pin rules out.
   holders: List<Size?>,         // By item: the row that it goes to.
 }
 
@@ -275,6 +277,7 @@ fn Tracking.choose_links<T: Copy + Owned, P: Owned, E>(
   list: Size,
   items: [T],
   options: Options,
+  pins: PinIndex,
   predict: fn([Sighting<T>], Size) -> P fails E,
   distance: fn(P, T) -> F64 fails E,
 ) -> Linking fails Problem | E {
@@ -295,7 +298,12 @@ fn Tracking.choose_links<T: Copy + Owned, P: Owned, E>(
       }
   }
 
-  rows = live.map(id => candidates(@tracks[id], list, items, options.limit, predict, distance))
+  rows = live.map(id => {
+    var found = candidates(@tracks[id], list, items, options.limit, predict, distance)
+    pins.narrow(edit found, @tracks[id].end().place, list)
+    found
+  })
+
   is_open = live.map(id => @tracks[id].gap_before(list) == 0)
   holders = link_then_join(rows, is_open, items.size, options.limit)
   Linking { is_open, rows, holders }

@@ -151,7 +151,7 @@ test "of two tracks that score the same, the one that started first divides" {
   expect found.divisions == [Division { mother: 0, daughters: [2, 3], score: 0.5 }]
 }
 
-// This is the example in NOTES.md's open question. Items 3 and 4 are its A and B.
+// This is the example in NOTES.md's rule on such ties. Items 3 and 4 are its A and B.
 test "where the earlier track and the earlier item clash, a tie goes as it would for links" {
   far = F64.infinity()
   costs: List<List<F64>> = [[1.0, far], [far, 1.0], [0.0, 0.0]]

@@ -1,6 +1,9 @@
 // Examples of pins, including the cases of the ticket that asked for them.
 
-import tracking { DivisionOptions, Lineage, Options, Pin, PinFault, Place, Problem, Sighting }
+import tracking {
+  CloseCall, Division, DivisionOptions, Lineage, Link, Options, Pin, PinFault, Place, Problem,
+  Sighting, Tracking,
+}
 
 fn apart(a: F64, b: F64) -> F64 { (a - b).abs() }
 
@@ -25,6 +28,131 @@ fn divide(lists: [List<F64>], options: Options) -> Lineage<F64> {
 
 fn at(list: Size, index: Size) -> Place { Place { list, index } }
 fn pin(from: Place, to: Place) -> Pin { Pin { from, to } }
+
+fn paths(found: Tracking<F64>) -> List<List<F64>> {
+  found.tracks.map(track => track.sightings.map(sighting => sighting.item))
+}
+
+const usual = Options { limit: 3.0 }
+
+// Returns the options with these pins, which are written by their items in place of their places.
+fn pinning(lists: [List<F64>], pairs: [(F64, F64)], options: Options = usual) -> Options {
+  pins = pairs.map(((from, to)) => pin(place_of(lists, from), place_of(lists, to)))
+  Options { ..options, pins }
+}
+
+fn place_of(lists: [List<F64>], item: F64) -> Place {
+  list = lists.find_where(items => items.has(item)) else panic("the item is in no list")
+  at(list, lists[list].find(item) else panic("the list has the item"))
+}
+
+test "a pinned link is made though it costs more, and the pairs that it rules out are no rivals" {
+  lists: List<List<F64>> = [[0.0, 2.0, 10.0], [0.75, 1.25, 9.0, 11.5]]
+  options = Options { limit: 3.0, rival_margin: 1.0 }
+  plain = tracking.link(lists, options, apart)
+  expect paths(plain) == [[0.0, 0.75], [2.0, 1.25], [10.0, 9.0], [11.5]]
+  expect plain.close_calls.size == 3
+
+  found = tracking.link(lists, pinning(lists, [(0.0, 1.25)], options), apart)
+  expect paths(found) == [[0.0, 1.25], [2.0, 0.75], [10.0, 9.0], [11.5]]
+  expect found.close_calls == [
+    CloseCall {
+      link: Link { from: at(0, 2), to: at(1, 2), distance: 1.0 },
+      rival: Link { from: at(0, 2), to: at(1, 3), distance: 1.5 },
+    },
+  ]
+}
+
+test "a pinned link is made even if that leaves another track with no item" {
+  lists: List<List<F64>> = [[0.0, 5.0], [1.0, 2.5]]
+  found = tracking.link(lists, pinning(lists, [(0.0, 2.5)]), apart)
+  expect paths(found) == [[0.0, 2.5], [5.0], [1.0]] and found.close_calls.is_empty()
+}
+
+const with_gap = Options { limit: 3.0, max_gap: 1 }
+
+test "a pinned track waits for its item, and an open track can't take that first" {
+  lists: List<List<F64>> = [[0.0], [0.5], [1.0]]
+  found = tracking.link(lists, pinning(lists, [(0.0, 1.0)], with_gap), apart)
+  expect paths(found) == [[0.0, 1.0], [0.5]] and found.close_calls.is_empty()
+}
+
+test "pins can follow on from each other, come in any order and be repeated" {
+  lists: List<List<F64>> = [[0.0, 2.0], [0.75, 1.25], [0.5, 1.5]]
+  found = tracking.link(lists, pinning(lists, [(1.25, 0.5), (0.0, 1.25), (0.0, 1.25)]), apart)
+  expect paths(found) == [[0.0, 1.25, 0.5], [2.0, 0.75, 1.5]]
+}
+
+test "a prediction sees a pinned sighting, so the correction carries on" {
+  lists: List<List<F64>> = [[0.0, 4.0], [1.5, 2.5], [-1.0, 1.0, 3.0, 5.0]]
+  expect paths(tracking.link_predicted(lists, usual, steady, apart))
+    == [[0.0, 1.5, 3.0], [4.0, 2.5, 1.0], [-1.0], [5.0]]
+  expect paths(tracking.link_predicted(lists, pinning(lists, [(0.0, 2.5)]), steady, apart))
+    == [[0.0, 2.5, 5.0], [4.0, 1.5, -1.0], [1.0], [3.0]]
+}
+
+test "a track doesn't divide at a pinned step, but a pin may start at a daughter" {
+  lists: List<List<F64>> = [[10.0], [8.0, 11.5], [7.0, 12.0]]
+  whole = divide(lists, pinning(lists, [(10.0, 8.0)]))
+  expect paths(whole.tracking) == [[10.0, 8.0, 7.0], [11.5, 12.0]] and whole.divisions.is_empty()
+
+  split = divide(lists, pinning(lists, [(8.0, 7.0)]))
+  expect paths(split.tracking) == [[10.0], [8.0, 7.0], [11.5, 12.0]]
+  expect split.divisions == [Division { mother: 0, daughters: [1, 2], score: 0.25 }]
+}
+
+test "a pinned item isn't another track's daughter" {
+  lists: List<List<F64>> = [[10.0, 6.0], [6.5, 8.0, 11.5]]
+  plain = divide(lists, usual)
+  expect paths(plain.tracking) == [[10.0], [6.0, 6.5], [8.0], [11.5]]
+  expect plain.divisions == [Division { mother: 0, daughters: [2, 3], score: 0.25 }]
+
+  found = divide(lists, pinning(lists, [(6.0, 8.0)]))
+  expect paths(found.tracking) == [[10.0, 11.5], [6.0, 8.0], [6.5]] and found.divisions.is_empty()
+}
+
+test "a track doesn't divide while it waits, but may after its pinned step" {
+  lists: List<List<F64>> = [[10.0], [9.0, 11.0], [10.5], [9.0, 10.25, 10.75, 11.0]]
+  found = divide(lists, pinning(lists, [(10.0, 10.5)], with_gap))
+  expect paths(found.tracking) == [[10.0, 10.5], [9.0, 9.0], [11.0, 11.0], [10.25], [10.75]]
+  expect found.divisions == [Division { mother: 0, daughters: [3, 4], score: 0.0 }]
+}
+
+test "a pin may be as long as the limit, and no longer" {
+  lists: List<List<F64>> = [[0.0], [0.5, 3.0, 3.0000000000000004]]
+  expect paths(tracking.link(lists, pinning(lists, [(0.0, 3.0)]), apart))[0] == [0.0, 3.0]
+
+  options = pinning(lists, [(0.0, 3.0000000000000004)])
+  expect_refusal(lists, options, options.pins[0], :out_of_reach)
+}
+
+test "a pin whose distance is infinite is refused, even with no limit and after a wait" {
+  bad = pin(at(0, 0), at(2, 0))
+  options = Options { limit: F64.infinity(), max_gap: 1, pins: [bad] }
+  expect_refusal([[0.0], [0.0], [F64.infinity()]], options, bad, :out_of_reach)
+}
+
+test "a pin's distance is measured from the prediction, which an earlier pin can change" {
+  lists: List<List<F64>> = [[0.0], [2.0, -2.5], [6.0]]
+  expect paths(tracking.link_predicted(lists, pinning(lists, [(2.0, 6.0)]), steady, apart))
+    == [[0.0, 2.0, 6.0], [-2.5]]
+  expect tracking.link_predicted(
+    lists,
+    pinning(lists, [(2.0, 6.0), (0.0, -2.5)]),
+    steady,
+    apart,
+  ) fails :bad_pin(Pin { from: Place { list: 1, index: 0 }, .. }, :out_of_reach)
+}
+
+test "a bad distance is refused whether its pair is pinned or ruled out" {
+  lists: List<List<F64>> = [[0.0, 1.0], [2.0, 3.0]]
+  bad = each((0.0, 2.0), (0.0, 3.0), (1.0, 2.0))
+  expect tracking.link(lists, pinning(lists, [(0.0, 2.0)]), (a, b) => if (a, b) == bad {
+    F64.nan()
+  } else {
+    1.0
+  }) fails :bad_distance(_, _)
+}
 
 // All four calls have to refuse this pin, for this reason.
 fn expect_refusal(lists: [List<F64>], options: Options, bad: Pin, fault: PinFault) {
@@ -96,6 +224,7 @@ test "a refusal's message names the pin, and says why" {
     (:no_such_item, "there's no such item"),
     (:not_forward, "it doesn't lead to a later list"),
     (:gap_too_long, "it bridges more lists than allowed"),
+    (:out_of_reach, "its distance is over the limit or infinite"),
     (
       :clashes_with(pin(at(0, 1), at(1, 3))),
       "it clashes with the pin from item 1 of list 0 to item 3 of list 1",
