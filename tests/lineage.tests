@@ -3,11 +3,12 @@
 
 import random
 import tracking { DivisionOptions, Kin, Lineage, Link, Options, Place, Sighting, Track }
+import ./pinning
 
 // Items and scores are small whole numbers, so ties are common and sums are exact.
 data Scene { lists: List<List<Int>>, options: Options, dividing: DivisionOptions, salt: Int }
 
-fn random_scene(seed: u32) -> Scene {
+fn random_scene(seed: u32, is_pinned: Bool) -> Scene {
   var rng = random.new(seed)
   width = rng.between(1, 12)
   lists = List.filled_by(rng.below(8), list => {
@@ -21,7 +22,15 @@ fn random_scene(seed: u32) -> Scene {
   }
 
   dividing = DivisionOptions { limit: random_limit(edit rng), shortest_cycle: rng.below(4) }
-  Scene { lists, options, dividing, salt: rng.below(100) }
+  var scene = Scene { lists, options, dividing, salt: rng.below(100) }
+  if not is_pinned { return scene }
+
+  pins = pinning.random_pins(edit rng, lists.map(items => items.size), options.max_gap)
+  scene.options.pins = pinning.without_refused(pins, tried => {
+    _ = Scene { ..scene, options: Options { ..options, pins: tried } }.run()
+  })
+
+  scene
 }
 
 fn random_limit(edit rng: random.Rng) -> F64 {
@@ -46,22 +55,24 @@ fn Scene.score(self, seen: [Sighting<Int>], got: Sighting<Int>, second: Sighting
 data Question { seen: List<Sighting<Int>>, got: Sighting<Int>, second: Sighting<Int> }
 data Run { scene: Scene, found: Lineage<Int>, asked: List<Question> }
 
-fn run(seed: u32) -> Run {
-  scene = random_scene(seed)
+// Each scene is judged without pins, and then with some that can be followed.
+fn run(seed: u32) -> Run { random_scene(seed, each(false, true)).run() }
+
+fn Scene.run(self) -> Run {
   var asked = List<Question>()
   found = tracking.link_predicted_dividing(
-    scene.lists,
-    scene.options,
-    scene.dividing,
+    @lists,
+    @options,
+    @dividing,
     expected,
     distance,
     (seen, got, second) => {
       asked.push(Question { seen, got, second })
-      scene.score(seen, got, second)
+      @score(seen, got, second)
     },
   )
 
-  Run { scene, found, asked }
+  Run { scene: self, found, asked }
 }
 
 // A track that could continue in some list, the links that it could have had, and those it got. A
@@ -86,8 +97,9 @@ fn Run.chances(self, list: Size) -> List<Chance> {
     })
 
     reached = track.sightings.map(sighting => sighting.place) + daughters
-    allowed =
-      links.filter(link => link.distance.is_finite() and link.distance <= @scene.options.limit)
+    allowed = links
+      .filter(link => link.distance.is_finite() and link.distance <= @scene.options.limit)
+      .filter(link => not pinning.is_ruled_out(link, @scene.options.pins))
     made = links
       .filter(link => reached.has(link.to))
       .sorted_by(link => { not @asked.any(question => question.got.place == link.to) })
@@ -292,14 +304,20 @@ test "no track without daughters ends while an item within reach starts one with
   }
 }
 
+test "with divisions too, each pin is followed, and is in no close call" (seed: u32) {
+  Run { scene, found, .. } = run(seed)
+  pinning.expect_followed(found.tracking, scene.options.pins)
+}
+
 test "a score that forbids every division changes nothing" (seed: u32) {
-  Scene { lists, options, dividing, .. } = random_scene(seed)
+  Scene { lists, options, dividing, .. } = random_scene(seed, false)
   found = tracking.link_dividing(lists, options, dividing, distance, (_, _, _) => F64.infinity())
   expect found.tracking == tracking.link(lists, options, distance) and found.divisions.is_empty()
 }
 
 test "the scenes have divisions of daughters, divisions after an absence, and contested ones" {
-  runs = List.filled_by(100, seed => run(u32(seed)))
+  is_pinned = each(false, true)
+  runs = List.filled_by(100, seed => random_scene(u32(seed), is_pinned).run())
   expect runs.any(each => each.found.kin.any(kin => kin.generation >= 2))
   expect runs.any(
     each => each.asked.any(a => each.asked.any(b => a.second == b.second and a.got != b.got))
@@ -309,4 +327,18 @@ test "the scenes have divisions of daughters, divisions after an absence, and co
       .filled_by(each.scene.lists.size, list => each.chances(list))
       .any(chances => chances.any(chance => chance.gap > 0 and chance.made.size == 2))
   )
+}
+
+test "the scenes have pins that wait, pins from daughters, and pins just before a division" {
+  runs = List.filled_by(100, seed => random_scene(u32(seed), true).run())
+  expect runs.any(each => each.scene.options.pins.any(pin => pin.to.list > pin.from.list + 1))
+  expect runs.any(each => each.found.divisions.any(division => {
+    daughter = each.found.tracking.tracks[division.daughters[0]]
+    each.scene.options.pins.any(pin => pin.from == daughter.start().place)
+  }))
+
+  expect runs.any(each => each.found.divisions.any(division => {
+    mother = each.found.tracking.tracks[division.mother]
+    each.scene.options.pins.any(pin => pin.to == mother.end().place)
+  }))
 }

@@ -2,14 +2,32 @@
 // would, and finds the lowest cost by trying every way to link.
 
 import random
-import tracking { Link, Options, Place, Sighting, Tracking }
+import tracking { Link, Options, Pin, PinFault, Place, Sighting, Tracking }
+import ./pinning
 
 // Positions are small whole numbers, so ties are common and sums of distances are exact.
 data Point { x: Int, y: Int }
 data Scene { lists: List<List<Point>>, options: Options, is_predicted: Bool }
 
+// Each scene is judged without pins, and then with some that can be followed.
 fn random_scene(seed: u32) -> Scene {
   var rng = random.new(seed)
+  scene = unpinned_scene(edit rng)
+  if each(true, false) { return scene }
+
+  pins = scene.random_pins(edit rng)
+  scene.pinned(pinning.without_refused(pins, tried => { _ = scene.pinned(tried).run() }))
+}
+
+fn Scene.random_pins(self, edit rng: random.Rng) -> List<Pin> {
+  pinning.random_pins(edit rng, @lists.map(items => items.size), @options.max_gap)
+}
+
+fn Scene.pinned(self, pins: [Pin]) -> Scene {
+  Scene { ..self, options: Options { ..@options, pins } }
+}
+
+fn unpinned_scene(edit rng: random.Rng) -> Scene {
   width = rng.between(1, 8)
   lists = List.filled_by(rng.below(8), _ => {
     List.filled_by(rng.below(5), _ => Point { x: rng.below(width), y: rng.below(width) })
@@ -64,6 +82,7 @@ fn Scene.chances(self, found: Tracking<Point>, list: Size) -> List<Chance> {
         link.distance.is_finite()
           and link.distance <= @options.limit
           and list - from.list - 1 <= @options.max_gap
+          and not pinning.is_ruled_out(link, @options.pins)
       }),
       made: links.first_where(link => track.sightings.any(sighting => sighting.place == link.to)),
     }
@@ -180,4 +199,86 @@ test "a tie goes to the track that started first, and to the earlier item" (seed
       }
     }
   }
+}
+
+test "each pin is followed, and is in no close call" (seed: u32) {
+  scene = random_scene(seed)
+  pinning.expect_followed(scene.run(), scene.options.pins)
+}
+
+type Outcome = linked(Tracking<Point>) | refused(Pin, PinFault)
+
+fn Scene.outcome(self) -> Outcome {
+  :linked(@run() catch :bad_pin(pin, fault) { return :refused(pin, fault) })
+}
+
+fn Scene.item(self, place: Place) -> Point? { (try @lists.get(place.list)).get(place.index) }
+
+// Returns where the track that ends at the pin's first item was expected in its second item's list.
+fn Scene.expected_for(self, pin: Pin) -> Point? {
+  var found: Point? = none
+  _ = tracking.link_predicted(@lists, @options, (seen, list) => {
+    if seen.last()?.place == pin.from and list == pin.to.list { found = @expected(seen, list) }
+    @expected(seen, list)
+  }, distance) catch _ {
+    return found
+  }
+
+  found
+}
+
+fn any_place(edit rng: random.Rng) -> Place { Place { list: rng.below(6), index: rng.below(3) } }
+
+test "a pin is only refused for a true reason, whatever the order of the pins" (seed: u32) {
+  var rng = random.new(seed)
+  plain = unpinned_scene(edit rng)
+  var pins = plain.random_pins(edit rng)
+  for _ in 0..rng.below(3) {
+    pins.push(Pin { from: any_place(edit rng), to: any_place(edit rng) })
+  }
+
+  loop {
+    scene = plain.pinned(pins)
+    var again = pins + pins.filter(_ => rng.chance(0.5))
+    rng.shuffle(edit again)
+    expect plain.pinned(again).outcome() == scene.outcome()
+
+    :refused(pin, fault) = scene.outcome() else break
+    expect pins.has(pin)
+    match fault {
+      :no_such_item => expect scene.item(pin.from) is none or scene.item(pin.to) is none
+      :not_forward => expect pin.to.list <= pin.from.list
+      :gap_too_long => expect pin.to.list > pin.from.list + 1 + scene.options.max_gap
+      :clashes_with(other) =>
+        expect pins.has(other) and (other.from == pin.from) != (other.to == pin.to)
+      :out_of_reach => {
+        expected = scene.expected_for(pin) else panic("the track wasn't waiting")
+        length = distance(expected, scene.lists[pin.to.list][pin.to.index])
+        expect length > scene.options.limit or not length.is_finite()
+      }
+    }
+
+    pins.retain(each => each != pin)
+  }
+
+  pinning.expect_followed(plain.pinned(pins).run(), pins)
+}
+
+test "any one close call's rival can be pinned" (seed: u32) {
+  var rng = random.new(seed)
+  scene = unpinned_scene(edit rng)
+  for call in scene.run().close_calls {
+    pins = [Pin { from: call.rival.from, to: call.rival.to }]
+    pinning.expect_followed(scene.pinned(pins).run(), pins)
+  }
+}
+
+test "pinning every link that was made changes no track, and leaves no close call" (seed: u32) {
+  scene = random_scene(seed)
+  found = scene.run()
+  pins = found.tracks.flat_map(track => List.filled_by(track.sightings.size - 1, at => {
+    Pin { from: track.sightings[at].place, to: track.sightings[at + 1].place }
+  }))
+
+  expect scene.pinned(pins).run() == Tracking { ..found, close_calls: [] }
 }
