@@ -1,7 +1,7 @@
 // Times the package on large scenes, and on some that are awkward for it.
 
 import random
-import tracking { DivisionOptions, Options, Sighting }
+import tracking { DivisionOptions, Options, Pin, Place, Sighting }
 
 data Cell { id: Int, x: F64, y: F64 }
 
@@ -86,6 +86,34 @@ fn report_divisions(
   Console.print("{name}: {elapsed.ms()} ms with {count} divisions, {without.ms()} ms without")
 }
 
+// Pins the true link of each cell whose id is below `count`, from each picture to the next.
+fn true_pins(lists: [List<Cell>], count: Size) -> List<Pin> {
+  var pins = List<Pin>(), last_seen = Map<Int, Place>()
+  for list, cells in lists {
+    for index, cell in cells {
+      if cell.id >= count { continue }
+      to = Place { list, index }
+      if last_seen.get(cell.id) is some(from) and from.list == list - 1 {
+        pins.push(Pin { from, to })
+      }
+
+      last_seen[cell.id] = to
+    }
+  }
+
+  pins
+}
+
+fn report_pins(name: Str, lists: [List<Cell>], limit: F64, pinned_cells: Size) {
+  pins = true_pins(lists, pinned_cells)
+  started = Clock.monotonic()
+  _ = tracking.link(lists, Options { limit, max_gap: 3 }, apart)
+  without = Clock.monotonic() - started
+  _ = tracking.link(lists, Options { limit, max_gap: 3, pins }, apart)
+  elapsed = Clock.monotonic() - started - without
+  Console.print("{name}: {elapsed.ms()} ms with {pins.size} pins, {without.ms()} ms without")
+}
+
 fn main() {
   report("1,000 cells in 1,000 pictures", wandering(1_000, 1_000, 30.0, 1.0), 6.0)
   report("10,000 cells in 20 pictures", wandering(10_000, 20, 30.0, 1.0), 6.0)
@@ -104,4 +132,9 @@ fn main() {
   report_divisions("the same, scored by the second item alone", crowd, 10.0, (_, _, second) => {
     F64(second.place.index)
   })
+
+  report_pins("10,000 cells in 10 pictures", wandering(10_000, 10, 30.0, 1.0), 6.0, 500)
+  report_pins("the same, all pinned", wandering(10_000, 10, 30.0, 1.0), 6.0, 10_000)
+  report_pins("10,000 crowded cells", wandering(10_000, 5, 2.0, 1.0), 10.0, 1_000)
+  report_pins("2,000 cells, no limit", wandering(2_000, 5, 30.0, 1.0), F64.infinity(), 10)
 }

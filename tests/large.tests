@@ -1,7 +1,7 @@
 // Scenes that are too large to search exhaustively, but whose right answers are known.
 
 import random
-import tracking { DivisionOptions, Options }
+import tracking { DivisionOptions, Options, Pin, Place }
 
 data Cell { id: Int, x: F64, y: F64 }
 
@@ -132,4 +132,22 @@ test "the family trees of 64 founders are recovered, with no distance measured t
   expect found.divisions.size > 400
   expect measured
     == List.filled_by(film.size - 1, list => film[list].size * film[list + 1].size).sum()
+}
+
+// Each cell swaps places with its neighbor, so left to itself, every link would be wrong.
+test "3,000 pins mend just their own links and their neighbors', among 10,000 cells" {
+  before = List.filled_by(10_000, id => F64(id / 2 * 10 + id % 2))
+  after = List.filled_by(10_000, id => F64(id / 2 * 10 + 1 - id % 2))
+  pins = List.filled_by(3_000, pair => Pin {
+    from: Place { list: 0, index: 2 * pair },
+    to: Place { list: 1, index: 2 * pair },
+  })
+
+  options = Options { limit: 3.0, rival_margin: 1.0, pins }
+  found = tracking.link([before, after], options, (a, b) => (a - b).abs())
+  for id, track in found.track_of[1] {
+    expect track == if id < 6_000 { id } else { id ^ 1 }
+  }
+
+  expect found.close_calls.size == 4_000
 }
