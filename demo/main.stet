@@ -1,8 +1,8 @@
 // Follows cells through five pictures. Two of them pass each other, one drops out of focus for a
-// picture, and one divides at the end, which makes a close call. Then it asks for the divisions in
-// a second film, and prints its family trees.
+// picture, and one divides at the end, which makes a close call. It pins that call's rival, and
+// links again. Then it asks for the divisions in a second film, and prints its family trees.
 
-import tracking { DivisionOptions, Lineage, Options, Sighting }
+import tracking { DivisionOptions, Lineage, Options, Pin, Sighting, Track }
 
 data Cell { x: F64, y: F64, area: F64 }
 
@@ -23,6 +23,13 @@ fn keep_moving(seen: [Sighting<Cell>], list: Size) -> Cell {
 
 fn cell(x: F64, y: F64, area: F64 = 100.0) -> Cell { Cell { x, y, area } }
 
+fn print_track(id: Size, track: Track<Cell>) {
+  path = track.sightings.map(sighting => "({sighting.item.x}, {sighting.item.y})").join(" ")
+  Console.print(
+    "Track {id}, pictures {track.start().place.list} to {track.end().place.list}: {path}"
+  )
+}
+
 fn show_tracks() {
   pictures: List<List<Cell>> = [
     [cell(0.0, 0.0), cell(12.0, 1.0), cell(0.0, 20.0)],
@@ -32,18 +39,21 @@ fn show_tracks() {
     [cell(16.0, 0.0), cell(12.0, 21.0), cell(12.0, 18.75)],
   ]
 
-  found = tracking.link_predicted(pictures, Options { limit: 5.0, max_gap: 1 }, keep_moving, apart)
-  for id, track in found.tracks {
-    path = track.sightings.map(sighting => "({sighting.item.x}, {sighting.item.y})").join(" ")
-    Console.print(
-      "Track {id}, pictures {track.start().place.list} to {track.end().place.list}: {path}"
-    )
-  }
-
+  var options = Options { limit: 5.0, max_gap: 1 }
+  found = tracking.link_predicted(pictures, options, keep_moving, apart)
+  for id, track in found.tracks { print_track(id, track) }
   for call in found.close_calls {
     Console.print("Close call: {call.link.from} went to {call.link.to}, at {call.link.distance}")
     Console.print("  but {call.rival.from} to {call.rival.to} was {call.rival.distance}")
   }
+
+  // The pictures show that the rival was right.
+  rival = found.close_calls[0].rival
+  options.pins.push(Pin { from: rival.from, to: rival.to })
+  mended = tracking.link_predicted(pictures, options, keep_moving, apart)
+  Console.print("With the rival pinned, there are {mended.close_calls.size} close calls:")
+  id = mended.track_of[rival.to.list][rival.to.index]
+  print_track(id, mended.tracks[id])
 }
 
 // Daughters share their mother's area about evenly, and a speck of debris is far too small.

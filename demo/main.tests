@@ -1,6 +1,6 @@
 import system { FakeLog, FakeStdout }
 
-test "the demo shows a crossing, an absence, a close call and a family tree without the debris" {
+test "the demo shows a crossing, an absence, a close call, a pin and a family tree without the debris" {
   var stdout = FakeStdout.new()
   code = with Console = edit stdout, Log = FakeLog.new() { main() }
   expect code == 0
@@ -11,6 +11,8 @@ test "the demo shows a crossing, an absence, a close call and a family tree with
     "Track 3, pictures 4 to 4: (12, 18.75)",
     "Close call: item 0 of list 3 went to item 1 of list 4, at 1",
     "  but item 0 of list 3 to item 2 of list 4 was 1.25",
+    "With the rival pinned, there are 0 close calls:",
+    "Track 2, pictures 0 to 4: (0, 20) (3, 20) (9, 20) (12, 18.75)",
     "",
     "Track 0, from picture 0, areas [96, 100]",
     "  Track 2, from picture 2, areas [52, 80]",
