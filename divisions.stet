@@ -69,6 +69,8 @@ pub fn link_dividing<T: Copy + Owned, E>(
     got.list < lists.size and has_bad_score(mother, got, second, lists[got.list], score)
   }
 
+  claim if fails :bad_pin(pin, fault) { pin.has_fault(fault, lists, options, last_item, distance) }
+  claim if succeeds { result.tracking.follows_pins(options.pins) }
   claim if succeeds {
     result.keeps_the_link_rules(lists, options, last_item, distance)
   }
@@ -113,6 +115,8 @@ pub fn link_predicted_dividing<T: Copy + Owned, P: Owned, E>(
     got.list < lists.size and has_bad_score(mother, got, second, lists[got.list], score)
   }
 
+  claim if fails :bad_pin(pin, fault) { pin.has_fault(fault, lists, options, predict, distance) }
+  claim if succeeds { result.tracking.follows_pins(options.pins) }
   claim if succeeds {
     result.keeps_the_link_rules(lists, options, predict, distance)
   }
@@ -148,6 +152,7 @@ pub fn link_predicted_dividing<T: Copy + Owned, P: Owned, E>(
 
     // No track that could continue has been dropped, and no mother has been kept.
     invariant are_live(live, lineage.tracking.tracks, list, options.max_gap, lineage.kin)
+    invariant keep_pins_before(lineage.tracking.tracks, lineage.kin, options.pins, list)
 
     spec before = lineage
     lineage.add_list(edit live, list, items, options, pins, dividing, predict, distance, score)
@@ -160,6 +165,7 @@ pub fn link_predicted_dividing<T: Copy + Owned, P: Owned, E>(
     )
   }
 
+  proof no_pin_is_left(lineage.tracking, lists, lineage.kin, options.pins)
   proof lowest_cost_breaks_no_track(
     lineage.tracking, lists, options, predict, distance, lineage.kin,
   )
@@ -182,9 +188,25 @@ fn Lineage.add_list<T: Copy + Owned, P: Owned, E>(
   proved require options.limit >= 0.0 and @tracking.track_of.size == list and @has_family_trees()
   proved require are_live(live, @tracking.tracks, list, options.max_gap, @kin)
     and are_all_before(@tracking.tracks, list)
+  proved require pins.is_for(options)
+    and have_distinct_ends(@tracking.tracks)
+    and keep_pins_before(@tracking.tracks, @kin, options.pins, list)
   claim never fails :bad_limit, not fails :bad_rival_margin, not fails :bad_division_limit
   claim if fails :bad_distance(_, to) {
     to.list == list and has_bad_distance(items, to.index, distance)
+  }
+
+  claim if fails :bad_pin(pin, fault) {
+    fault is :out_of_reach
+      and options.pins.has(pin)
+      and pin.to.list == list
+      and any track in old @tracking.tracks {
+        pin.is_missed_by(track, items, options.limit, predict, distance)
+      }
+  }
+
+  claim if succeeds {
+    keep_pins_before(@tracking.tracks, @kin, options.pins, list + 1)
   }
 
   claim if succeeds {
@@ -261,6 +283,19 @@ fn Lineage.add_list<T: Copy + Owned, P: Owned, E>(
     predict,
     distance,
     score,
+  )
+  proof adding_keeps_the_pins(
+    old @tracking.tracks,
+    @tracking.tracks,
+    round,
+    list,
+    items,
+    ids,
+    options,
+    predict,
+    distance,
+    old @kin,
+    @kin,
   )
   spec grown = live
   live.retain(id => {

@@ -34,10 +34,24 @@ data PinIndex { by_from: Map<Place, Pin> = Map(), by_to: Map<Place, Pin> = Map()
 
 // Fails if a pin couldn't be followed whatever its distance.
 fn index_pins<T: Copy + Owned>(lists: [List<T>], options: Options) -> PinIndex fails Problem {
+  claim if fails { fails :bad_pin(_, _) }
+  claim if fails :bad_pin(pin, fault) {
+    options.pins.has(pin) and pin.is_malformed(fault, lists, options)
+  }
+
+  claim if succeeds {
+    result.is_for(options) and every pin in options.pins { pin.names_items(lists) }
+  }
+
   // They're sorted so that the caller's order doesn't decide which one a failure names.
   pins = options.pins.sorted_by(pin => (pin.from.list, pin.from.index, pin.to.list, pin.to.index))
   var index = PinIndex {}
-  for pin in pins {
+  for at, pin in pins {
+    invariant index.has_just(pins[..at])
+    invariant every each in pins[..at] {
+      each.names_items(lists) and 0 <= each.to.list - each.from.list - 1 <= options.max_gap
+    }
+
     if not (pin.from.is_in(lists) and pin.to.is_in(lists)) { fail :bad_pin(pin, :no_such_item) }
 
     gap = pin.to.list - pin.from.list - 1

@@ -159,7 +159,7 @@ spec fn only_where(holders: [Size?], is_open: [Bool], wanted: Bool) -> [Size?] {
 data Round {
   live: List<Size>,             // By row: the number of a track that could continue.
   is_open: List<Bool>,          // By row: whether that track was in the previous list.
-  rows: List<List<Candidate>>,  // By row: the items that were within its limit.
+  rows: List<List<Candidate>>,  // By row: the items within its limit that no pin ruled out.
   holders: List<Size?>,         // By item: the row that it went to, by a link or a join.
   sources: List<Size?>,         // By item: the same, or else the row that took it to divide.
   contests: List<Contest>,      // The close calls, by their rows and items.
@@ -271,7 +271,8 @@ spec fn Tracking.is_link_for(self, link: Link, pair: Pair, live: [Size], list: I
 }
 
 // The round is the one that the finished tracks show for this list. It leaves out no track that
-// could have continued, and no item that was within the limit of one.
+// could have continued, and no item that was within the limit of one, unless a pin ruled that pair
+// out.
 spec fn Tracking.had_round<T: Copy + Owned, P: Owned, E>(
   self,
   round: Round,
@@ -296,7 +297,16 @@ spec fn Tracking.had_round<T: Copy + Owned, P: Owned, E>(
     and (every row, id in round.live {
       seen = @tracks[id].seen_before(list)
       round.is_open[row] == was_seen_within(seen, list, 0)
-        and are_candidates(round.rows[row], seen, list, items, options.limit, predict, distance)
+        and are_candidates(
+          round.rows[row],
+          seen,
+          list,
+          items,
+          options.limit,
+          options.pins,
+          predict,
+          distance,
+        )
     })
     and (every id in @track_of[list] { id < @tracks.size })
     and round.leads_to(@track_of[list], kin)
@@ -344,23 +354,37 @@ spec fn are_candidates<T: Copy + Owned, P: Owned, E>(
   list: Int,
   items: [T],
   limit: F64,
+  pins: [Pin],
   predict: fn([Sighting<T>], Size) -> P fails E,
   distance: fn(P, T) -> F64 fails E,
 ) -> Bool {
   opaque
 
   Size.of(list) is some(number)
+    and seen.last() is some(end)
     and predict(seen, number) returns expected
-    and are_within_limit(found, expected, items, limit, distance)
+    and are_within_limit(found, expected, end.place, list, items, limit, pins, distance)
+    and has_pinned_item(found, pins, end.place, list)
+}
+
+spec fn has_pinned_item(found: [Candidate], pins: [Pin], end: Place, list: Int) -> Bool {
+  every pin in pins {
+    if pin.from == end and pin.to.list == list {
+      any candidate in found { candidate.column == pin.to.index }
+    }
+  }
 }
 
 // No item's distance is negative or NaN, and `found` has just those that are finite and within the
-// limit.
+// limit, and that no pin rules out for the track that ends at `end`.
 spec fn are_within_limit<T: Copy + Owned, P: Owned, E>(
   found: [Candidate],
   expected: P,
+  end: Place,
+  list: Int,
   items: [T],
   limit: F64,
+  pins: [Pin],
   distance: fn(P, T) -> F64 fails E,
 ) -> Bool {
   matching.is_ascending_below(found, items.size)
@@ -369,11 +393,12 @@ spec fn are_within_limit<T: Copy + Owned, P: Owned, E>(
         and identical(candidate.distance, length)
         and 0.0 <= length <= limit
         and length.is_finite()
+        and not is_ruled_out(pins, end, list, candidate.column)
     })
     and every index, item in items {
       distance(expected, item) returns length
         and length >= 0.0
-        and if length <= limit and length.is_finite() {
+        and if length <= limit and length.is_finite() and not is_ruled_out(pins, end, list, index) {
           any candidate in found { candidate.column == index }
         }
     }

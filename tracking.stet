@@ -8,10 +8,12 @@ import ./rivals { Contest, Margin, Pair }
 
 part divisions
 part division_rules
+part pin_rules
 part pins
 part rules
 part proofs/families
 part proofs/next_list
+part proofs/pinned
 part proofs/rounds
 part proofs/splittings
 part proofs/unbroken
@@ -109,6 +111,8 @@ pub fn link<T: Copy + Owned, E>(
     to.list < lists.size and has_bad_distance(lists[to.list], to.index, distance)
   }
 
+  claim if fails :bad_pin(pin, fault) { pin.has_fault(fault, lists, options, last_item, distance) }
+  claim if succeeds { result.follows_pins(options.pins) }
   claim if succeeds { result.has_each_item_once(lists) }
   claim if succeeds {
     every track in result.tracks {
@@ -165,6 +169,8 @@ pub fn link_predicted<T: Copy + Owned, P: Owned, E>(
     to.list < lists.size and has_bad_distance(lists[to.list], to.index, distance)
   }
 
+  claim if fails :bad_pin(pin, fault) { pin.has_fault(fault, lists, options, predict, distance) }
+  claim if succeeds { result.follows_pins(options.pins) }
   claim if succeeds { result.has_each_item_once(lists) }
   claim if succeeds {
     every track in result.tracks {
@@ -205,12 +211,14 @@ pub fn link_predicted<T: Copy + Owned, P: Owned, E>(
 
     // No track that could continue has been dropped.
     invariant are_live(live, tracking.tracks, list, options.max_gap, [])
+    invariant keep_pins_before(tracking.tracks, [], options.pins, list)
 
     spec before = tracking
     tracking.add_list(edit live, list, items, options, pins, predict, distance)
     proof adding_keeps_the_rules(before, tracking, lists, list, options, predict, distance, [], [])
   }
 
+  proof no_pin_is_left(tracking, lists, [], options.pins)
   proof lowest_cost_breaks_no_track(tracking, lists, options, predict, distance, [])
   tracking
 }
@@ -229,11 +237,24 @@ fn Tracking.add_list<T: Copy + Owned, P: Owned, E>(
   proved require options.limit >= 0.0 and @track_of.size == list
   proved require are_live(live, @tracks, list, options.max_gap, [])
     and are_all_before(@tracks, list)
+  proved require pins.is_for(options)
+    and have_distinct_ends(@tracks)
+    and keep_pins_before(@tracks, [], options.pins, list)
   claim never fails :bad_limit, not fails :bad_rival_margin
   claim if fails :bad_distance(_, to) {
     to.list == list and has_bad_distance(items, to.index, distance)
   }
 
+  claim if fails :bad_pin(pin, fault) {
+    fault is :out_of_reach
+      and options.pins.has(pin)
+      and pin.to.list == list
+      and any track in old @tracks {
+        pin.is_missed_by(track, items, options.limit, predict, distance)
+      }
+  }
+
+  claim if succeeds { keep_pins_before(@tracks, [], options.pins, list + 1) }
   claim if succeeds { are_live(live, @tracks, list + 1, options.max_gap, []) }
   claim if succeeds {
     is_next(old self, self, list, items, options, predict, distance, [], [])
@@ -247,6 +268,19 @@ fn Tracking.add_list<T: Copy + Owned, P: Owned, E>(
   ids = add_items(edit @tracks, edit live, list, items, holders)
   @track_of.push(ids)
   proof adds_round(old self, self, round, list, items, options, predict, distance, [], [])
+  proof adding_keeps_the_pins(
+    old @tracks,
+    @tracks,
+    round,
+    list,
+    items,
+    @track_of[list],
+    options,
+    predict,
+    distance,
+    [],
+    [],
+  )
   spec grown = live
   live.retain(id => @tracks[id].gap_before(list + 1) <= options.max_gap)
   proof stay_live(
@@ -282,10 +316,19 @@ fn Tracking.choose_links<T: Copy + Owned, P: Owned, E>(
   distance: fn(P, T) -> F64 fails E,
 ) -> Linking fails Problem | E {
   proved require options.limit >= 0.0 and is_ascending_below(live, @tracks.size)
-  proved require are_all_before(@tracks, list)
+  proved require are_all_before(@tracks, list) and pins.is_for(options)
   claim never fails :bad_limit, not fails :bad_rival_margin
   claim if fails :bad_distance(_, to) {
     to.list == list and has_bad_distance(items, to.index, distance)
+  }
+
+  claim if fails :bad_pin(pin, fault) {
+    fault is :out_of_reach
+      and options.pins.has(pin)
+      and pin.to.list == list
+      and any track in @tracks {
+        pin.is_missed_by(track, items, options.limit, predict, distance)
+      }
   }
 
   claim if succeeds {
@@ -294,23 +337,63 @@ fn Tracking.choose_links<T: Copy + Owned, P: Owned, E>(
       and every row, id in live {
         seen = @tracks[id].sightings
         result.is_open[row] == was_seen_within(seen, list, 0)
-          and are_candidates(result.rows[row], seen, list, items, options.limit, predict, distance)
+          and are_candidates(
+            result.rows[row],
+            seen,
+            list,
+            items,
+            options.limit,
+            options.pins,
+            predict,
+            distance,
+          )
       }
   }
 
-  rows = live.map(id => {
-    var found = candidates(@tracks[id], list, items, options.limit, predict, distance)
-    pins.narrow(edit found, @tracks[id].end().place, list)
-    found
-  })
-
+  rows = live.map(id => candidates(@tracks[id], list, items, options, pins, predict, distance))
   is_open = live.map(id => @tracks[id].gap_before(list) == 0)
   holders = link_then_join(rows, is_open, items.size, options.limit)
   Linking { is_open, rows, holders }
 }
 
-// Returns the items of a list that are within the limit of where a track is expected.
+// Returns the items of a list that a track may take.
 fn candidates<T: Copy + Owned, P: Owned, E>(
+  track: Track<T>,
+  list: Size,
+  items: [T],
+  options: Options,
+  pins: PinIndex,
+  predict: fn([Sighting<T>], Size) -> P fails E,
+  distance: fn(P, T) -> F64 fails E,
+) -> List<Candidate> fails Problem | E {
+  proved require options.limit >= 0.0 and pins.is_for(options)
+  claim never fails :bad_limit, not fails :bad_rival_margin
+  claim if fails :bad_distance(_, to) {
+    to.list == list and has_bad_distance(items, to.index, distance)
+  }
+
+  claim if fails :bad_pin(pin, fault) {
+    fault is :out_of_reach
+      and options.pins.has(pin)
+      and pin.to.list == list
+      and pin.is_missed_by(track, items, options.limit, predict, distance)
+  }
+
+  claim if succeeds {
+    are_candidates(
+      result, track.sightings, list, items, options.limit, options.pins, predict, distance,
+    )
+  }
+
+  var found = within_limit(track, list, items, options.limit, predict, distance)
+  spec near = found
+  pins.narrow(edit found, track.end().place, list)
+  prove is_narrowed(near, found, options.pins, track.end().place, list)
+  found
+}
+
+// Returns the items of a list that are within the limit of where a track is expected.
+fn within_limit<T: Copy + Owned, P: Owned, E>(
   track: Track<T>,
   list: Size,
   items: [T],
@@ -319,13 +402,13 @@ fn candidates<T: Copy + Owned, P: Owned, E>(
   distance: fn(P, T) -> F64 fails E,
 ) -> List<Candidate> fails Problem | E {
   proved require limit >= 0.0
-  claim never fails :bad_limit, not fails :bad_rival_margin
+  claim never fails :bad_limit, not fails :bad_rival_margin, not fails :bad_pin(_, _)
   claim if fails :bad_distance(_, to) {
     to.list == list and has_bad_distance(items, to.index, distance)
   }
 
   claim if succeeds {
-    are_candidates(result, track.sightings, list, items, limit, predict, distance)
+    are_candidates(result, track.sightings, list, items, limit, [], predict, distance)
   }
 
   expected = predict(track.sightings, list)

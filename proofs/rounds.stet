@@ -129,7 +129,16 @@ proof fn adds_round<T: Copy + Owned, P: Owned, E>(
   require every row, id in round.live {
     seen = before.tracks[id].sightings
     round.is_open[row] == was_seen_within(seen, list, 0)
-      and are_candidates(round.rows[row], seen, list, items, options.limit, predict, distance)
+      and are_candidates(
+        round.rows[row],
+        seen,
+        list,
+        items,
+        options.limit,
+        options.pins,
+        predict,
+        distance,
+      )
   }
 
   require round.holders.size == items.size, round.is_cheapest(options.limit)

@@ -106,6 +106,7 @@ proof fn adds_divisions<T: Copy + Owned, P: Owned, E>(
       list,
       items,
       options.limit,
+      options.pins,
       predict,
       distance,
     )

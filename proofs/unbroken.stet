@@ -25,7 +25,7 @@ proof fn lowest_cost_breaks_no_track<T: Copy + Owned, P: Owned, E>(
   kin: [Kin],
 ) {
   require tracking.has_each_item_once(lists), every track in tracking.tracks { track.is_in_order() }
-  require options.limit >= 0.0, is_family_tree(kin)
+  require options.limit >= 0.0, is_family_tree(kin), tracking.follows_pins(options.pins)
   require tracking.links_at_lowest_cost_among(lists, options, predict, distance, kin)
   claim tracking.breaks_no_track_among(options, predict, distance, kin)
 
@@ -67,7 +67,7 @@ proof fn starts_out_of_reach<T: Copy + Owned, P: Owned, E>(
   kin: [Kin],
 ) {
   require tracking.has_each_item_once(lists), every track in tracking.tracks { track.is_in_order() }
-  require options.limit >= 0.0, is_family_tree(kin)
+  require options.limit >= 0.0, is_family_tree(kin), tracking.follows_pins(options.pins)
   require 0 <= earlier < tracking.tracks.size, 0 <= later < tracking.tracks.size
   require daughters_of(kin, earlier) is none, mother_of(kin, later) is none
 
@@ -83,6 +83,9 @@ proof fn starts_out_of_reach<T: Copy + Owned, P: Owned, E>(
 
   filter_all(ended.sightings, sighting => sighting.place.list < list)
 
+  // Each pin was followed, so none leads from a track's end, or to a track's start.
+  prove every pin in options.pins { pin.from != ended.end().place and pin.to != start.place }
+
   // The item started a track, so it went to no row. The track that ended had a row, and got no
   // item.
   prove round.holders[start.place.index] is none and round.live.has(earlier)
@@ -94,6 +97,7 @@ proof fn starts_out_of_reach<T: Copy + Owned, P: Owned, E>(
       list,
       lists[list],
       options.limit,
+      options.pins,
       predict,
       distance,
     )
