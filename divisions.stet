@@ -71,6 +71,7 @@ pub fn link_dividing<T: Copy + Owned, E>(
 
   claim if fails :bad_pin(pin, fault) { pin.has_fault(fault, lists, options, last_item, distance) }
   claim if succeeds { result.tracking.follows_pins(options.pins) }
+  claim if succeeds { result.tracking.doubts_no_pin(options.pins) }
   claim if succeeds {
     result.keeps_the_link_rules(lists, options, last_item, distance)
   }
@@ -117,6 +118,7 @@ pub fn link_predicted_dividing<T: Copy + Owned, P: Owned, E>(
 
   claim if fails :bad_pin(pin, fault) { pin.has_fault(fault, lists, options, predict, distance) }
   claim if succeeds { result.tracking.follows_pins(options.pins) }
+  claim if succeeds { result.tracking.doubts_no_pin(options.pins) }
   claim if succeeds {
     result.keeps_the_link_rules(lists, options, predict, distance)
   }
@@ -166,6 +168,7 @@ pub fn link_predicted_dividing<T: Copy + Owned, P: Owned, E>(
   }
 
   proof no_pin_is_left(lineage.tracking, lists, lineage.kin, options.pins)
+  proof pins_have_no_rivals(lineage.tracking, lists, options, predict, distance, lineage.kin)
   proof lowest_cost_breaks_no_track(
     lineage.tracking, lists, options, predict, distance, lineage.kin,
   )

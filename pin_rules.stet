@@ -13,6 +13,18 @@ pub spec fn Tracking.follows_pins(self, pins: [Pin]) -> Bool {
   }
 }
 
+// No close call's link or rival leads from a pin's first item or to its second. So it's neither
+// pinned nor ruled out.
+pub spec fn Tracking.doubts_no_pin(self, pins: [Pin]) -> Bool {
+  opaque
+
+  every call in @close_calls {
+    every pin in pins { call.link.is_clear_of(pin) and call.rival.is_clear_of(pin) }
+  }
+}
+
+spec fn Link.is_clear_of(self, pin: Pin) -> Bool { @from != pin.from and @to != pin.to }
+
 // A pinned track takes no other item, and a pinned item goes to no other track.
 spec fn is_ruled_out(pins: [Pin], from: Place, list: Int, index: Int) -> Bool {
   any pin in pins {

@@ -113,6 +113,7 @@ pub fn link<T: Copy + Owned, E>(
 
   claim if fails :bad_pin(pin, fault) { pin.has_fault(fault, lists, options, last_item, distance) }
   claim if succeeds { result.follows_pins(options.pins) }
+  claim if succeeds { result.doubts_no_pin(options.pins) }
   claim if succeeds { result.has_each_item_once(lists) }
   claim if succeeds {
     every track in result.tracks {
@@ -171,6 +172,7 @@ pub fn link_predicted<T: Copy + Owned, P: Owned, E>(
 
   claim if fails :bad_pin(pin, fault) { pin.has_fault(fault, lists, options, predict, distance) }
   claim if succeeds { result.follows_pins(options.pins) }
+  claim if succeeds { result.doubts_no_pin(options.pins) }
   claim if succeeds { result.has_each_item_once(lists) }
   claim if succeeds {
     every track in result.tracks {
@@ -219,6 +221,7 @@ pub fn link_predicted<T: Copy + Owned, P: Owned, E>(
   }
 
   proof no_pin_is_left(tracking, lists, [], options.pins)
+  proof pins_have_no_rivals(tracking, lists, options, predict, distance, [])
   proof lowest_cost_breaks_no_track(tracking, lists, options, predict, distance, [])
   tracking
 }

@@ -191,3 +191,60 @@ proof fn no_pin_is_left<T: Copy + Owned>(
     }
   }
 }
+
+// A pinned pair is alone in its row and its column, so it's in no contest.
+proof fn pins_have_no_rivals<T: Copy + Owned, P: Owned, E>(
+  tracking: Tracking<T>,
+  lists: [List<T>],
+  options: Options,
+  predict: fn([Sighting<T>], Size) -> P fails E,
+  distance: fn(P, T) -> F64 fails E,
+  kin: [Kin],
+) {
+  require tracking.has_each_item_once(lists)
+  require tracking.has_just_the_close_calls_among(lists, options, predict, distance, kin)
+  claim tracking.doubts_no_pin(options.pins)
+
+  prove every call in tracking.close_calls {
+    every round: Round {
+      list = call.link.to.list
+      if list < lists.size
+          and tracking.had_round(round, list, lists[list], options, predict, distance, kin)
+          and round.has_just_the_close_contests(options)
+          and tracking.reports(round, list) {
+        every pin in options.pins { call.link.is_clear_of(pin) and call.rival.is_clear_of(pin) }
+      }
+    }
+  } by {
+    is_clear_of_the_pins(tracking, lists, round, call, options, predict, distance, kin)
+  }
+}
+
+proof fn is_clear_of_the_pins<T: Copy + Owned, P: Owned, E>(
+  tracking: Tracking<T>,
+  lists: [List<T>],
+  round: Round,
+  call: CloseCall,
+  options: Options,
+  predict: fn([Sighting<T>], Size) -> P fails E,
+  distance: fn(P, T) -> F64 fails E,
+  kin: [Kin],
+) {
+  spec list = call.link.to.list
+
+  require tracking.has_each_item_once(lists), list < lists.size
+  require any each in tracking.close_calls { identical(each, call) }
+  require tracking.had_round(round, list, lists[list], options, predict, distance, kin)
+  require round.has_just_the_close_contests(options), tracking.reports(round, list)
+
+  claim every pin in options.pins { call.link.is_clear_of(pin) and call.rival.is_clear_of(pin) }
+
+  prove any contest in round.contests {
+    tracking.is_link_for(call.link, contest.chosen, round.live, list)
+      and tracking.is_link_for(call.rival, contest.rival, round.live, list)
+  }
+
+  prove not is_ruled_out(options.pins, call.link.from, list, call.link.to.index)
+  prove not is_ruled_out(options.pins, call.rival.from, list, call.rival.to.index)
+  prove (call.link.from == call.rival.from) != (call.link.to == call.rival.to)
+}
