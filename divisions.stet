@@ -154,6 +154,8 @@ pub fn link_predicted_dividing<T: Copy + Owned, P: Owned, E>(
 
     // No track that could continue has been dropped, and no mother has been kept.
     invariant are_live(live, lineage.tracking.tracks, list, options.max_gap, lineage.kin)
+
+    // Each pin from an earlier list has been followed, or else its track is waiting.
     invariant keep_pins_before(lineage.tracking.tracks, lineage.kin, options.pins, list)
 
     spec before = lineage

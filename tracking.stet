@@ -213,6 +213,8 @@ pub fn link_predicted<T: Copy + Owned, P: Owned, E>(
 
     // No track that could continue has been dropped.
     invariant are_live(live, tracking.tracks, list, options.max_gap, [])
+
+    // Each pin from an earlier list has been followed, or else its track is waiting.
     invariant keep_pins_before(tracking.tracks, [], options.pins, list)
 
     spec before = tracking
