@@ -140,6 +140,27 @@ proof fn adds_divisions<T: Copy + Owned, P: Owned, E>(
   keeps_the_past(before.tracking, after.tracking, list, items, list)
   prove every track in tracks { identical(track.seen_before(list), track.sightings) }
   prove after.had_splitting(splitting, round, list, items, dividing, score)
+
+  // An item is within reach of its source. This package proves without this step and the next, but
+  // some of its callers' functions don't.
+  prove every index, source in round.sources {
+    if source is some(row) {
+      next = Sighting { place: Place { list, index }, item: items[index] }
+      is_within_reach(tracks[round.live[row]].sightings, next, options.limit, predict, distance)
+    }
+  }
+
+  // A split was one of those on offer, so its score and its mother's age are allowed.
+  prove every row, each in splits {
+    if each is some(split) {
+      id = round.live[row]
+      0.0 <= split.score <= dividing.limit
+        and split.score.is_finite()
+        and (mother_of(before.kin, id) is none
+          or list - tracks[id].start().place.list >= dividing.shortest_cycle)
+    }
+  }
+
   prove every division in after.divisions {
     every row, each in splits {
       if each is some(split) and is_division_for(division, split, round.live[row], ids) {
