@@ -2,8 +2,8 @@
 
 ## Open questions
 1. **Should a pin outrank the limit or the allowed gap?** The ticket on pins says that a pinned link
-   is made, but SPEC.md says that no link exceeds either, and the ticket doesn't lift that. So such a
-   pin is one that can't be followed: with a limit of 3, a pin from 0 to 4 fails the call. With a
+   is made, but SPEC.md says that no link exceeds either, and the ticket doesn't lift that. So such
+   a pin is one that can't be followed: with a limit of 3, a pin from 0 to 4 fails the call. With a
    prediction, this means that a new pin can put a later one out of reach, by changing where its
    track is expected.
 
@@ -22,8 +22,8 @@
    after its end, and lie within the limit and the allowed gap of it.
 9. No division exceeds the division limit or comes before the shortest cycle, and no other choice of
    a list's divisions that keeps the pins costs less.
-10. In every result, each pin's two items are consecutive sightings of one track. A pin that can't be
-    followed fails the call, and the failure names it.
+10. In every result, each pin's two items are consecutive sightings of one track. A pin that can't
+    be followed fails the call, and the failure names it.
 11. With no pins, every answer is as it was before there were pins, and comes as fast.
 
 ## Other rules
@@ -53,7 +53,7 @@
 - The options are checked even if there are no lists: the limit, then the margin, then the division
   limit, and then the pins.
 - The order of the pins doesn't even change which one a failure names. They're checked in the order
-  of their first places and then their second, so of two that clash, the later is named. A pin that's
-  out of reach is only found when its second item's list is linked.
+  of their first places and then their second, so of two that clash, the later is named. A pin
+  that's out of reach is only found when its second item's list is linked.
 - Pins don't change what's measured. A waiting track is still predicted in each list, and a negative
   or NaN distance fails the call even if a pin rules that pair out.

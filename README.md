@@ -62,9 +62,10 @@ Totals are compared exactly, however much the distances differ in size.
 Tracks never merge, and only split if you ask for divisions. To favor several short links over one
 long one, return the square of the distance, and square the limit.
 
-A link's *rival* is another pair within the limit that has the same track or the same item. It's
-judged by its own distance, even if its other end was needed elsewhere, so it can be the shorter.
-If two tracks could swap items at no extra cost, it may be that only the longer link is reported.
+A link's *rival* is another pair within the limit that has the same track or the same item, unless a
+pin rules it out. It's judged by its own distance, even if its other end was needed elsewhere, so it
+can be the shorter. If two tracks could swap items at no extra cost, it may be that only the longer
+link is reported.
 
 ## Pins
 A `Pin` has two places, and says that the item at `to` is the very next sighting of the one at
@@ -200,16 +201,20 @@ call**, and a wrong one would panic. For calls that return, these are proved of 
 - A track holds at most one item from each list, in the order of the lists.
 - No link bridges more than `max_gap` missing lists.
 - No link is longer than the limit.
-- No other way of linking a list to the open tracks costs less, or the same with more links. With
-  no limit, none has more links, or as many with a shorter total. The same goes for joining what's
-  left of it to the absent tracks. This rests on the check.
+- Each pin's two items are consecutive sightings of one track. This rests on the check.
+- No other way of linking a list to the open tracks that keeps the pins costs less, or the same with
+  more links. With no limit, none has more links, or as many with a shorter total. The same goes for
+  joining what's left of it to the absent tracks. This rests on the check too.
 - No track ends while an item within its limit and `max_gap` starts another, unless their distance
   is infinite. This rests on the check too.
 - The close calls are just the links that had a rival within the margin. Each is reported once, in
-  order, with its nearest rival, or the first of equal ones.
+  order, with its nearest rival, or the first of equal ones. A pair that a pin rules out is no
+  rival, and a pinned link is never a close call.
 - A bad limit or margin is refused, even with no lists, and a good one isn't. `bad_distance` only
   names an item to which your function can give a negative or NaN distance, and a call that succeeds
   met no such distance.
+- `bad_pin` names one of your pins, with a fault that's true of it. But with a prediction,
+  `out_of_reach` is only proved of some track that ends at the pin's first item.
 
 All of those are proved of `link_dividing` and `link_predicted_dividing` too. There the lowest cost
 is that of the links and joins before any track divides, both steps from a mother are judged for
@@ -221,9 +226,9 @@ mother. These are proved as well:
   score that your function gave it.
 - Daughters start together, in a list after their mother's end, within her limit and `max_gap`.
 - No division exceeds the division limit, or comes before the shortest cycle.
-- Given a list's links and joins, no other choice of its divisions costs less, or the same with more
-  divisions. With no division limit, none has more, or as many with a lower sum. This rests on the
-  check.
+- Given a list's links and joins, no other choice of its divisions that keeps the pins costs less,
+  or the same with more divisions. With no division limit, none has more, or as many with a lower
+  sum. This rests on the check.
 - If the other options are good, a bad division limit is refused, even with no lists, and a good one
   isn't. `bad_score` only names two items to which your function can give a negative or NaN score,
   and in a call that succeeds, no pair that could divide had such a score.
@@ -231,14 +236,16 @@ mother. These are proved as well:
 Those that mention a distance or a score suppose that your functions return, have no effects and
 edit nothing. The proofs are checked for items of Int, and for the types and functions in the demo
 and the benchmark. To check them for yours, repeat the claim on your own function that calls the
-package. For `divides_at_lowest_cost`, have that function take the score as a parameter, since the
-prover doesn't find the proof if the claim names it. The claims are in tracking.stet and
-divisions.stet, and their main terms are in rules.stet, division_rules.stet, matching.stet and
-rivals.stet.
+package. That can fail if your distance might panic, as by an overflow. For
+`divides_at_lowest_cost`, have that function take the score as a parameter, since the prover doesn't
+find the proof if the claim names it. The claims are in tracking.stet and divisions.stet, and their
+main terms are in rules.stet, division_rules.stet, pin_rules.stet, matching.stet and rivals.stet.
 
 These are **only tested**:
 - Which of two ways with the same cost and as many links or divisions is taken, and the order of the
   tracks.
 - That the score is asked once about each pair that could divide, and about no other.
 - Which track a `bad_distance` or a `bad_score` names, and that your own failure is passed on.
+- That the order of the pins and any repeats change nothing, and which of several bad pins is named.
+- That with a prediction, `out_of_reach` is about the track as it was really linked.
 - That calls finish without a panic, and so that the search passes its check.
