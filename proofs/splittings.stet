@@ -161,6 +161,7 @@ proof fn adds_divisions<T: Copy + Owned, P: Owned, E>(
     }
   }
 
+  // So the division that was made for each split is allowed.
   prove every division in after.divisions {
     every row, each in splits {
       if each is some(split) and is_division_for(division, split, round.live[row], ids) {
