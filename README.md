@@ -63,9 +63,10 @@ Tracks never merge, and only split if you ask for divisions. To favor several sh
 long one, return the square of the distance, and square the limit.
 
 A link's *rival* is another pair within the limit that has the same track or the same item, unless a
-pin rules it out. It's judged by its own distance, even if its other end was needed elsewhere, so it
-can be the shorter. If two tracks could swap items at no extra cost, it may be that only the longer
-link is reported.
+pin rules it out. It always leads to the same list as the link, so a nearer item in a later list is
+no rival. It's judged by its own distance, even if its other end was needed elsewhere, so it can be
+the shorter. If two tracks could swap items at no extra cost, it may be that only the longer link is
+reported.
 
 ## Pins
 A `Pin` has two places, and says that the item at `to` is the very next sighting of the one at
@@ -195,57 +196,66 @@ A few thousand pins add about 2% to the time for pictures of 10,000 cells, or 5%
 
 ## What's proved
 The search for the cheapest links or divisions isn't proved. Its answer is **checked on every
-call**, and a wrong one would panic. For calls that return, these are proved of both `link` and
-`link_predicted`:
+call**, and one that isn't allowed or isn't the cheapest would panic. The rules on tracks and
+divisions below rest on that check.
+
+These are proved of all four calls, unless they panic or never finish:
 - Every item is in exactly one track, the one that `track_of` names, and tracks hold nothing else.
 - A track holds at most one item from each list, in the order of the lists.
 - No link bridges more than `max_gap` missing lists.
-- No link is longer than the limit.
-- Each pin's two items are consecutive sightings of one track. This rests on the check.
-- No other way of linking a list to the open tracks that keeps the pins costs less, or the same with
-  more links. With no limit, none has more links, or as many with a shorter total. The same goes for
-  joining what's left of it to the absent tracks. This rests on the check too.
+- No link is longer than the limit. With a prediction, it's measured from the predicted position.
+- Each pin's two items are consecutive sightings of one track.
+- Each list is linked to the open tracks at the lowest cost that keeps the pins, and what's left of
+  it is joined to the absent tracks in the same way. A tie goes to the way with more links. With no
+  limit, as many links are made as can be, with the shortest total. This holds of each step, before
+  any track divides, and not of the whole series.
 - No track ends while an item within its limit and `max_gap` starts another, unless their distance
-  is infinite. This rests on the check too.
-- The close calls are just the links that had a rival within the margin. Each is reported once, in
-  order, with its nearest rival, or the first of equal ones. A pair that a pin rules out is no
-  rival, and a pinned link is never a close call.
-- A bad limit or margin is refused, even with no lists, and a good one isn't. `bad_distance` only
-  names an item to which your function can give a negative or NaN distance, and a call that succeeds
-  met no such distance.
-- `bad_pin` names one of your pins, with a fault that's true of it. But with a prediction,
-  `out_of_reach` is only proved of some track that ends at the pin's first item.
+  is infinite. This leaves out a mother's end and a daughter's start.
+- The close calls are just the links that had a rival within the margin, in the same list. Each is
+  reported once, in order, with its nearest rival, or the first of equal ones. A pair that a pin
+  rules out is no rival, and a pinned link is never a close call.
+- A bad limit or margin is refused, even with no lists, and a good one isn't.
+- A call that succeeds met no negative or NaN distance. `bad_distance` means that your function can
+  give one for the item that it names, but see the gap below.
+- `bad_pin` names one of your pins, with a fault that's true of it. For `out_of_reach` with a
+  prediction, see the gap below.
 
-All of those are proved of `link_dividing` and `link_predicted_dividing` too. There the lowest cost
-is that of the links and joins before any track divides, both steps from a mother are judged for
-close calls, and the rule on tracks that end is about those without daughters, and starts without a
-mother. These are proved as well:
+These are also proved of `link_dividing` and `link_predicted_dividing`:
 - A track has no daughters or two, in order, and just those name it as their mother. They have its
   founder and the next generation. A track with no mother is its own founder, in generation 0.
 - `divisions` has one for each track with daughters, in the order of the first daughters, with the
   score that your function gave it.
 - Daughters start together, in a list after their mother's end, within her limit and `max_gap`.
 - No division exceeds the division limit, or comes before the shortest cycle.
-- Given a list's links and joins, no other choice of its divisions that keeps the pins costs less,
-  or the same with more divisions. With no division limit, none has more, or as many with a lower
-  sum. This rests on the check.
+- Given a list's links and joins, its divisions have the lowest cost that keeps the pins. A tie goes
+  to the choice with more divisions. With no division limit, as many are made as can be, with the
+  lowest sum of scores.
+- Both steps from a mother are judged for close calls. That goes by distance alone, so two divisions
+  with nearly the same score may not be reported.
 - If the other options are good, a bad division limit is refused, even with no lists, and a good one
-  isn't. `bad_score` only names two items to which your function can give a negative or NaN score,
-  and in a call that succeeds, no pair that could divide had such a score.
+  isn't.
+- In a call that succeeds, no pair that could divide had a negative or NaN score. `bad_score` means
+  that your function can give one for the two items that it names, but see the gap below.
 
-Those that mention a distance or a score suppose that your functions return, have no effects and
-edit nothing. The proofs are checked for items of Int, and for the types and functions in the demo
-and the benchmark. To check them for yours, repeat the claim on your own function that calls the
-package. That can fail if your distance might panic, as by an overflow. For
-`divides_at_lowest_cost`, have that function take the score as a parameter, since the prover doesn't
-find the proof if the claim names it. The claims are in tracking.stet and divisions.stet, and their
-main terms are in rules.stet, division_rules.stet, pin_rules.stet, matching.stet and rivals.stet.
+**A gap in three refusals.** `bad_distance`, `bad_score`, and `out_of_reach` with a prediction are
+only proved to be true of some track that could be made up. That they're true of your real track,
+and so that good input never gets one of them, is only tested.
 
-These are **only tested**:
+These are **only tested** too:
 - Which of two ways with the same cost and as many links or divisions is taken, and the order of the
   tracks.
 - That the score is asked once about each pair that could divide, and about no other.
-- Which track a `bad_distance` or a `bad_score` names, and that your own failure is passed on.
+- That your own failure is passed on.
 - That the order of the pins and any repeats change nothing, and which of several bad pins is named.
-- That with a prediction, `out_of_reach` is about the track as it was really linked.
 - That calls finish without a panic, and so that the search passes its check.
+
+### Your own types and functions
+The rules that mention a distance or a score suppose that your functions return, have no effects and
+edit nothing. The proofs are checked for items of Int, and for the types and functions in the demo
+and the benchmark.
+
+To check a rule for your types, copy its claim onto a function of yours that calls the package. The
+proof can fail if your distance might panic, as by an overflow. For `divides_at_lowest_cost`, have
+your function take the score as a parameter, since the prover doesn't find the proof if the claim
+names it. The claims are in tracking.stet and divisions.stet, and their main terms are in
+rules.stet, division_rules.stet, pin_rules.stet, matching.stet and rivals.stet.
