@@ -40,3 +40,71 @@ their difference, and the limit is 3 unless it's given.
 6. **Pins can't be saved directly,** though they're meant to be kept between runs. A caller's
    `data Saved is Json { pins: List<Pin> }` doesn't compile, and nor does `is Bytes`. They can't add
    `Pin is Json` either, so they have to convert to a type of their own.
+
+## 2027-01-09, at 11f1c20: three bugs
+This looked where the review above didn't, again from separate programs.
+
+### Bugs, worst first
+1. **A program can't be released if its distance or prediction has an effect,** such as counting its
+   calls or logging its progress. Run `stet new DIR tool`, add the package, remove the starter's
+   tests and rules.stet, and make this src/main.stet:
+   ```stet
+   import lab/tracking { Options }
+
+   fn main() {
+     var calls = 0
+     found = tracking.link([[0.0], [1.0]], Options { limit: 3.0 }, (a, b) => {
+       calls += 1
+       (a - b).abs()
+     })
+
+     Console.print("{found.tracks.size} {calls}")
+   }
+   ```
+   - **Right:** `stet release` ships it. It has no claims, `stet build` takes it, and it prints
+     `1 1`. README.md only says that the rules about distances suppose no effects, and the package's
+     own tests pass such functions. With the package as of 4ccbab9, it releases at once.
+   - **Seen:** after 105 s, `release: FAILED: 2 claims aren't proved`, at the package's
+     tracking.stet:242 and 374. `stet prove` fails the same way. So does a release whose distance
+     calls `Console.print`, and one whose prediction calls `Log.line` fails at line 242. The program
+     above was already refused with the package as of a591589, before divisions and pins.
+   - **These did release:** README.md's first program, the demo, items that hold Text and Lists, a
+     distance that fails, one that reads a captured list, and a score that edits a list.
+2. **With no limit or a generous one, losing the cells at one edge takes minutes.** Link two lists
+   of numbers by their difference, with no limit. The first is 30 × i for i in 0..5000, and the
+   second is 30 × i + 1 for i in 500..5000.
+   - **Right:** 4,500 links of 1, in seconds. No link is in doubt, and the same two lists in the
+     other order give the same links in 2 s.
+   - **Seen:** the right links, after 340 s. With a limit of 100,000 it took 143 s. With 2,000
+     cells, less the first 200, it takes 18 s against 0.2 s.
+   - **In a picture too:** scatter 10,000 cells over a square of 3,000, move each by about 1, and
+     drop those with x over 2,700, as if that edge went out of focus. With no limit it takes 454 s,
+     against 6 s in the other order. With a limit of 1,000 it's 21 s against 2 s, and with 300 or
+     less, under 1 s either way.
+   - README.md does warn of cubic time where nearly all pairs compete. I count this as a bug anyway,
+     since the scene is an ordinary one, and the other order shows that seconds would do.
+3. **Of two pins that are out of reach in one list, the later can be named** (minor). Take [0, 10],
+   [10, 0], [100, 200] with a limit of 3, and pin list 1's 10 to 100 and its 0 to 200.
+   - **Right:** by NOTES.md, pins are checked in the order of their first places, and both are found
+     in list 2. So the failure names 10 to 100, which is from item 0.
+   - **Seen:** it names 0 to 200, from item 1. That pin is out of reach too, so it may be the note
+     that should change.
+
+### For the owner to decide
+**Pinning a link that was already made can flip a tie elsewhere, and even fail the call.** Take
+[6, 3, 8], [8, 2, 1], [8, 4], with a limit of 5 and the ticket's velocity prediction. With no pins,
+the tracks are [6, 1], [3, 2, 4] and [8, 8, 8]. Pin the first 8 to the second, and the others become
+[6, 2] and [3, 1, 4]. Pin 2 to 4 as well, and that pin fails as `out_of_reach`, though the result
+with no pins follows both. It takes an exact tie. Of 3 million small scenes of whole numbers, each
+with some of its own links pinned, 1,181 changed and 6 failed.
+
+### What held
+- **Related runs.** In 66,000 scenes full of ties, 6,000 of them with up to 120 items in a list, the
+  tracks were the same with distances scaled by 2^900 or 2^-900, with a limit of 1e300 for none,
+  beside a far track that needs big integers, and with the last list cut off. The first step's ties
+  followed NOTES.md, and a rival that was picked at random could always be pinned.
+- **Size.** 200,000 generations took 0.2 s, and 40,000 items of 10 KB took 0.5 s. Dividing a tenth
+  of 10,000 cells at one edge took up to 2.4 times as long as linking alone. With no limit, 10,000
+  cells need 4.5 to 7.5 GB.
+- **Callers.** A caller's own failure named `bad_limit`, a prediction and a distance that fail with
+  different types, and -0.0 for each limit, distance and score all worked. `stet prove deps` passes.
