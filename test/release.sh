@@ -46,3 +46,51 @@ fn main() {
   Console.print("{found.tracks.map(track => track.sightings.map(sighting => sighting.item))}")
 }
 END
+
+# Each function of each call has each kind of effect.
+for effect in 'calls += 1' 'Console.print("called")' 'Log.line("called")'; do
+  case $effect in
+    calls*) set -- "2 2 1 1" "12" ;;
+    Console*) set -- $(yes called | head -n 12) "2 2 1 1" "0" ;;
+    Log*) set -- "2 2 1 1" "0" ;;
+  esac
+
+  expect_release "$@" <<END
+import lab/tracking { DivisionOptions, Options }
+
+fn main() {
+  lists: List<List<F64>> = [[0.0], [-0.5, 0.5]]
+  options = Options { limit: 3.0 }
+  dividing = DivisionOptions { limit: 1.0 }
+  var calls = 0
+  plain = tracking.link(lists, options, (a, b) => { $effect; (a - b).abs() })
+  predicted = tracking.link_predicted(
+    lists,
+    options,
+    (seen, _) => { $effect; seen[0].item },
+    (a, b) => { $effect; (a - b).abs() },
+  )
+
+  divided = tracking.link_dividing(
+    lists,
+    options,
+    dividing,
+    (a, b) => { $effect; (a - b).abs() },
+    (_, _, _) => { $effect; 0.0 },
+  )
+
+  both = tracking.link_predicted_dividing(
+    lists,
+    options,
+    dividing,
+    (seen, _) => { $effect; seen[0].item },
+    (a, b) => { $effect; (a - b).abs() },
+    (_, _, _) => { $effect; 0.0 },
+  )
+
+  tracks = "{plain.tracks.size} {predicted.tracks.size}"
+  Console.print("{tracks} {divided.divisions.size} {both.divisions.size}")
+  Console.print("{calls}")
+}
+END
+done
