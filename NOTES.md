@@ -25,6 +25,7 @@
 10. In every result, each pin's two items are consecutive sightings of one track. A pin that can't
     be followed fails the call, and the failure names it.
 11. With no pins, every answer is as it was before there were pins, and comes as fast.
+12. A program can be released even if its distance, prediction or score counts, prints or logs.
 
 ## Other rules
 - Tracks are joined after each list, so a prediction always sees the whole track, and a join never

@@ -250,9 +250,10 @@ These are **only tested** too:
 - That calls finish without a panic, and so that the search passes its check.
 
 ### Your own types and functions
-The rules that mention a distance or a score suppose that your functions return, have no effects and
-edit nothing. The proofs are checked for items of Int, and for the types and functions in the demo
-and the benchmark.
+Your functions may count, print or log. The rules that mention a distance, a prediction or a score
+suppose that those return, have no effects and edit nothing, and the other rules don't. The proofs
+are checked for items of Int, and for the types and functions in the demo, the benchmark and
+proofs/effects.stet. That your program then releases is only tested, by test/release.sh.
 
 To check a rule for your types, copy its claim onto a function of yours that calls the package. The
 proof can fail if your distance might panic, as by an overflow. For `divides_at_lowest_cost`, have

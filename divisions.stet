@@ -72,6 +72,7 @@ pub fn link_dividing<T: Copy + Owned, E>(
   claim if fails :bad_pin(pin, fault) { pin.has_fault(fault, lists, options, last_item, distance) }
   claim if succeeds { result.tracking.follows_pins(options.pins) }
   claim if succeeds { result.tracking.doubts_no_pin(options.pins) }
+  claim if succeeds { result.tracking.is_well_formed(lists, options.max_gap) }
   claim if succeeds {
     result.keeps_the_link_rules(lists, options, last_item, distance)
   }
@@ -119,6 +120,7 @@ pub fn link_predicted_dividing<T: Copy + Owned, P: Owned, E>(
   claim if fails :bad_pin(pin, fault) { pin.has_fault(fault, lists, options, predict, distance) }
   claim if succeeds { result.tracking.follows_pins(options.pins) }
   claim if succeeds { result.tracking.doubts_no_pin(options.pins) }
+  claim if succeeds { result.tracking.is_well_formed(lists, options.max_gap) }
   claim if succeeds {
     result.keeps_the_link_rules(lists, options, predict, distance)
   }
@@ -145,12 +147,22 @@ pub fn link_predicted_dividing<T: Copy + Owned, P: Owned, E>(
   var lineage = Lineage<T> {}, live = List<Size>()
   for list, items in lists {
     // Each rule holds of the lists so far.
-    invariant lineage.keeps_the_link_rules(lists[..list], options, predict, distance)
+    invariant lineage.tracking.is_well_formed(lists[..list], options.max_gap)
+      and lineage.tracking.doubts_no_pin(options.pins)
       and lineage.has_family_trees()
-      and lineage.divides_at_lowest_cost(lists[..list], options, dividing, predict, distance, score)
+    invariant lineage.keeps_the_link_rules(lists[..list], options, predict, distance)
       and every division in lineage.divisions {
         lineage.allows(division, options, dividing, predict, distance)
       }
+
+    invariant lineage.divides_at_lowest_cost(
+      lists[..list],
+      options,
+      dividing,
+      predict,
+      distance,
+      score,
+    )
 
     // No track that could continue has been dropped, and no mother has been kept.
     invariant are_live(live, lineage.tracking.tracks, list, options.max_gap, lineage.kin)
@@ -160,17 +172,18 @@ pub fn link_predicted_dividing<T: Copy + Owned, P: Owned, E>(
 
     spec before = lineage
     lineage.add_list(edit live, list, items, options, pins, dividing, predict, distance, score)
+    proof adding_stays_well_formed(before.tracking, lineage.tracking, lists, list, options.max_gap)
     proof adding_keeps_the_rules(
       before.tracking, lineage.tracking, lists, list, options, predict, distance, before.kin,
       lineage.kin,
     )
+    proof divisions_stay_allowed(before, lineage, list, items, options, dividing, predict, distance)
     proof dividing_keeps_the_rules(
       before, lineage, lists, list, options, dividing, predict, distance, score,
     )
   }
 
   proof no_pin_is_left(lineage.tracking, lists, lineage.kin, options.pins)
-  proof pins_have_no_rivals(lineage.tracking, lists, options, predict, distance, lineage.kin)
   proof lowest_cost_breaks_no_track(
     lineage.tracking, lists, options, predict, distance, lineage.kin,
   )
@@ -218,9 +231,21 @@ fn Lineage.add_list<T: Copy + Owned, P: Owned, E>(
     are_live(live, @tracking.tracks, list + 1, options.max_gap, @kin)
   }
 
+  claim if succeeds and (old @tracking).doubts_no_pin(options.pins) {
+    @tracking.doubts_no_pin(options.pins)
+  }
+
   claim if succeeds { @has_family_trees() }
   claim if succeeds {
+    adds_list_within(old @tracking, @tracking, list, items, options.max_gap)
+  }
+
+  claim if succeeds {
     is_next(old @tracking, @tracking, list, items, options, predict, distance, old @kin, @kin)
+  }
+
+  claim if succeeds {
+    adds_allowed_divisions(old self, self, list, items, options, dividing, predict, distance)
   }
 
   claim if succeeds {
@@ -275,6 +300,19 @@ fn Lineage.add_list<T: Copy + Owned, P: Owned, E>(
     old @kin,
     @kin,
   )
+  proof new_divisions_are_allowed(
+    old self,
+    self,
+    round,
+    splitting,
+    splits,
+    list,
+    items,
+    options,
+    dividing,
+    predict,
+    distance,
+  )
   proof adds_divisions(
     old self,
     self,
@@ -297,11 +335,10 @@ fn Lineage.add_list<T: Copy + Owned, P: Owned, E>(
     items,
     ids,
     options,
-    predict,
-    distance,
     old @kin,
     @kin,
   )
+  proof pins_have_no_rivals(old @tracking, @tracking, round, list, options)
   spec grown = live
   live.retain(id => {
     @kin[id].daughters is none and @tracking.tracks[id].gap_before(list + 1) <= options.max_gap
@@ -350,6 +387,10 @@ fn Lineage.choose_divisions<T: Copy + Owned, E>(
   }
 
   claim if succeeds {
+    may_divide(result.scores, live, self, list, items.size, dividing)
+  }
+
+  claim if succeeds {
     every row, id in live {
       are_offered(
         result.scores[row],
@@ -366,10 +407,30 @@ fn Lineage.choose_divisions<T: Copy + Owned, E>(
     }
   }
 
-  scores = List.filled_by(live.size, row => {
-    id = live[row]
-    score_leftovers(@tracking.tracks[id], @kin[id], row, linking, list, items, dividing, score)
-  })
+  // A proof can't follow `map` through a closure that has effects.
+  var scores = List<List<Candidate>>()
+  for row, id in live {
+    invariant scores.size == row
+      and may_divide(scores, live[..row], self, list, items.size, dividing)
+      and every each, found in scores { are_leftovers(found, each, linking) }
+    invariant every each, found in scores {
+      are_offered(
+        found,
+        @tracking.tracks[live[each]].sightings,
+        mother_of(@kin, live[each]),
+        each,
+        linking.rows[each],
+        linking.holders,
+        list,
+        items,
+        dividing,
+        score,
+      )
+    }
+
+    track = @tracking.tracks[id]
+    scores.push(score_leftovers(track, @kin[id], row, linking, list, items, dividing, score))
+  }
 
   Splitting {
     scores,
@@ -396,7 +457,12 @@ fn score_leftovers<T: Copy + Owned, E>(
     got.list == list and has_bad_score(mother, got, second, items, score)
   }
 
-  claim if succeeds { are_leftovers(result, row, linking) }
+  claim if succeeds {
+    are_leftovers(result, row, linking)
+      and are_in_range(result, items.size, dividing.limit)
+      and (result.is_empty() or is_old_enough(track, kin.mother, list, dividing))
+  }
+
   claim if succeeds {
     are_offered(
       result,
@@ -419,6 +485,12 @@ fn score_leftovers<T: Copy + Owned, E>(
   got = sighting_at(list, items, held.column)
   var found = List<Candidate>()
   for at, candidate in linking.rows[row] {
+    invariant are_leftovers(found, row, linking)
+      and are_in_range(found, items.size, dividing.limit)
+      and every each in found {
+        any near in linking.rows[row][..at] { near.column == each.column }
+      }
+
     invariant are_scored(
       found,
       track.sightings,

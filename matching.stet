@@ -13,7 +13,9 @@ pub data Candidate { column: Size, distance: F64 }
 
 // Returns the row that each column goes to, among the candidates that pass `is_offered`. The total
 // of their distances, plus the limit for each row that gets nothing, is as low as it can be.
-pub fn cheapest(
+//
+// If this were `pub`, each caller's release would have to prove its `proved require` again.
+internal fn cheapest(
   rows: [List<Candidate>],
   column_count: Size,
   limit: F64,

@@ -15,7 +15,13 @@ pub type Margin = fixed(F64) | tenth_of_match
 // Returns each match whose nearest rival is within the margin, in the order of the columns.
 // `holders` has each column's row. A row may hold several columns, which aren't each other's
 // rivals.
-pub fn close_contests(rows: [List<Candidate>], holders: [Size?], margin: Margin) -> List<Contest> {
+//
+// If this were `pub`, each caller's release would have to prove its `proved require` again.
+internal fn close_contests(
+  rows: [List<Candidate>],
+  holders: [Size?],
+  margin: Margin,
+) -> List<Contest> {
   proved require matching.is_in_column_order(rows, holders.size)
   proved require every candidates in rows {
     every candidate in candidates { candidate.distance >= 0.0 }

@@ -36,6 +36,12 @@ pub spec fn Tracking.has_each_item_once(self, lists: [List<T>]) -> Bool {
     }
 }
 
+// The rules on tracks that hold whatever the caller's functions do.
+pub spec fn Tracking.is_well_formed(self, lists: [List<T>], max_gap: Int) -> Bool {
+  @has_each_item_once(lists)
+    and every track in @tracks { track.is_in_order() and track.bridges_at_most(max_gap) }
+}
+
 pub spec fn Track.has_place(self, list: Int, index: Int) -> Bool {
   any sighting in @sightings {
     sighting.place.list == list and sighting.place.index == index

@@ -201,15 +201,13 @@ pub fn link_predicted<T: Copy + Owned, P: Owned, E>(
   // The numbers of the tracks that can still continue. Each has a row of candidates in each list.
   var live = List<Size>()
   for list, items in lists {
-    // Each rule holds of the lists so far.
-    invariant tracking.has_each_item_once(lists[..list])
-      and tracking.links_at_lowest_cost(lists[..list], options, predict, distance)
+    // Each rule holds of the lists so far. A line that names one of the caller's functions says
+    // nothing if that has effects, so the rules that don't need them have lines of their own.
+    invariant tracking.is_well_formed(lists[..list], options.max_gap)
+      and tracking.doubts_no_pin(options.pins)
+    invariant tracking.links_at_lowest_cost(lists[..list], options, predict, distance)
       and tracking.has_just_the_close_calls(lists[..list], options, predict, distance)
-      and every track in tracking.tracks {
-        track.is_in_order()
-          and track.bridges_at_most(options.max_gap)
-          and track.stays_within(options.limit, predict, distance)
-      }
+      and every track in tracking.tracks { track.stays_within(options.limit, predict, distance) }
 
     // No track that could continue has been dropped.
     invariant are_live(live, tracking.tracks, list, options.max_gap, [])
@@ -219,11 +217,11 @@ pub fn link_predicted<T: Copy + Owned, P: Owned, E>(
 
     spec before = tracking
     tracking.add_list(edit live, list, items, options, pins, predict, distance)
+    proof adding_stays_well_formed(before, tracking, lists, list, options.max_gap)
     proof adding_keeps_the_rules(before, tracking, lists, list, options, predict, distance, [], [])
   }
 
   proof no_pin_is_left(tracking, lists, [], options.pins)
-  proof pins_have_no_rivals(tracking, lists, options, predict, distance, [])
   proof lowest_cost_breaks_no_track(tracking, lists, options, predict, distance, [])
   tracking
 }
@@ -260,7 +258,12 @@ fn Tracking.add_list<T: Copy + Owned, P: Owned, E>(
   }
 
   claim if succeeds { keep_pins_before(@tracks, [], options.pins, list + 1) }
+  claim if succeeds and (old self).doubts_no_pin(options.pins) { @doubts_no_pin(options.pins) }
   claim if succeeds { are_live(live, @tracks, list + 1, options.max_gap, []) }
+  claim if succeeds {
+    adds_list_within(old self, self, list, items, options.max_gap)
+  }
+
   claim if succeeds {
     is_next(old self, self, list, items, options, predict, distance, [], [])
   }
@@ -281,11 +284,10 @@ fn Tracking.add_list<T: Copy + Owned, P: Owned, E>(
     items,
     @track_of[list],
     options,
-    predict,
-    distance,
     [],
     [],
   )
+  proof pins_have_no_rivals(old self, self, round, list, options)
   spec grown = live
   live.retain(id => @tracks[id].gap_before(list + 1) <= options.max_gap)
   proof stay_live(
@@ -339,23 +341,32 @@ fn Tracking.choose_links<T: Copy + Owned, P: Owned, E>(
   claim if succeeds {
     result.is_valid(live.size, items.size)
       and is_cheapest_in_turn(result.rows, result.is_open, result.holders, options.limit)
+      and are_allowed_rows(result.rows, live, @tracks, list, items.size, options)
       and every row, id in live {
-        seen = @tracks[id].sightings
-        result.is_open[row] == was_seen_within(seen, list, 0)
-          and are_candidates(
-            result.rows[row],
-            seen,
-            list,
-            items,
-            options.limit,
-            options.pins,
-            predict,
-            distance,
-          )
+        result.is_open[row] == was_seen_within(@tracks[id].sightings, list, 0)
       }
   }
 
-  rows = live.map(id => candidates(@tracks[id], list, items, options, pins, predict, distance))
+  claim if succeeds {
+    result.rows.size == live.size and every row, found in result.rows {
+      seen = @tracks[live[row]].sightings
+      are_candidates(found, seen, list, items, options.limit, options.pins, predict, distance)
+    }
+  }
+
+  // A proof can't follow `map` through a closure that has effects.
+  var rows = List<List<Candidate>>()
+  for row, id in live {
+    invariant rows.size == row
+      and are_allowed_rows(rows, live[..row], @tracks, list, items.size, options)
+    invariant every each, found in rows {
+      seen = @tracks[live[each]].sightings
+      are_candidates(found, seen, list, items, options.limit, options.pins, predict, distance)
+    }
+
+    rows.push(candidates(@tracks[id], list, items, options, pins, predict, distance))
+  }
+
   is_open = live.map(id => @tracks[id].gap_before(list) == 0)
   holders = link_then_join(rows, is_open, items.size, options.limit)
   Linking { is_open, rows, holders }
@@ -382,6 +393,10 @@ fn candidates<T: Copy + Owned, P: Owned, E>(
       and options.pins.has(pin)
       and pin.to.list == list
       and pin.is_missed_by(track, items, options.limit, predict, distance)
+  }
+
+  claim if succeeds {
+    are_allowed(result, track.end().place, list, items.size, options)
   }
 
   claim if succeeds {
@@ -412,6 +427,7 @@ fn within_limit<T: Copy + Owned, P: Owned, E>(
     to.list == list and has_bad_distance(items, to.index, distance)
   }
 
+  claim if succeeds { are_in_range(result, items.size, limit) }
   claim if succeeds {
     are_candidates(result, track.sightings, list, items, limit, [], predict, distance)
   }

@@ -56,6 +56,37 @@ spec fn starts_in_order(ids: [Size], track_count: Int) -> Bool {
   }
 }
 
+spec fn are_in_range(found: [Candidate], item_count: Int, limit: F64) -> Bool {
+  matching.is_ascending_below(found, item_count)
+    and every each in found { 0.0 <= each.distance <= limit and each.distance.is_finite() }
+}
+
+// The part of `are_candidates` that holds even if the caller's functions have effects.
+spec fn are_allowed(
+  found: [Candidate],
+  end: Place,
+  list: Int,
+  item_count: Int,
+  options: Options,
+) -> Bool {
+  are_in_range(found, item_count, options.limit)
+    and (every each in found { not is_ruled_out(options.pins, end, list, each.column) })
+    and has_pinned_item(found, options.pins, end, list)
+}
+
+spec fn are_allowed_rows<T: Copy + Owned>(
+  rows: [List<Candidate>],
+  live: [Size],
+  tracks: [Track<T>],
+  list: Int,
+  item_count: Int,
+  options: Options,
+) -> Bool {
+  rows.size == live.size and every row, id in live {
+    id < tracks.size and are_allowed(rows[row], tracks[id].end().place, list, item_count, options)
+  }
+}
+
 spec fn Linking.is_valid(self, row_count: Int, item_count: Int) -> Bool {
   @is_open.size == row_count
     and @rows.size == row_count
@@ -137,6 +168,33 @@ spec fn adds_list<T: Copy + Owned>(
     and has_added(before.tracks, after.tracks, list, items, after.track_of[list])
 }
 
+// The same, and no track that got an item had been missing for too long.
+spec fn adds_list_within<T: Copy + Owned>(
+  before: Tracking<T>,
+  after: Tracking<T>,
+  list: Size,
+  items: [T],
+  max_gap: Int,
+) -> Bool {
+  opaque
+
+  adds_list(before, after, list, items) and every id in after.track_of[list] {
+    if id < before.tracks.size { was_seen_within(before.tracks[id].sightings, list, max_gap) }
+  }
+}
+
+proof fn adding_stays_well_formed<T: Copy + Owned>(
+  before: Tracking<T>,
+  after: Tracking<T>,
+  lists: [List<T>],
+  list: Size,
+  max_gap: Int,
+) {
+  require list < lists.size, adds_list_within(before, after, list, lists[list], max_gap)
+  require before.is_well_formed(lists[..list], max_gap)
+  claim after.is_well_formed(lists[..=list], max_gap)
+}
+
 // The first `count` tracks keep their mothers and daughters, and only gain later tracks as
 // daughters.
 spec fn extends_kin(before: [Kin], after: [Kin], count: Int) -> Bool {
@@ -167,8 +225,7 @@ spec fn is_next<T: Copy + Owned, P: Owned, E>(
     and extends_kin(old_kin, kin, before.tracks.size)
     and (every index, id in after.track_of[list] {
       if id < before.tracks.size {
-        was_seen_within(before.tracks[id].sightings, list, options.max_gap)
-          and predict(before.tracks[id].sightings, list) returns expected
+        predict(before.tracks[id].sightings, list) returns expected
           and distance(expected, items[index]) returns length
           and length <= options.limit
       }
@@ -197,15 +254,6 @@ proof fn adding_keeps_the_rules<T: Copy + Owned, P: Owned, E>(
   require list < lists.size,
     is_next(before, after, list, lists[list], options, predict, distance, old_kin, kin)
   require before.has_each_item_once(lists[..list])
-  claim after.has_each_item_once(lists[..=list])
-  claim if every track in before.tracks {
-    track.is_in_order() and track.bridges_at_most(options.max_gap)
-  } {
-    every track in after.tracks {
-      track.is_in_order() and track.bridges_at_most(options.max_gap)
-    }
-  }
-
   claim if every track in before.tracks { track.stays_within(options.limit, predict, distance) } {
     every track in after.tracks { track.stays_within(options.limit, predict, distance) }
   } by {

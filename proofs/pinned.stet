@@ -85,33 +85,19 @@ spec fn Round.continues(self, ids: [Size], kin: [Kin]) -> Bool {
     }
 }
 
-proof fn holds_pinned_item<T: Copy + Owned, P: Owned, E>(
+proof fn holds_pinned_item<T: Copy + Owned>(
   tracks: [Track<T>],
   round: Round,
   list: Size,
   items: [T],
   options: Options,
-  predict: fn([Sighting<T>], Size) -> P fails E,
-  distance: fn(P, T) -> F64 fails E,
   pin: Pin,
   row: Size,
 ) {
   require have_distinct_ends(tracks), is_ascending_below(round.live, tracks.size)
   require round.is_open.size == round.live.size, round.rows.size == round.live.size
   require round.holders.size == items.size, round.is_cheapest(options.limit)
-  require every each, id in round.live {
-    are_candidates(
-      round.rows[each],
-      tracks[id].sightings,
-      list,
-      items,
-      options.limit,
-      options.pins,
-      predict,
-      distance,
-    )
-  }
-
+  require are_allowed_rows(round.rows, round.live, tracks, list, items.size, options)
   require options.pins.has(pin),
     row < round.live.size,
     tracks[round.live[row]].end().place == pin.from
@@ -125,7 +111,7 @@ proof fn holds_pinned_item<T: Copy + Owned, P: Owned, E>(
   }
 }
 
-proof fn adding_keeps_the_pins<T: Copy + Owned, P: Owned, E>(
+proof fn adding_keeps_the_pins<T: Copy + Owned>(
   before: [Track<T>],
   after: [Track<T>],
   round: Round,
@@ -133,8 +119,6 @@ proof fn adding_keeps_the_pins<T: Copy + Owned, P: Owned, E>(
   items: [T],
   ids: [Size],
   options: Options,
-  predict: fn([Sighting<T>], Size) -> P fails E,
-  distance: fn(P, T) -> F64 fails E,
   old_kin: [Kin],
   kin: [Kin],
 ) {
@@ -143,19 +127,7 @@ proof fn adding_keeps_the_pins<T: Copy + Owned, P: Owned, E>(
   require round.is_open.size == round.live.size,
     round.continues(ids, kin),
     round.is_cheapest(options.limit)
-  require every row, id in round.live {
-    are_candidates(
-      round.rows[row],
-      before[id].sightings,
-      list,
-      items,
-      options.limit,
-      options.pins,
-      predict,
-      distance,
-    )
-  }
-
+  require are_allowed_rows(round.rows, round.live, before, list, items.size, options)
   require every pin in options.pins { 0 <= pin.to.list - pin.from.list - 1 <= options.max_gap }
   require keep_pins_before(before, old_kin, options.pins, list)
   claim keep_pins_before(after, kin, options.pins, list + 1)
@@ -169,7 +141,7 @@ proof fn adding_keeps_the_pins<T: Copy + Owned, P: Owned, E>(
       }
     }
   } by {
-    holds_pinned_item(before, round, list, items, options, predict, distance, pin, row)
+    holds_pinned_item(before, round, list, items, options, pin, row)
   }
 }
 
@@ -193,58 +165,31 @@ proof fn no_pin_is_left<T: Copy + Owned>(
 }
 
 // A pinned pair is alone in its row and its column, so it's in no contest.
-proof fn pins_have_no_rivals<T: Copy + Owned, P: Owned, E>(
-  tracking: Tracking<T>,
-  lists: [List<T>],
-  options: Options,
-  predict: fn([Sighting<T>], Size) -> P fails E,
-  distance: fn(P, T) -> F64 fails E,
-  kin: [Kin],
-) {
-  require tracking.has_each_item_once(lists)
-  require tracking.has_just_the_close_calls_among(lists, options, predict, distance, kin)
-  claim tracking.doubts_no_pin(options.pins)
-
-  prove every call in tracking.close_calls {
-    every round: Round {
-      list = call.link.to.list
-      if list < lists.size
-          and tracking.had_round(round, list, lists[list], options, predict, distance, kin)
-          and round.has_just_the_close_contests(options)
-          and tracking.reports(round, list) {
-        every pin in options.pins { call.link.is_clear_of(pin) and call.rival.is_clear_of(pin) }
-      }
-    }
-  } by {
-    is_clear_of_the_pins(tracking, lists, round, call, options, predict, distance, kin)
-  }
-}
-
-proof fn is_clear_of_the_pins<T: Copy + Owned, P: Owned, E>(
-  tracking: Tracking<T>,
-  lists: [List<T>],
+proof fn pins_have_no_rivals<T: Copy + Owned>(
+  before: Tracking<T>,
+  after: Tracking<T>,
   round: Round,
-  call: CloseCall,
+  list: Size,
   options: Options,
-  predict: fn([Sighting<T>], Size) -> P fails E,
-  distance: fn(P, T) -> F64 fails E,
-  kin: [Kin],
 ) {
-  spec list = call.link.to.list
+  require have_distinct_ends(before.tracks), is_ascending_below(round.live, before.tracks.size)
+  require are_allowed_rows(round.rows, round.live, before.tracks, list, round.sources.size, options)
+  require round.has_just_the_close_contests(options),
+    adds_calls(before, after, round.contests, round.live, list)
+  claim if before.doubts_no_pin(options.pins) { after.doubts_no_pin(options.pins) }
 
-  require tracking.has_each_item_once(lists), list < lists.size
-  require any each in tracking.close_calls { identical(each, call) }
-  require tracking.had_round(round, list, lists[list], options, predict, distance, kin)
-  require round.has_just_the_close_contests(options), tracking.reports(round, list)
-
-  claim every pin in options.pins { call.link.is_clear_of(pin) and call.rival.is_clear_of(pin) }
-
-  prove any contest in round.contests {
-    tracking.is_link_for(call.link, contest.chosen, round.live, list)
-      and tracking.is_link_for(call.rival, contest.rival, round.live, list)
+  prove every at, _ in round.contests {
+    call = after.close_calls[before.close_calls.size + at]
+    not is_ruled_out(options.pins, call.link.from, list, call.link.to.index)
+      and not is_ruled_out(options.pins, call.rival.from, list, call.rival.to.index)
+      and call.link.to.list == list
+      and call.rival.to.list == list
+      and (call.link.from == call.rival.from) != (call.link.to == call.rival.to)
   }
 
-  prove not is_ruled_out(options.pins, call.link.from, list, call.link.to.index)
-  prove not is_ruled_out(options.pins, call.rival.from, list, call.rival.to.index)
-  prove (call.link.from == call.rival.from) != (call.link.to == call.rival.to)
+  prove every at in before.close_calls.size..after.close_calls.size {
+    call = after.close_calls[at]
+    round.contests.get(at - before.close_calls.size) is not none
+      and every pin in options.pins { call.link.is_clear_of(pin) and call.rival.is_clear_of(pin) }
+  }
 }

@@ -47,14 +47,13 @@ fn main() {
 }
 END
 
-# Each function of each call has each kind of effect.
-for effect in 'calls += 1' 'Console.print("called")' 'Log.line("called")'; do
-  case $effect in
-    calls*) set -- "2 2 1 1" "12" ;;
-    Console*) set -- $(yes called | head -n 12) "2 2 1 1" "0" ;;
-    Log*) set -- "2 2 1 1" "0" ;;
-  esac
-
+# Releases all four calls, with this effect in each prediction, distance and score. A counter is
+# named COUNTER there, since each closure needs one of its own.
+expect_release_with() {
+  predict=$(echo "$1" | sed s/COUNTER/predicted/)
+  measure=$(echo "$1" | sed s/COUNTER/measured/)
+  score=$(echo "$1" | sed s/COUNTER/scored/)
+  shift
   expect_release "$@" <<END
 import lab/tracking { DivisionOptions, Options }
 
@@ -62,35 +61,40 @@ fn main() {
   lists: List<List<F64>> = [[0.0], [-0.5, 0.5]]
   options = Options { limit: 3.0 }
   dividing = DivisionOptions { limit: 1.0 }
-  var calls = 0
-  plain = tracking.link(lists, options, (a, b) => { $effect; (a - b).abs() })
-  predicted = tracking.link_predicted(
+  var predicted = 0, measured = 0, scored = 0
+  plain = tracking.link(lists, options, (a, b) => { $measure; (a - b).abs() })
+  guided = tracking.link_predicted(
     lists,
     options,
-    (seen, _) => { $effect; seen[0].item },
-    (a, b) => { $effect; (a - b).abs() },
+    (seen, _) => { $predict; seen[0].item },
+    (a, b) => { $measure; (a - b).abs() },
   )
 
   divided = tracking.link_dividing(
     lists,
     options,
     dividing,
-    (a, b) => { $effect; (a - b).abs() },
-    (_, _, _) => { $effect; 0.0 },
+    (a, b) => { $measure; (a - b).abs() },
+    (_, _, _) => { $score; 0.0 },
   )
 
   both = tracking.link_predicted_dividing(
     lists,
     options,
     dividing,
-    (seen, _) => { $effect; seen[0].item },
-    (a, b) => { $effect; (a - b).abs() },
-    (_, _, _) => { $effect; 0.0 },
+    (seen, _) => { $predict; seen[0].item },
+    (a, b) => { $measure; (a - b).abs() },
+    (_, _, _) => { $score; 0.0 },
   )
 
-  tracks = "{plain.tracks.size} {predicted.tracks.size}"
-  Console.print("{tracks} {divided.divisions.size} {both.divisions.size}")
-  Console.print("{calls}")
+  Console.print("tracks {plain.tracks.size} {guided.tracks.size}")
+  Console.print("divisions {divided.divisions.size} {both.divisions.size}")
+  Console.print("counted {predicted} {measured} {scored}")
 }
 END
-done
+}
+
+expect_release_with 'COUNTER += 1' "tracks 2 2" "divisions 1 1" "counted 2 8 2"
+expect_release_with 'Log.line("called")' "tracks 2 2" "divisions 1 1" "counted 0 0 0"
+expect_release_with 'Console.print("called")' \
+  $(yes called | head -n 12) "tracks 2 2" "divisions 1 1" "counted 0 0 0"
