@@ -23,6 +23,13 @@ pub fn random_pins(edit rng: random.Rng, sizes: [Size], max_gap: Size) -> List<P
   pins
 }
 
+// Returns a pin for each step from one sighting of a track to its next.
+pub fn links_of<T: Copy + Owned>(found: Tracking<T>) -> List<Pin> {
+  found.tracks.flat_map(track => List.filled_by(track.sightings.size - 1, at => {
+    Pin { from: track.sightings[at].place, to: track.sightings[at + 1].place }
+  }))
+}
+
 // Drops each pin that `attempt` refuses, until it succeeds. rules.tests judges the refusals.
 pub fn without_refused<E>(take pins: List<Pin>, attempt: fn([Pin]) fails Problem | E) -> List<Pin> {
   loop {

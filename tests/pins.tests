@@ -4,6 +4,7 @@ import tracking {
   CloseCall, Division, DivisionOptions, Lineage, Link, Options, Pin, PinFault, Place, Problem,
   Sighting, Tracking,
 }
+import ./pinning as judge { links_of }
 
 fn apart(a: F64, b: F64) -> F64 { (a - b).abs() }
 
@@ -89,6 +90,24 @@ test "a prediction sees a pinned sighting, so the correction carries on" {
     == [[0.0, 1.5, 3.0], [4.0, 2.5, 1.0], [-1.0], [5.0]]
   expect paths(tracking.link_predicted(lists, pinning(lists, [(0.0, 2.5)]), steady, apart))
     == [[0.0, 2.5, 5.0], [4.0, 1.5, -1.0], [1.0], [3.0]]
+}
+
+test "pinning a link that was made doesn't flip a tie between two other tracks" {
+  lists: List<List<F64>> = [[3.0, 2.0, 4.0], [2.0, 4.0, 1.0]]
+  plain = tracking.link(lists, usual, apart)
+  pinned = tracking.link(lists, Options { ..usual, pins: [pin(at(0, 2), at(1, 1))] }, apart)
+  expect paths(plain) == [[3.0, 1.0], [2.0, 2.0], [4.0, 4.0]]
+  expect pinned.tracks == plain.tracks
+}
+
+test "any of a result's links can be pinned together, though a prediction follows a tie" {
+  lists: List<List<F64>> = [[6.0, 3.0, 8.0], [8.0, 2.0, 1.0], [8.0, 4.0]]
+  plain = tracking.link_predicted(lists, Options { limit: 5.0 }, steady, apart)
+  expect paths(plain) == [[6.0, 1.0], [3.0, 2.0, 4.0], [8.0, 8.0, 8.0]]
+
+  pins = links_of(plain).filter(_ => each(false, true))
+  expect tracking.link_predicted(lists, Options { limit: 5.0, pins }, steady, apart).tracks
+    == plain.tracks
 }
 
 test "a track doesn't divide at a pinned step, but a pin may start at a daughter" {

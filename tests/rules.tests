@@ -276,9 +276,5 @@ test "any one close call's rival can be pinned" (seed: u32) {
 test "pinning every link that was made changes no track, and leaves no close call" (seed: u32) {
   scene = random_scene(seed)
   found = scene.run()
-  pins = found.tracks.flat_map(track => List.filled_by(track.sightings.size - 1, at => {
-    Pin { from: track.sightings[at].place, to: track.sightings[at + 1].place }
-  }))
-
-  expect scene.pinned(pins).run() == Tracking { ..found, close_calls: [] }
+  expect scene.pinned(pinning.links_of(found)).run() == Tracking { ..found, close_calls: [] }
 }
