@@ -92,6 +92,27 @@ test "large problems with long chains are solved, in either order" (seed: u32) {
     == columns
 }
 
+// This is why confirming a link changes nothing, since a pin only drops offers.
+test "dropping offers that weren't taken changes no choice" (seed: u32) {
+  var rng = random.new(seed)
+  highest = rng.between(0, 4)
+  skip_cost: i128 = rng.between(0, 2 * highest + 1)
+  density = [0.1, 0.3, 1.0][rng.below(3)]
+  column_count = rng.below(40)
+  rows = List.filled_by(rng.below(40), _ => {
+    columns = List.filled_by(column_count, column => column).filter(_ => rng.chance(density))
+    columns.map(column => Offer<i128> { column, cost: rng.between(0, highest) })
+  })
+
+  choices = solve(rows, column_count, skip_cost)
+  share = rng.float()
+  fewer = List.filled_by(rows.size, row => {
+    rows[row].filter(offer => offer == choices[row] or rng.chance(share))
+  })
+
+  expect solve(fewer, column_count, skip_cost) == choices
+}
+
 fn columns_in_units<C: Cost>(
   rows: [List<Offer<i128>>],
   column_count: Size,
