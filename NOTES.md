@@ -1,11 +1,7 @@
 # Notes
 
 ## Open questions
-1. **Should a pin outrank the limit or the allowed gap?** The ticket on pins says that a pinned link
-   is made, but SPEC.md says that no link exceeds either, and the ticket doesn't lift that. So such
-   a pin is one that can't be followed: with a limit of 3, a pin from 0 to 4 fails the call. With a
-   prediction, this means that a new pin can put a later one out of reach, by changing where its
-   track is expected.
+None.
 
 ## Rules that must always hold
 1. Every item belongs to exactly one track, even if it is alone there.
@@ -23,9 +19,14 @@
 9. No division exceeds the division limit or comes before the shortest cycle, and no other choice of
    a list's divisions that keeps the pins costs less.
 10. In every result, each pin's two items are consecutive sightings of one track. A pin that can't
-    be followed fails the call, and the failure names it.
-11. With no pins, every answer is as it was before there were pins, and comes as fast.
+    be followed fails the call, and the failure names it. A pin never lifts the limit or the
+    allowed gap, so with a limit of 3, a pin from 0 to 4 fails the call.
+11. Pinning links that a result already has, beside any pins that it came from, never changes its
+    tracks or divisions, and never fails the call. Its close calls may change.
 12. A program can be released even if its distance, prediction or score counts, prints or logs.
+
+13. With no pins, every answer is as it was before there were pins, and comes as fast, except that
+    an exact tie goes as the rules below say.
 
 ## Other rules
 - Tracks are joined after each list, so a prediction always sees the whole track, and a join never
@@ -42,9 +43,10 @@
   division limit.
 - With no limit, as many tracks are linked as can be. With no division limit, as many divide.
 - When two ways of linking cost the same, the one with more links is taken. After that the order of
-  the items decides, so the same input always gives the same tracks. If one of two equally near
-  items is left over, it's the later. If one of two equally near tracks gets nothing, it's the one
-  that started later. Ties between divisions go the same way.
+  the items decides, so the same input always gives the same tracks: each item in turn gets the
+  nearest track that it can still have, or of equally near ones, the one that started first. So if
+  one of two equally near items is left over, it's the later. If one of two equally near tracks gets
+  nothing, it's the one that started later. Ties between divisions go the same way, by their scores.
 - Where the earlier track and the earlier item clash in a tie, divisions go as links do. Say that
   track 0 scores 1 with item A, track 1 scores 1 with item B, and track 2 scores 0 with either.
   Track 2 gets the earlier item, A, so track 0 goes without, and not track 1.
@@ -56,5 +58,6 @@
 - The order of the pins doesn't even change which one a failure names. They're checked in the order
   of their first places and then their second, so of two that clash, the later is named. A pin
   that's out of reach is only found when its second item's list is linked.
+- A division can't be pinned. A pin from a mother to one daughter makes a plain link.
 - Pins don't change what's measured. A waiting track is still predicted in each list, and a negative
   or NaN distance fails the call even if a pin rules that pair out.

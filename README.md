@@ -57,7 +57,9 @@ Each list goes through three steps.
    lowest cost too.
 3. Each item that's still left starts a track.
 
-Totals are compared exactly, however much the distances differ in size.
+Totals are compared exactly, however much the distances differ in size. A tie goes to the way with
+more links. After that, each item in turn gets the nearest track that it can still have, or of
+equally near ones, the one that started first.
 
 Tracks never merge, and only split if you ask for divisions. To favor several short links over one
 long one, return the square of the distance, and square the limit.
@@ -97,6 +99,10 @@ fn main() {
 [0, 1.25]
 [2, 0.75]
 ```
+**Pinning the rival of a mother's step can remove her division.** A division can't be pinned, and a
+pin always makes a plain link. So she continues as that one item, and the items that were her
+daughters lose their mother.
+
 Keep the pins for later runs. They name places, so they last as long as each list keeps its items in
 the same order, and the lists keep their numbers.
 
@@ -104,6 +110,8 @@ the same order, and the lists keep their numbers.
   The item goes to no other track, not even as a daughter.
 - Everything else is linked, joined and divided around the pins, at the lowest cost.
 - A pinned link is never a close call, and a pair that a pin rules out is no rival.
+- Pinning links that a result already has, from one sighting of a track to its next, changes none of
+  its tracks or divisions, so long as you keep any pins that it came from.
 - Predictions and scores see a pinned sighting like any other, so a correction carries on.
 
 A pin doesn't lift the limit or `max_gap`. One that can't be followed fails the call with
@@ -244,6 +252,7 @@ and so that good input never gets one of them, is only tested.
 These are **only tested** too:
 - Which of two ways with the same cost and as many links or divisions is taken, and the order of the
   tracks.
+- That pinning links that a result already has changes no track or division, and never fails.
 - That the score is asked once about each pair that could divide, and about no other.
 - That your own failure is passed on.
 - That the order of the pins and any repeats change nothing, and which of several bad pins is named.

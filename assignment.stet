@@ -7,12 +7,13 @@
 
 import ./costs { Cost }
 
+part ties
 part proofs/lowest_total
 
 pub data Offer<C: Cost> { column: Size, cost: C }
 
 // Returns the offer that each row takes, or none for a row that skips. No cost may be negative, and
-// C needs room for the sum of three of them.
+// C needs room for the sum of three of them. ties.stet says which of the cheapest answers this is.
 pub fn solve<C: Cost>(rows: [List<Offer<C>>], column_count: Size, skip_cost: C) -> List<Offer<C>?> {
   claim is_assignment(rows, column_count, result)
   claim every other: List<Offer<C>?> {
@@ -28,7 +29,7 @@ pub fn solve<C: Cost>(rows: [List<Offer<C>>], column_count: Size, skip_cost: C) 
     plan.follow(chain.last_move, search.moves_into)
   }
 
-  plan.favor_earlier_rows(rows)
+  plan.break_ties(rows, skip_cost)
 
   // The search isn't proved, but its prices show whether it found the best.
   if not plan.is_settled(rows, column_count, skip_cost) { panic("the search missed the best plan") }
@@ -99,19 +100,10 @@ fn Plan.follow(edit self, last_move: Move<C>, moves_into: [Move<C>?]) {
   }
 }
 
-// Where a row skips though a later one holds one of its columns at the same cost, has the later one
-// skip instead. That doesn't change the total, so the prices still fit.
-fn Plan.favor_earlier_rows(edit self, rows: [List<Offer<C>>]) {
-  for row, offers in rows {
-    if @choices[row] is not none { continue }
-    for offer in offers {
-      if @holders[offer.column] is some(holder) and holder > row and @choices[holder] == offer {
-        @choices.swap(row, holder)
-        @holders[offer.column] = row
-        break
-      }
-    }
-  }
+fn Plan.with_price(self, offer: Offer<C>) -> C { offer.cost.plus(@prices[offer.column]) }
+
+fn Plan.paid_by(self, row: Size, skip_cost: C) -> C {
+  if @choices[row] is some(offer) { @with_price(offer) } else { skip_cost }
 }
 
 // Whether the plan is valid, no row would rather move at these prices, and free columns cost
@@ -129,9 +121,8 @@ fn Plan.is_settled(self, rows: [List<Offer<C>>], column_count: Size, skip_cost: 
       return false
     }
 
-    paid = if choice is some(offer) { offer.cost.plus(@prices[offer.column]) } else { skip_cost }
-    if skip_cost.is_below(paid)
-        or rows[row].any(offer => offer.cost.plus(@prices[offer.column]).is_below(paid)) {
+    paid = @paid_by(row, skip_cost)
+    if skip_cost.is_below(paid) or rows[row].any(offer => @with_price(offer).is_below(paid)) {
       return false
     }
   }

@@ -69,6 +69,37 @@ test "no way of placing the rows is cheaper" (seed: u32) {
   expect total == lowest_total(rows, [], skip_cost)
 }
 
+// Every way to go on from the choices of the first few rows.
+fn plans(rows: [List<Offer<i128>>], choices: List<Offer<i128>?>) -> List<List<Offer<i128>?>> {
+  offers = rows.get(choices.size) else return [choices]
+  free = offers.filter(offer => not choices.any(choice => choice?.column == offer.column))
+  plans(rows, choices + [none]) + free.flat_map(offer => plans(rows, choices + [offer]))
+}
+
+test "in a tie, each column in turn goes to the row that offers least, or else the earliest" (
+  seed: u32,
+) {
+  var rng = random.new(seed)
+  highest = rng.between(0, 3)
+  skip_cost: i128 = rng.between(0, 2 * highest + 1)
+  column_count = rng.below(6)
+  rows = List.filled_by(rng.below(6), _ => {
+    columns = List.filled_by(column_count, column => column).filter(_ => rng.chance(0.7))
+    columns.map(column => Offer<i128> { column, cost: rng.between(0, highest) })
+  })
+
+  best = plans(rows, []).min_by(choices => {
+    by_column = List.filled_by(column_count, column => {
+      row = choices.find_where(choice => choice?.column == column)
+      (row is none, row.map(at => choices[at]?.cost else 0) else 0, row else 0)
+    })
+
+    (choices.sum(choice => choice?.cost else skip_cost), by_column)
+  })
+
+  expect best == solve(rows, column_count, skip_cost)
+}
+
 // These are too large to search exhaustively. But `solve` panics unless its answer is the cheapest,
 // and the total can't depend on the order of the rows.
 test "large problems with long chains are solved, in either order" (seed: u32) {

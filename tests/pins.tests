@@ -120,6 +120,16 @@ test "a track doesn't divide at a pinned step, but a pin may start at a daughter
   expect split.divisions == [Division { mother: 0, daughters: [1, 2], score: 0.25 }]
 }
 
+test "pinning the rival of a mother's step removes her division" {
+  lists: List<List<F64>> = [[10.0], [8.5, 11.75, 12.0]]
+  plain = divide(lists, usual)
+  expect plain.divisions.size == 1
+
+  rival = plain.tracking.close_calls[0].rival
+  found = divide(lists, Options { ..usual, pins: [pin(rival.from, rival.to)] })
+  expect paths(found.tracking) == [[10.0, 12.0], [8.5], [11.75]] and found.divisions.is_empty()
+}
+
 test "a pinned item isn't another track's daughter" {
   lists: List<List<F64>> = [[10.0, 6.0], [6.5, 8.0, 11.5]]
   plain = divide(lists, usual)
