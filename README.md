@@ -188,8 +188,17 @@ But let the distance allow an item of half the size, since each daughter has to 
 ## Speed
 `distance` is called for every pair of an item and a track that could continue, and the pairs within
 the limit are kept in memory for one list at a time. In bench/main.stet, on one core, a picture of
-1,000 cells takes 2 ms and one of 10,000 takes 0.2 s. If nearly all pairs are within the limit and
-compete, the time can grow with the cube of the count: the worst scene there takes 14 s for 2,000.
+1,000 cells takes 2 ms and one of 10,000 takes 0.2 s. With no limit every pair is kept, so 10,000
+take 5 to 10 s and 4 to 7 GB. Losing the cells at one edge takes up to twice the time and memory of
+gaining them, whatever the limit.
+
+**These scenes are still slow,** if the limit is generous or there's none. Many links then compete,
+and the time can grow with the cube of the count. The cure is a limit near the longest real move.
+- **Cells vanish in one region while others appear in another,** as when the view pans. If 4,000
+  cells lose a tenth at one edge and gain a tenth at the other, that takes 0.2 s with a limit of 10
+  times their spacing, 6 s with 33 times, and about 45 s with none.
+- **The whole picture moves by many times the cells' spacing,** with no prediction to say so. A row
+  of 2,000 that shifts by half its length takes about 20 s with no limit.
 
 If a list's distances within the limit span more than about 14 powers of ten, the search may need
 big integers, which are slower. With no limit, one stray cell takes a picture of 2,000 from 0.4 s to
@@ -197,8 +206,7 @@ big integers, which are slower. With no limit, one stray cell takes a picture of
 
 Divisions measure no distance again, and add under 5% to the time for pictures of 10,000 cells. They
 cost more in a crowd where each cell has over a hundred items within its limit, and most divide at
-once. That takes 1.7 times as long, or 20 times with a score that looks only at the second item, so
-that all the mothers compete for the same ones.
+once. That takes about 1.3 times as long.
 
 A few thousand pins add about 2% to the time for pictures of 10,000 cells, or 5% in a dense crowd.
 
@@ -256,6 +264,7 @@ These are **only tested** too:
 - That the score is asked once about each pair that could divide, and about no other.
 - That your own failure is passed on.
 - That the order of the pins and any repeats change nothing, and which of several bad pins is named.
+- That losing cells is about as quick as gaining them, by test/lost_edge.stet.
 - That calls finish without a panic, and so that the search passes its check.
 
 ### Your own types and functions

@@ -7,6 +7,7 @@
 
 import ./costs { Cost }
 
+part sides
 part ties
 part proofs/lowest_total
 
@@ -22,13 +23,7 @@ pub fn solve<C: Cost>(rows: [List<Offer<C>>], column_count: Size, skip_cost: C) 
     }
   }
 
-  var plan = Plan<C>.new(rows.size, column_count), search = Search.new(column_count, skip_cost)
-  for row in 0..rows.size {
-    chain = search.cheapest_chain(rows, plan, row)
-    search.raise_prices(edit plan.prices, chain.cost)
-    plan.follow(chain.last_move, search.moves_into)
-  }
-
+  var plan = cheapest_plan(rows, column_count, skip_cost)
   plan.break_ties(rows, skip_cost)
 
   // The search isn't proved, but its prices show whether it found the best.
@@ -147,6 +142,7 @@ type Search<C: Cost> {
   moves_into: List<Move<C>?>,  // By column: the last of those moves.
   reached: List<Size> = [],
   queue: Heap<Queued<C>> = Heap(),
+  offers_weighed: Int = 0,  // In all searches so far.
 }
 
 type Queued<C: Cost> { cost: C, column: Size }
@@ -172,6 +168,7 @@ fn Search.cheapest_chain(
   // The row that has to move, and the chain's cost before it pays for its new place.
   var row = new_row, spent = costs.zero<C>()
   loop {
+    @offers_weighed += rows[row].size
     for offer in rows[row] {
       cost = spent.plus(offer.cost).plus(plan.prices[offer.column])
       if not (cost.is_below(@costs[offer.column]) and cost.is_below(best.cost)) { continue }

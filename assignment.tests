@@ -123,9 +123,9 @@ test "large problems with long chains are solved, in either order" (seed: u32) {
     == columns
 }
 
-// This is why confirming a link changes nothing, since a pin only drops offers.
-test "dropping offers that weren't taken changes no choice" (seed: u32) {
-  var rng = random.new(seed)
+data Puzzle { rows: List<List<Offer<i128>>>, column_count: Size, skip_cost: i128 }
+
+fn full_of_ties(edit rng: random.Rng) -> Puzzle {
   highest = rng.between(0, 4)
   skip_cost: i128 = rng.between(0, 2 * highest + 1)
   density = [0.1, 0.3, 1.0][rng.below(3)]
@@ -135,6 +135,26 @@ test "dropping offers that weren't taken changes no choice" (seed: u32) {
     columns.map(column => Offer<i128> { column, cost: rng.between(0, highest) })
   })
 
+  Puzzle { rows, column_count, skip_cost }
+}
+
+test "the choices are the same whichever side is searched from" (seed: u32) {
+  var rng = random.new(seed)
+  Puzzle { rows, column_count, skip_cost } = full_of_ties(edit rng)
+  columns = transposed(rows, column_count)
+  var by_column = Side<i128>.new(columns, rows.size, skip_cost)
+  while by_column.turns_left > 0 { by_column.take_turn(columns) }
+
+  var plan = by_column.plan.transposed(skip_cost)
+  expect plan.is_settled(rows, column_count, skip_cost)
+  plan.break_ties(rows, skip_cost)
+  expect plan.choices == solve(rows, column_count, skip_cost)
+}
+
+// This is why confirming a link changes nothing, since a pin only drops offers.
+test "dropping offers that weren't taken changes no choice" (seed: u32) {
+  var rng = random.new(seed)
+  Puzzle { rows, column_count, skip_cost } = full_of_ties(edit rng)
   choices = solve(rows, column_count, skip_cost)
   share = rng.float()
   fewer = List.filled_by(rows.size, row => {

@@ -29,6 +29,18 @@ fn shifted_row(count: Size) -> List<List<Cell>> {
   [0, count / 2].map(shift => List.filled_by(count, id => Cell { id, x: F64(id + shift), y: 0.0 }))
 }
 
+// The first picture loses this share of its width on the left, and the second on the right.
+fn cropped(count: Size, left: F64, right: F64) -> List<List<Cell>> {
+  width = 30.0 * F64(count).sqrt()
+  var rng = random.new(1)
+  cells = List.filled_by(count, id => Cell { id, x: rng.float() * width, y: rng.float() * width })
+  kept = cells.filter(cell => cell.x <= (1.0 - right) * width)
+  [
+    cells.filter(cell => cell.x >= left * width),
+    kept.map(cell => Cell { ..cell, x: cell.x + rng.normal(), y: cell.y + rng.normal() }),
+  ]
+}
+
 // One cell in each picture is so far off that the costs don't fit in an i128.
 fn with_stray(lists: [List<Cell>]) -> List<List<Cell>> {
   lists.map(cells => cells + [Cell { id: -1, x: 1e30, y: 0.0 }])
@@ -123,6 +135,14 @@ fn main() {
   report("the same with a stray cell", with_stray(wandering(2_000, 5, 30.0, 1.0)), F64.infinity())
   report("2,000 cells at one spot, twice", wandering(2_000, 2, 0.0, 0.0), 1.0)
   report("a row of 2,000 that shifts, no limit", shifted_row(2_000), F64.infinity())
+  for limit in [1_000.0, F64.infinity()] {
+    report("10,000 cells gain an edge, limit {limit}", cropped(10_000, 0.1, 0.0), limit)
+    report("10,000 cells lose an edge, limit {limit}", cropped(10_000, 0.0, 0.1), limit)
+  }
+
+  for limit in [300.0, 1_000.0] {
+    report("4,000 cells do both, limit {limit}", cropped(4_000, 0.1, 0.1), limit)
+  }
 
   report_divisions("10,000 cells in 10 pictures", growing(10_000, 10, 30.0, 0.02), 6.0, off_center)
   report_divisions("10,000 that all divide", growing(10_000, 2, 30.0, 1.0), 6.0, off_center)
