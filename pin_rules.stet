@@ -25,6 +25,12 @@ pub spec fn Tracking.doubts_no_pin(self, pins: [Pin]) -> Bool {
 
 spec fn Link.is_clear_of(self, pin: Pin) -> Bool { @from != pin.from and @to != pin.to }
 
+// A pin that's saved loads as the same pin, in either form.
+pub proof fn loads_as_saved(pin: Pin) {
+  claim json.try_decode<Pin>(json.encode(pin)) == pin
+  claim bytes.try_decode<Pin>(bytes.encode(pin)) == pin
+}
+
 // A pinned track takes no other item, and a pinned item goes to no other track.
 spec fn is_ruled_out(pins: [Pin], from: Place, list: Int, index: Int) -> Bool {
   any pin in pins {

@@ -3,6 +3,8 @@
 
 pub module
 
+import bytes
+import json
 import ./matching { Candidate }
 import ./rivals { Contest, Margin, Pair }
 

@@ -2,7 +2,7 @@
 
 import bytes { Bytes }
 import json { Json }
-import tracking { Options, Pin, Place }
+import tracking { DivisionOptions, Lineage, Options, Pin, Place }
 
 data Saved is Json, Bytes { pins: List<Pin> }
 
@@ -21,4 +21,28 @@ test "a record of pins loads as it was saved, in both forms, and its pins are fo
   found = tracking.link([[0.0, 2.0], [0.75, 1.25]], options, (a, b) => (a - b).abs())
   expect found.tracks.map(track => track.sightings.map(sighting => sighting.item))
     == [[0.0, 1.25], [2.0, 0.75]]
+}
+
+test "any pins or places load as they were saved, alone or in a list" (
+  pins: List<Pin>,
+  place: Place,
+) {
+  expect json.try_decode<List<Pin>>(json.encode(pins)) == pins
+  expect bytes.try_decode<List<Pin>>(bytes.encode(pins)) == pins
+  expect json.try_decode<Place>(json.encode(place)) == place
+  expect bytes.try_decode<Place>(bytes.encode(place)) == place
+}
+
+data Session is Json, Bytes { options: Options, found: Lineage<F64> }
+
+test "so do the options and results that hold them" {
+  lists: List<List<F64>> = [[0.0, 10.0], [0.5, 8.5, 11.75, 12.0]]
+  pin = Pin { from: Place { list: 0, index: 0 }, to: Place { list: 1, index: 0 } }
+  options = Options { limit: each(3.0, F64.infinity()), pins: [pin] }
+  dividing = DivisionOptions { limit: 1.0 }
+  found =
+    tracking.link_dividing(lists, options, dividing, (a, b) => (a - b).abs(), (_, _, _) => 0.5)
+  session = Session { options, found }
+  expect json.try_decode<Session>(json.encode(session)) == session
+  expect bytes.try_decode<Session>(bytes.encode(session)) == session
 }
