@@ -28,6 +28,7 @@ None.
 13. With no pins, every answer is as it was before there were pins, except that an exact tie goes
     as the rules below say. A scene that was quick then is still quick.
 14. Losing the cells at one edge takes about as long as gaining them, whatever the limit.
+15. A pin that I save and load, as JSON or as bytes, is the same pin.
 
 ## Other rules
 - Tracks are joined after each list, so a prediction always sees the whole track, and a join never

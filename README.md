@@ -104,7 +104,9 @@ pin always makes a plain link. So she continues as that one item, and the items 
 daughters lose their mother.
 
 Keep the pins for later runs. They name places, so they last as long as each list keeps its items in
-the same order, and the lists keep their numbers.
+the same order, and the lists keep their numbers. `Pin` and `Place` are both `Json` and `Bytes`, so
+you can save them alone, or in a record such as `data Saved is Json, Bytes { pins: List<Pin> }`. In
+JSON, a pin is `{"from":{"list":0,"index":0},"to":{"list":1,"index":1}}`.
 
 - A pinned track waits for its item. It takes no other until then, and doesn't divide at that step.
   The item goes to no other track, not even as a daughter.
@@ -252,6 +254,9 @@ These are also proved of `link_dividing` and `link_predicted_dividing`:
   isn't.
 - In a call that succeeds, no pair that could divide had a negative or NaN score. `bad_score` means
   that your function can give one for the two items that it names, but see the gap below.
+
+It's also proved that a single pin loads as it was saved, in JSON and in bytes. Lists and records of
+them are only tested.
 
 **A gap in three refusals.** `bad_distance`, `bad_score`, and `out_of_reach` with a prediction are
 only proved to be true of some track that could be made up. That they're true of your real track,

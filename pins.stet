@@ -3,7 +3,7 @@
 part of tracking
 
 // Says that the item at `to` is the very next sighting of the one at `from`.
-pub data Pin { from: Place, to: Place }
+pub data Pin is Json, Bytes { from: Place, to: Place }
 
 // Why a pin can't be followed.
 pub type PinFault =

@@ -3,8 +3,8 @@
 
 pub module
 
-import bytes
-import json
+import bytes { Bytes }
+import json { Json }
 import ./matching { Candidate }
 import ./rivals { Contest, Margin, Pair }
 
@@ -47,7 +47,7 @@ fn Options.margin(self) -> Margin {
 }
 
 // Where an item is in the caller's lists, as in `lists[list][index]`.
-pub data Place { list: Size, index: Size }
+pub data Place is Json, Bytes { list: Size, index: Size }
 
 pub data Sighting<T> { place: Place, item: T }
 
