@@ -234,6 +234,19 @@ test "of two pins that share one end, the later is refused, whichever was given 
   expect_refusal(lists, Options { limit: 3.0, max_gap: 1, pins }, later, :clashes_with(first))
 }
 
+test "of two pins into one list that are out of reach, the one from the earlier item is named" {
+  earlier = pin(at(1, 0), at(2, 0))
+  later = pin(at(1, 1), at(2, 1))
+  options = Options { limit: 3.0, pins: each([earlier, later], [later, earlier]) }
+  expect_refusal([[0.0, 10.0], [10.0, 0.0], [100.0, 200.0]], options, earlier, :out_of_reach)
+}
+
+test "so is the one from the earlier list, though its track started later" {
+  lists: List<List<F64>> = [[0.0, 10.0], [1.0], [100.0, 200.0]]
+  options = pinning(lists, [(1.0, 100.0), (10.0, 200.0)], with_gap)
+  expect_refusal(lists, options, pin(at(0, 1), at(2, 1)), :out_of_reach)
+}
+
 test "the other options are checked before the pins" {
   pins: List<Pin> = [pin(at(0, 0), at(1, 0))]
   expect divide([], Options { limit: -1.0, pins }) fails :bad_limit
