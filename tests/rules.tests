@@ -264,6 +264,46 @@ test "a pin is only refused for a true reason, whatever the order of the pins" (
   pinning.expect_followed(plain.pinned(pins).run(), pins)
 }
 
+// Returns the pins into a list that are out of reach, if the lists before it can be linked. Every
+// distance into that list counts as 0, so that each track is predicted.
+fn Scene.out_of_reach_in(self, list: Size) -> List<Pin> {
+  var missed = List<Pin>()
+  _ = tracking.link_predicted(
+    @lists,
+    @options,
+    (seen, number) => {
+      expected = @expected(seen, number)
+      missed.append(@options.pins.filter(pin => {
+        if number != list or pin.to.list != list or pin.from != seen.last()?.place { return false }
+        length = distance(expected, @lists[list][pin.to.index])
+        length > @options.limit or not length.is_finite()
+      }))
+
+      (expected, number)
+    },
+    ((expected, number), item) => if number == list { 0.0 } else { distance(expected, item) },
+  ) catch :bad_pin(_, _) {
+    return missed
+  }
+
+  missed
+}
+
+test "of the pins into a list that are out of reach, the one from the first place is named" (
+  seed: u32,
+) {
+  var rng = random.new(seed), scene = unpinned_scene(edit rng)
+  scene.options.pins = scene.random_pins(edit rng) + scene.random_pins(edit rng)
+  while scene.outcome() is :refused(named, fault) {
+    if fault is :out_of_reach {
+      missed = scene.out_of_reach_in(named.to.list)
+      expect missed.min_by(pin => (pin.from.list, pin.from.index)) == named
+    }
+
+    scene.options.pins.retain(pin => pin != named)
+  }
+}
+
 test "any one close call's rival can be pinned" (seed: u32) {
   var rng = random.new(seed)
   scene = unpinned_scene(edit rng)
