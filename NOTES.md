@@ -59,7 +59,8 @@ None.
   limit, and then the pins.
 - The order of the pins doesn't even change which one a failure names. They're checked in the order
   of their first places and then their second, so of two that clash, the later is named. A pin
-  that's out of reach is only found when its second item's list is linked.
+  that's out of reach is only found when its second item's list is linked. Of several into that
+  list, the one with the earliest first place is named.
 - A division can't be pinned. A pin from a mother to one daughter makes a plain link.
 - Pins don't change what's measured. A waiting track is still predicted in each list, and a negative
   or NaN distance fails the call even if a pin rules that pair out.

@@ -83,3 +83,37 @@ fn PinIndex.narrow(self, edit found: List<Candidate>, end: Place, list: Size) fa
     found.retain(candidate => not @by_to.has(Place { list, index: candidate.column }))
   }
 }
+
+// Tracks are measured in the order of their starts, but a failure names the pin from the first
+// place. So once a pin is missed, this tries the earlier ones into its list, among the tracks that
+// are left to measure.
+fn Tracking.first_out_of_reach<T: Copy + Owned, P: Owned, E>(
+  self,
+  missed: Pin,
+  unmeasured: [Size],
+  items: [T],
+  options: Options,
+  pins: PinIndex,
+  predict: fn([Sighting<T>], Size) -> P fails E,
+  distance: fn(P, T) -> F64 fails E,
+) -> Pin fails E {
+  proved require pins.is_for(options)
+  claim if succeeds and result != missed {
+    options.pins.has(result) and result.to.list == missed.to.list and any track in @tracks {
+      result.is_missed_by(track, items, options.limit, predict, distance)
+    }
+  }
+
+  var first = missed
+  for id in unmeasured {
+    pin = pins.by_from.get(@tracks[id].end().place) else continue
+    if pin.to.list != missed.to.list or not pin.from.is_before(first.from) { continue }
+
+    length = distance(predict(@tracks[id].sightings, pin.to.list), items[pin.to.index])
+    if length > options.limit or length == F64.infinity() { first = pin }
+  }
+
+  first
+}
+
+fn Place.is_before(self, other: Place) -> Bool { (@list, @index) < (other.list, other.index) }

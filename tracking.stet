@@ -366,7 +366,20 @@ fn Tracking.choose_links<T: Copy + Owned, P: Owned, E>(
       are_candidates(found, seen, list, items, options.limit, options.pins, predict, distance)
     }
 
-    rows.push(candidates(@tracks[id], list, items, options, pins, predict, distance))
+    found = candidates(
+      @tracks[id],
+      list,
+      items,
+      options,
+      pins,
+      predict,
+      distance,
+    ) catch Problem.bad_pin(pin, fault) {
+      first = @first_out_of_reach(pin, live[row + 1..], items, options, pins, predict, distance)
+      fail :bad_pin(first, fault)
+    }
+
+    rows.push(found)
   }
 
   is_open = live.map(id => @tracks[id].gap_before(list) == 0)

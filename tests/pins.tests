@@ -247,6 +247,16 @@ test "so is the one from the earlier list, though its track started later" {
   expect_refusal(lists, options, pin(at(0, 1), at(2, 1)), :out_of_reach)
 }
 
+test "a pin that's out of reach is still named if a later track has a bad distance" {
+  lists: List<List<F64>> = [[0.0, 10.0], [100.0]]
+  options = pinning(lists, [(0.0, 100.0)])
+  expect tracking.link(lists, options, (a, b) => if a == 10.0 {
+    F64.nan()
+  } else {
+    apart(a, b)
+  }) fails :bad_pin(_, :out_of_reach)
+}
+
 test "the other options are checked before the pins" {
   pins: List<Pin> = [pin(at(0, 0), at(1, 0))]
   expect divide([], Options { limit: -1.0, pins }) fails :bad_limit
