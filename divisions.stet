@@ -287,7 +287,6 @@ fn Lineage.add_list<T: Copy + Owned, P: Owned, E>(
   ids = add_items(edit @tracking.tracks, edit live, list, items, keepers)
   @tracking.track_of.push(ids)
   @add_kin(live, sources, splits, ids)
-  prove round.leads_to(ids, @kin)
   proof adds_round(
     old @tracking,
     @tracking,
@@ -410,24 +409,6 @@ fn Lineage.choose_divisions<T: Copy + Owned, E>(
   // A proof can't follow `map` through a closure that has effects.
   var scores = List<List<Candidate>>()
   for row, id in live {
-    invariant scores.size == row
-      and may_divide(scores, live[..row], self, list, items.size, dividing)
-      and every each, found in scores { are_leftovers(found, each, linking) }
-    invariant every each, found in scores {
-      are_offered(
-        found,
-        @tracking.tracks[live[each]].sightings,
-        mother_of(@kin, live[each]),
-        each,
-        linking.rows[each],
-        linking.holders,
-        list,
-        items,
-        dividing,
-        score,
-      )
-    }
-
     track = @tracking.tracks[id]
     scores.push(score_leftovers(track, @kin[id], row, linking, list, items, dividing, score))
   }

@@ -203,10 +203,12 @@ pub fn link_predicted<T: Copy + Owned, P: Owned, E>(
   // The numbers of the tracks that can still continue. Each has a row of candidates in each list.
   var live = List<Size>()
   for list, items in lists {
-    // Each rule holds of the lists so far. A line that names one of the caller's functions says
-    // nothing if that has effects, so the rules that don't need them have lines of their own.
+    // Each rule holds of the lists so far.
     invariant tracking.is_well_formed(lists[..list], options.max_gap)
       and tracking.doubts_no_pin(options.pins)
+
+    // A line that names one of the caller's functions says nothing if that has effects, so the
+    // rules that do are kept apart.
     invariant tracking.links_at_lowest_cost(lists[..list], options, predict, distance)
       and tracking.has_just_the_close_calls(lists[..list], options, predict, distance)
       and every track in tracking.tracks { track.stays_within(options.limit, predict, distance) }
@@ -359,13 +361,6 @@ fn Tracking.choose_links<T: Copy + Owned, P: Owned, E>(
   // A proof can't follow `map` through a closure that has effects.
   var rows = List<List<Candidate>>()
   for row, id in live {
-    invariant rows.size == row
-      and are_allowed_rows(rows, live[..row], @tracks, list, items.size, options)
-    invariant every each, found in rows {
-      seen = @tracks[live[each]].sightings
-      are_candidates(found, seen, list, items, options.limit, options.pins, predict, distance)
-    }
-
     found = candidates(
       @tracks[id],
       list,

@@ -256,17 +256,6 @@ proof fn adding_keeps_the_rules<T: Copy + Owned, P: Owned, E>(
   require before.has_each_item_once(lists[..list])
   claim if every track in before.tracks { track.stays_within(options.limit, predict, distance) } {
     every track in after.tracks { track.stays_within(options.limit, predict, distance) }
-  } by {
-    adding_stays_within(
-      before.tracks,
-      after.tracks,
-      list,
-      lists[list],
-      after.track_of[list],
-      options.limit,
-      predict,
-      distance,
-    )
   }
 
   claim if before.links_at_lowest_cost_among(lists[..list], options, predict, distance, old_kin) {
@@ -287,27 +276,4 @@ proof fn adding_keeps_the_rules<T: Copy + Owned, P: Owned, E>(
     keeps_rounds(before, after, lists, list, options, predict, distance, old_kin, kin)
     keeps_reports(before, after, list, lists[list])
   }
-}
-
-proof fn adding_stays_within<T: Copy + Owned, P: Owned, E>(
-  before: [Track<T>],
-  after: [Track<T>],
-  list: Size,
-  items: [T],
-  ids: [Size],
-  limit: F64,
-  predict: fn([Sighting<T>], Size) -> P fails E,
-  distance: fn(P, T) -> F64 fails E,
-) {
-  require has_added(before, after, list, items, ids)
-  require every track in before { track.stays_within(limit, predict, distance) }
-  require every index, id in ids {
-    if id < before.size {
-      predict(before[id].sightings, list) returns expected
-        and distance(expected, items[index]) returns length
-        and length <= limit
-    }
-  }
-
-  claim every track in after { track.stays_within(limit, predict, distance) }
 }

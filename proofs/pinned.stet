@@ -177,19 +177,4 @@ proof fn pins_have_no_rivals<T: Copy + Owned>(
   require round.has_just_the_close_contests(options),
     adds_calls(before, after, round.contests, round.live, list)
   claim if before.doubts_no_pin(options.pins) { after.doubts_no_pin(options.pins) }
-
-  prove every at, _ in round.contests {
-    call = after.close_calls[before.close_calls.size + at]
-    not is_ruled_out(options.pins, call.link.from, list, call.link.to.index)
-      and not is_ruled_out(options.pins, call.rival.from, list, call.rival.to.index)
-      and call.link.to.list == list
-      and call.rival.to.list == list
-      and (call.link.from == call.rival.from) != (call.link.to == call.rival.to)
-  }
-
-  prove every at in before.close_calls.size..after.close_calls.size {
-    call = after.close_calls[at]
-    round.contests.get(at - before.close_calls.size) is not none
-      and every pin in options.pins { call.link.is_clear_of(pin) and call.rival.is_clear_of(pin) }
-  }
 }

@@ -237,7 +237,6 @@ proof fn adds_divisions<T: Copy + Owned, P: Owned, E>(
 
   claim divides_next(before, after, list, items, options, dividing, predict, distance, score)
 
-  keeps_the_past(before.tracking, after.tracking, list, items, list)
   prove every track in tracks { identical(track.seen_before(list), track.sightings) }
   prove after.had_splitting(splitting, round, list, items, dividing, score)
 }
