@@ -24,7 +24,6 @@ None.
 11. Pinning links that a result already has, beside any pins that it came from, never changes its
     tracks or divisions, and never fails the call. Its close calls may change.
 12. A program can be released even if its distance, prediction or score counts, prints or logs.
-
 13. With no pins, every answer is as it was before there were pins, except that an exact tie goes
     as the rules below say. A scene that was quick then is still quick.
 14. Losing the cells at one edge takes about as long as gaining them, whatever the limit.

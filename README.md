@@ -191,8 +191,8 @@ But let the distance allow an item of half the size, since each daughter has to 
 `distance` is called for every pair of an item and a track that could continue, and the pairs within
 the limit are kept in memory for one list at a time. In bench/main.stet, on one core, a picture of
 1,000 cells takes 2 ms and one of 10,000 takes 0.2 s. With no limit every pair is kept, so 10,000
-take 5 to 10 s and 4 to 7 GB. Losing the cells at one edge takes up to twice the time and memory of
-gaining them, whatever the limit.
+take 5 to 10 s and 4 to 7 GB. Losing the cells at one edge takes 1 to 2 times the time and memory
+of gaining them, whatever the limit.
 
 **These scenes are still slow,** if the limit is generous or there's none. Many links then compete,
 and the time can grow with the cube of the count. The cure is a limit near the longest real move.
@@ -273,10 +273,11 @@ These are **only tested** too:
 - That calls finish without a panic, and so that the search passes its check.
 
 ### Your own types and functions
-Your functions may count, print or log. The rules that mention a distance, a prediction or a score
-suppose that those return, have no effects and edit nothing, and the other rules don't. The proofs
-are checked for items of Int, and for the types and functions in the demo, the benchmark and
-proofs/effects.stet. That your program then releases is only tested, by test/release.sh.
+Your functions may count, print or log. It's then still proved that each item is in one track, that
+tracks are in order and within `max_gap`, that pins are followed, and that mothers and daughters
+agree. The other rules suppose that your functions return, have no effects and edit nothing. The
+proofs are checked for items of Int, and for the types and functions in the demo, the benchmark and
+proofs/effects.stet. That a program with such effects releases is only tested, by test/release.sh.
 
 To check a rule for your types, copy its claim onto a function of yours that calls the package. The
 proof can fail if your distance might panic, as by an overflow. For `divides_at_lowest_cost`, have
