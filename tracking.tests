@@ -1,14 +1,8 @@
-fn apart(a: F64, b: F64) -> F64 { (a - b).abs() }
-
-fn Tracking.paths<T: Copy + Owned>(self) -> List<List<T>> {
-  @tracks.map(track => track.sightings.map(sighting => sighting.item))
-}
-
-fn at(list: Size, index: Size) -> Place { Place { list, index } }
+import ./tests/helpers { apart, at, paths, steady }
 
 test "items are followed whatever their order in each list" {
   found = link([[0.0, 10.0], [11.0, 1.0], [2.0, 12.0]], Options { limit: 3.0 }, apart)
-  expect found.paths() == [[0.0, 1.0, 2.0], [10.0, 11.0, 12.0]]
+  expect paths(found) == [[0.0, 1.0, 2.0], [10.0, 11.0, 12.0]]
   expect found.track_of == [[0, 1], [1, 0], [0, 1]]
 }
 
@@ -26,12 +20,12 @@ test "no lists, or empty ones, make no tracks" {
 
 test "the nearest pair isn't linked if that would cost more overall" {
   found = link([[0.0, 3.0], [2.0, 5.0]], Options { limit: 4.0 }, apart)
-  expect found.paths() == [[0.0, 2.0], [3.0, 5.0]]
+  expect paths(found) == [[0.0, 2.0], [3.0, 5.0]]
 }
 
 test "one cell leaving and another arriving don't shift the cells between them" {
   found = link([[0.0, 2.0, 4.0], [2.0, 4.0, 6.0]], Options { limit: 2.5 }, apart)
-  expect found.paths() == [[0.0], [2.0, 2.0], [4.0, 4.0], [6.0]]
+  expect paths(found) == [[0.0], [2.0, 2.0], [4.0, 4.0], [6.0]]
 }
 
 test "a link may be as long as the limit, and no longer" {
@@ -47,7 +41,7 @@ test "an infinite distance forbids a link, even with no limit" {
     F64.infinity()
   })
 
-  expect found.paths() == [["red", "red"], ["blue"], ["green"]]
+  expect paths(found) == [["red", "red"], ["blue"], ["green"]]
 }
 
 test "a negative or NaN limit, margin or distance is refused" {
@@ -104,7 +98,7 @@ test "an absence of up to max_gap lists is bridged, and a longer one isn't" {
 
 test "a track can be joined again and again" {
   found = link([[0.0], [], [1.0], [], [2.0], [3.0]], Options { limit: 1.0, max_gap: 1 }, apart)
-  expect found.paths() == [[0.0, 1.0, 2.0, 3.0]]
+  expect paths(found) == [[0.0, 1.0, 2.0, 3.0]]
 }
 
 test "the limit doesn't grow during an absence" {
@@ -113,17 +107,17 @@ test "the limit doesn't grow during an absence" {
 
 test "a join doesn't wait for a better item in a later list" {
   found = link([[0.0], [], [1.9], [-0.5]], Options { limit: 2.0, max_gap: 2 }, apart)
-  expect found.paths() == [[0.0, 1.9], [-0.5]] and found.close_calls.is_empty()
+  expect paths(found) == [[0.0, 1.9], [-0.5]] and found.close_calls.is_empty()
 }
 
 test "an open track chooses before an absent one, even a nearer one" {
   found = link([[0.0, 3.0], [0.0], [2.0]], Options { limit: 2.5, max_gap: 1 }, apart)
-  expect found.paths() == [[0.0, 0.0, 2.0], [3.0]]
+  expect paths(found) == [[0.0, 0.0, 2.0], [3.0]]
 }
 
 test "tracks that went missing at different times are joined at the lowest total cost" {
   found = link([[0.0, 3.0], [3.0], [], [5.0, 2.0]], Options { limit: 4.0, max_gap: 2 }, apart)
-  expect found.paths() == [[0.0, 2.0], [3.0, 3.0, 5.0]]
+  expect paths(found) == [[0.0, 2.0], [3.0, 3.0, 5.0]]
 }
 
 test "of two items that are as near to a track, it takes the first" {
@@ -132,23 +126,22 @@ test "of two items that are as near to a track, it takes the first" {
   var lists: List<List<F64>> = [[0.0]]
   lists.grow_by(gap, [])
   lists.push([side, -side])
-  expect link(lists, Options { limit: 2.0, max_gap: 1 }, apart).paths() == [[0.0, side], [-side]]
+  expect paths(link(lists, Options { limit: 2.0, max_gap: 1 }, apart)) == [[0.0, side], [-side]]
 }
 
 test "of two tracks that are as near to an item, the one that started first takes it" {
   side = each(-1.0, 1.0)
   options = Options { limit: 1.5, max_gap: 1 }
-  expect link([[side, -side], [0.0]], options, apart).paths() == [[side, 0.0], [-side]]
-  expect link([[side, -side], [], [0.0]], options, apart).paths() == [[side, 0.0], [-side]]
+  expect paths(link([[side, -side], [0.0]], options, apart)) == [[side, 0.0], [-side]]
+  expect paths(link([[side, -side], [], [0.0]], options, apart)) == [[side, 0.0], [-side]]
 
   // It's the start that counts, and not the place in the latest list.
-  expect link([[side], [-side, side], [0.0]], options, apart).paths()
-    == [[side, side, 0.0], [-side]]
+  expect paths(link([[side], [-side, side], [0.0]], options, apart)) == [[side, side, 0.0], [-side]]
 }
 
 test "so it does when a third track has taken the item that it liked best" {
   found = link([[0.0, 0.0, 1.0], [1.0, -2.0]], Options { limit: 2.5 }, apart)
-  expect found.paths() == [[0.0, -2.0], [0.0], [1.0, 1.0]]
+  expect paths(found) == [[0.0, -2.0], [0.0], [1.0, 1.0]]
 }
 
 test "items that are all at one spot are linked in order" {
@@ -161,28 +154,21 @@ test "items that are all at one spot are linked in order" {
 
 test "of two ways that cost the same, the one with more links is taken" {
   lists: List<List<F64>> = [[0.0, 3.0], [1.0, -2.0]]
-  expect link(lists, Options { limit: 3.0 }, apart).paths() == [[0.0, -2.0], [3.0, 1.0]]
-  expect link(lists, Options { limit: 2.999 }, apart).paths() == [[0.0, 1.0], [3.0], [-2.0]]
-}
-
-fn steady(seen: [Sighting<F64>], list: Size) -> F64 {
-  last = seen[seen.size - 1]
-  before = seen.get(seen.size - 2) else return last.item
-  speed = (last.item - before.item) / F64(last.place.list - before.place.list)
-  last.item + speed * F64(list - last.place.list)
+  expect paths(link(lists, Options { limit: 3.0 }, apart)) == [[0.0, -2.0], [3.0, 1.0]]
+  expect paths(link(lists, Options { limit: 2.999 }, apart)) == [[0.0, 1.0], [3.0], [-2.0]]
 }
 
 test "a prediction carries two tracks through a crossing" {
   lists: List<List<F64>> = [[0.0, 9.0], [3.0, 6.0], [3.0, 6.0], [0.0, 9.0]]
-  expect link(lists, Options { limit: 3.0 }, apart).paths()[0] == [0.0, 3.0, 3.0, 0.0]
-  expect link_predicted(lists, Options { limit: 3.0 }, steady, apart).paths()
+  expect paths(link(lists, Options { limit: 3.0 }, apart))[0] == [0.0, 3.0, 3.0, 0.0]
+  expect paths(link_predicted(lists, Options { limit: 3.0 }, steady, apart))
     == [[0.0, 3.0, 6.0, 9.0], [9.0, 6.0, 3.0, 0.0]]
 }
 
 test "a track keeps its speed across absences, even when that's above the limit" {
   lists: List<List<F64>> = [[0.0], [2.0], [6.0], [], [14.0], [], [22.0], [26.0]]
   found = link_predicted(lists, Options { limit: 2.0, max_gap: 1 }, steady, apart)
-  expect found.paths() == [[0.0, 2.0, 6.0, 14.0, 22.0, 26.0]]
+  expect paths(found) == [[0.0, 2.0, 6.0, 14.0, 22.0, 26.0]]
 }
 
 test "a prediction can have its own type, and is asked for once for each live track and list" {
@@ -197,7 +183,7 @@ test "a prediction can have its own type, and is asked for once for each live tr
     ((low, high), x) => if low <= x <= high { 0.0 } else { 1.0 },
   )
 
-  expect found.paths() == [[0.0, 1.0, 2.0, 3.0, 4.0], [9.0]]
+  expect paths(found) == [[0.0, 1.0, 2.0, 3.0, 4.0], [9.0]]
   expect asked == [(1, 1), (2, 2), (1, 2), (3, 3), (1, 3), (4, 4)]
 }
 
@@ -268,6 +254,6 @@ test "a huge limit makes a huge margin" { expect is_close_call(1e6, Options { li
 
 test "of two links that could be swapped at no cost, only the longer may be a close call" {
   found = link([[0.0, 5.0], [0.0, -5.0]], Options { limit: 20.0 }, apart)
-  expect found.paths() == [[0.0, 0.0], [5.0, -5.0]]
+  expect paths(found) == [[0.0, 0.0], [5.0, -5.0]]
   expect found.close_calls.map(call => call.link.distance) == [10.0]
 }

@@ -1,37 +1,12 @@
-// Examples of divisions, including the cases of the ticket that asked for them.
+// Examples of divisions.
 
-import tracking {
-  CloseCall, Division, DivisionOptions, Kin, Lineage, Link, Options, Place, Sighting, Tracking,
-}
+import tracking { CloseCall, Division, DivisionOptions, Kin, Lineage, Link, Options, Place }
+import ./helpers { apart, at, divide, paths, steady, usual, usual_dividing }
 
-fn apart(a: F64, b: F64) -> F64 { (a - b).abs() }
-
-// How far the track's last item is from the midpoint of the two.
-fn off_center(seen: [Sighting<F64>], got: Sighting<F64>, second: Sighting<F64>) -> F64 {
-  apart(seen[seen.size - 1].item, (got.item + second.item) / 2.0)
-}
-
-const usual = Options { limit: 3.0 }
-const usual_dividing = DivisionOptions { limit: 1.0 }
-
-fn divide(
-  lists: [List<F64>],
-  options: Options = usual,
-  dividing: DivisionOptions = usual_dividing,
-) -> Lineage<F64> {
-  tracking.link_dividing(lists, options, dividing, apart, off_center)
-}
-
-// The same, but every pair has this score.
+// Like `divide`, but every pair has this score.
 fn divide_at(lists: [List<F64>], score: F64, limit: F64 = 1.0) -> Lineage<F64> {
   tracking.link_dividing(lists, usual, DivisionOptions { limit }, apart, (_, _, _) => score)
 }
-
-fn paths(found: Tracking<F64>) -> List<List<F64>> {
-  found.tracks.map(track => track.sightings.map(sighting => sighting.item))
-}
-
-fn at(list: Size, index: Size) -> Place { Place { list, index } }
 
 test "a mother's track ends, and each of her daughters starts one" {
   lists: List<List<F64>> = [[10.0], [8.0, 11.5], [7.0, 12.0]]
@@ -174,13 +149,6 @@ test "where the earlier track and the earlier item clash, a tie goes as it would
 test "divisions are in the order of their first daughters, and not their mothers or seconds" {
   found = divide([[10.0, 20.0], [20.0, 9.0, 10.0, 21.0]])
   expect found.divisions.map(each => (each.mother, each.daughters)) == [(1, [2, 5]), (0, [3, 4])]
-}
-
-fn steady(seen: [Sighting<F64>], list: Size) -> F64 {
-  last = seen[seen.size - 1]
-  before = seen.get(seen.size - 2) else return last.item
-  speed = (last.item - before.item) / F64(last.place.list - before.place.list)
-  last.item + speed * F64(list - last.place.list)
 }
 
 test "daughters are measured from their mother's prediction, and don't inherit her speed" {

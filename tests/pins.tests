@@ -1,40 +1,12 @@
-// Examples of pins, including the cases of the ticket that asked for them.
+// Examples of pins.
 
 import tracking {
-  CloseCall, Division, DivisionOptions, Lineage, Link, Options, Pin, PinFault, Place, Problem,
-  Sighting, Tracking,
+  CloseCall, Division, DivisionOptions, Link, Options, Pin, PinFault, Place, Problem,
 }
+import ./helpers { apart, at, divide, off_center, paths, steady, usual, usual_dividing }
 import ./pinning as judge { links_of }
 
-fn apart(a: F64, b: F64) -> F64 { (a - b).abs() }
-
-// Keeps the latest velocity, or expects no move after one sighting.
-fn steady(seen: [Sighting<F64>], list: Size) -> F64 {
-  last = seen[seen.size - 1]
-  before = seen.get(seen.size - 2) else return last.item
-  speed = (last.item - before.item) / F64(last.place.list - before.place.list)
-  last.item + speed * F64(list - last.place.list)
-}
-
-// How far the track's last item is from the midpoint of the two.
-fn off_center(seen: [Sighting<F64>], got: Sighting<F64>, second: Sighting<F64>) -> F64 {
-  apart(seen[seen.size - 1].item, (got.item + second.item) / 2.0)
-}
-
-const usual_dividing = DivisionOptions { limit: 1.0 }
-
-fn divide(lists: [List<F64>], options: Options) -> Lineage<F64> {
-  tracking.link_dividing(lists, options, usual_dividing, apart, off_center)
-}
-
-fn at(list: Size, index: Size) -> Place { Place { list, index } }
 fn pin(from: Place, to: Place) -> Pin { Pin { from, to } }
-
-fn paths(found: Tracking<F64>) -> List<List<F64>> {
-  found.tracks.map(track => track.sightings.map(sighting => sighting.item))
-}
-
-const usual = Options { limit: 3.0 }
 
 // Returns the options with these pins, which are written by their items in place of their places.
 fn pinning(lists: [List<F64>], pairs: [(F64, F64)], options: Options = usual) -> Options {

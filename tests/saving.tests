@@ -3,6 +3,7 @@
 import bytes { Bytes }
 import json { Json }
 import tracking { DivisionOptions, Lineage, Options, Pin, Place }
+import ./helpers { apart, paths }
 
 data Saved is Json, Bytes { pins: List<Pin> }
 
@@ -18,9 +19,8 @@ test "a record of pins loads as it was saved, in both forms, and its pins are fo
   expect loaded == saved
 
   options = Options { limit: 3.0, pins: loaded.pins }
-  found = tracking.link([[0.0, 2.0], [0.75, 1.25]], options, (a, b) => (a - b).abs())
-  expect found.tracks.map(track => track.sightings.map(sighting => sighting.item))
-    == [[0.0, 1.25], [2.0, 0.75]]
+  found = tracking.link([[0.0, 2.0], [0.75, 1.25]], options, apart)
+  expect paths(found) == [[0.0, 1.25], [2.0, 0.75]]
 }
 
 test "any pins or places load as they were saved, alone or in a list" (
@@ -40,8 +40,7 @@ test "so do the options and results that hold them" {
   pin = Pin { from: Place { list: 0, index: 0 }, to: Place { list: 1, index: 0 } }
   options = Options { limit: each(3.0, F64.infinity()), pins: [pin] }
   dividing = DivisionOptions { limit: 1.0 }
-  found =
-    tracking.link_dividing(lists, options, dividing, (a, b) => (a - b).abs(), (_, _, _) => 0.5)
+  found = tracking.link_dividing(lists, options, dividing, apart, (_, _, _) => 0.5)
   session = Session { options, found }
   expect json.try_decode<Session>(json.encode(session)) == session
   expect bytes.try_decode<Session>(bytes.encode(session)) == session
