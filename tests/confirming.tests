@@ -2,7 +2,7 @@
 
 import random
 import tracking { DivisionOptions, Lineage, Options, Pin, Sighting }
-import ./pinning
+import ./pin_helpers
 
 data Scene { lists: List<List<Int>>, options: Options, is_predicted: Bool, is_dividing: Bool }
 
@@ -52,12 +52,12 @@ test "pinning any of a result's links changes no track or division, beside any o
   var rng = random.new(seed)
   scene = random_scene(edit rng)
   sizes: List<Size> = scene.lists.map(items => items.size)
-  drawn = pinning.random_pins(edit rng, sizes, scene.options.max_gap)
-  kept = pinning.without_refused(each([], drawn), tried => { _ = scene.run(tried) })
+  drawn = pin_helpers.random_pins(edit rng, sizes, scene.options.max_gap)
+  kept = pin_helpers.without_refused(each([], drawn), tried => { _ = scene.run(tried) })
   found = scene.run(kept)
 
   for share in [0.1, 0.3, 0.6, 0.9] {
-    again = scene.run(kept + pinning.links_of(found.tracking).filter(_ => rng.chance(share)))
+    again = scene.run(kept + pin_helpers.links_of(found.tracking).filter(_ => rng.chance(share)))
     expect again.tracking.tracks == found.tracking.tracks
     expect again.kin == found.kin and again.divisions == found.divisions
   }

@@ -3,7 +3,7 @@
 
 import random
 import tracking { DivisionOptions, Kin, Lineage, Link, Options, Place, Sighting, Track }
-import ./pinning
+import ./pin_helpers
 
 // Items and scores are small whole numbers, so ties are common and sums are exact.
 data Scene { lists: List<List<Int>>, options: Options, dividing: DivisionOptions, salt: Int }
@@ -25,8 +25,8 @@ fn random_scene(seed: u32, is_pinned: Bool) -> Scene {
   var scene = Scene { lists, options, dividing, salt: rng.below(100) }
   if not is_pinned { return scene }
 
-  pins = pinning.random_pins(edit rng, lists.map(items => items.size), options.max_gap)
-  scene.options.pins = pinning.without_refused(pins, tried => {
+  pins = pin_helpers.random_pins(edit rng, lists.map(items => items.size), options.max_gap)
+  scene.options.pins = pin_helpers.without_refused(pins, tried => {
     _ = Scene { ..scene, options: Options { ..options, pins: tried } }.run()
   })
 
@@ -99,7 +99,7 @@ fn Run.chances(self, list: Size) -> List<Chance> {
     reached = track.sightings.map(sighting => sighting.place) + daughters
     allowed = links
       .filter(link => link.distance.is_finite() and link.distance <= @scene.options.limit)
-      .filter(link => not pinning.is_ruled_out(link, @scene.options.pins))
+      .filter(link => not pin_helpers.is_ruled_out(link, @scene.options.pins))
     made = links
       .filter(link => reached.has(link.to))
       .sorted_by(link => { not @asked.any(question => question.got.place == link.to) })
@@ -306,7 +306,7 @@ test "no track without daughters ends while an item within reach starts one with
 
 test "with divisions too, each pin is followed, and is in no close call" (seed: u32) {
   Run { scene, found, .. } = run(seed)
-  pinning.expect_followed(found.tracking, scene.options.pins)
+  pin_helpers.expect_followed(found.tracking, scene.options.pins)
 }
 
 test "a score that forbids every division changes nothing" (seed: u32) {

@@ -4,12 +4,12 @@ import tracking {
   CloseCall, Division, DivisionOptions, Link, Options, Pin, PinFault, Place, Problem,
 }
 import ./helpers { apart, at, divide, off_center, paths, steady, usual, usual_dividing }
-import ./pinning as judge { links_of }
+import ./pin_helpers { links_of }
 
 fn pin(from: Place, to: Place) -> Pin { Pin { from, to } }
 
 // Returns the options with these pins, which are written by their items in place of their places.
-fn pinning(lists: [List<F64>], pairs: [(F64, F64)], options: Options = usual) -> Options {
+fn with_pins(lists: [List<F64>], pairs: [(F64, F64)], options: Options = usual) -> Options {
   pins = pairs.map(((from, to)) => pin(place_of(lists, from), place_of(lists, to)))
   Options { ..options, pins }
 }
@@ -26,7 +26,7 @@ test "a pinned link is made though it costs more, and the pairs that it rules ou
   expect paths(plain) == [[0.0, 0.75], [2.0, 1.25], [10.0, 9.0], [11.5]]
   expect plain.close_calls.size == 3
 
-  found = tracking.link(lists, pinning(lists, [(0.0, 1.25)], options), apart)
+  found = tracking.link(lists, with_pins(lists, [(0.0, 1.25)], options), apart)
   expect paths(found) == [[0.0, 1.25], [2.0, 0.75], [10.0, 9.0], [11.5]]
   expect found.close_calls == [
     CloseCall {
@@ -38,7 +38,7 @@ test "a pinned link is made though it costs more, and the pairs that it rules ou
 
 test "a pinned link is made even if that leaves another track with no item" {
   lists: List<List<F64>> = [[0.0, 5.0], [1.0, 2.5]]
-  found = tracking.link(lists, pinning(lists, [(0.0, 2.5)]), apart)
+  found = tracking.link(lists, with_pins(lists, [(0.0, 2.5)]), apart)
   expect paths(found) == [[0.0, 2.5], [5.0], [1.0]] and found.close_calls.is_empty()
 }
 
@@ -46,13 +46,13 @@ const with_gap = Options { limit: 3.0, max_gap: 1 }
 
 test "a pinned track waits for its item, and an open track can't take that first" {
   lists: List<List<F64>> = [[0.0], [0.5], [1.0]]
-  found = tracking.link(lists, pinning(lists, [(0.0, 1.0)], with_gap), apart)
+  found = tracking.link(lists, with_pins(lists, [(0.0, 1.0)], with_gap), apart)
   expect paths(found) == [[0.0, 1.0], [0.5]] and found.close_calls.is_empty()
 }
 
 test "pins can follow on from each other, come in any order and be repeated" {
   lists: List<List<F64>> = [[0.0, 2.0], [0.75, 1.25], [0.5, 1.5]]
-  found = tracking.link(lists, pinning(lists, [(1.25, 0.5), (0.0, 1.25), (0.0, 1.25)]), apart)
+  found = tracking.link(lists, with_pins(lists, [(1.25, 0.5), (0.0, 1.25), (0.0, 1.25)]), apart)
   expect paths(found) == [[0.0, 1.25, 0.5], [2.0, 0.75, 1.5]]
 }
 
@@ -60,7 +60,7 @@ test "a prediction sees a pinned sighting, so the correction carries on" {
   lists: List<List<F64>> = [[0.0, 4.0], [1.5, 2.5], [-1.0, 1.0, 3.0, 5.0]]
   expect paths(tracking.link_predicted(lists, usual, steady, apart))
     == [[0.0, 1.5, 3.0], [4.0, 2.5, 1.0], [-1.0], [5.0]]
-  expect paths(tracking.link_predicted(lists, pinning(lists, [(0.0, 2.5)]), steady, apart))
+  expect paths(tracking.link_predicted(lists, with_pins(lists, [(0.0, 2.5)]), steady, apart))
     == [[0.0, 2.5, 5.0], [4.0, 1.5, -1.0], [1.0], [3.0]]
 }
 
@@ -84,10 +84,10 @@ test "any of a result's links can be pinned together, though a prediction follow
 
 test "a track doesn't divide at a pinned step, but a pin may start at a daughter" {
   lists: List<List<F64>> = [[10.0], [8.0, 11.5], [7.0, 12.0]]
-  whole = divide(lists, pinning(lists, [(10.0, 8.0)]))
+  whole = divide(lists, with_pins(lists, [(10.0, 8.0)]))
   expect paths(whole.tracking) == [[10.0, 8.0, 7.0], [11.5, 12.0]] and whole.divisions.is_empty()
 
-  split = divide(lists, pinning(lists, [(8.0, 7.0)]))
+  split = divide(lists, with_pins(lists, [(8.0, 7.0)]))
   expect paths(split.tracking) == [[10.0], [8.0, 7.0], [11.5, 12.0]]
   expect split.divisions == [Division { mother: 0, daughters: [1, 2], score: 0.25 }]
 }
@@ -108,22 +108,22 @@ test "a pinned item isn't another track's daughter" {
   expect paths(plain.tracking) == [[10.0], [6.0, 6.5], [8.0], [11.5]]
   expect plain.divisions == [Division { mother: 0, daughters: [2, 3], score: 0.25 }]
 
-  found = divide(lists, pinning(lists, [(6.0, 8.0)]))
+  found = divide(lists, with_pins(lists, [(6.0, 8.0)]))
   expect paths(found.tracking) == [[10.0, 11.5], [6.0, 8.0], [6.5]] and found.divisions.is_empty()
 }
 
 test "a track doesn't divide while it waits, but may after its pinned step" {
   lists: List<List<F64>> = [[10.0], [9.0, 11.0], [10.5], [9.0, 10.25, 10.75, 11.0]]
-  found = divide(lists, pinning(lists, [(10.0, 10.5)], with_gap))
+  found = divide(lists, with_pins(lists, [(10.0, 10.5)], with_gap))
   expect paths(found.tracking) == [[10.0, 10.5], [9.0, 9.0], [11.0, 11.0], [10.25], [10.75]]
   expect found.divisions == [Division { mother: 0, daughters: [3, 4], score: 0.0 }]
 }
 
 test "a pin may be as long as the limit, and no longer" {
   lists: List<List<F64>> = [[0.0], [0.5, 3.0, 3.0000000000000004]]
-  expect paths(tracking.link(lists, pinning(lists, [(0.0, 3.0)]), apart))[0] == [0.0, 3.0]
+  expect paths(tracking.link(lists, with_pins(lists, [(0.0, 3.0)]), apart))[0] == [0.0, 3.0]
 
-  options = pinning(lists, [(0.0, 3.0000000000000004)])
+  options = with_pins(lists, [(0.0, 3.0000000000000004)])
   expect_refusal(lists, options, options.pins[0], :out_of_reach)
 }
 
@@ -135,11 +135,11 @@ test "a pin whose distance is infinite is refused, even with no limit and after 
 
 test "a pin's distance is measured from the prediction, which an earlier pin can change" {
   lists: List<List<F64>> = [[0.0], [2.0, -2.5], [6.0]]
-  expect paths(tracking.link_predicted(lists, pinning(lists, [(2.0, 6.0)]), steady, apart))
+  expect paths(tracking.link_predicted(lists, with_pins(lists, [(2.0, 6.0)]), steady, apart))
     == [[0.0, 2.0, 6.0], [-2.5]]
   expect tracking.link_predicted(
     lists,
-    pinning(lists, [(2.0, 6.0), (0.0, -2.5)]),
+    with_pins(lists, [(2.0, 6.0), (0.0, -2.5)]),
     steady,
     apart,
   ) fails :bad_pin(Pin { from: Place { list: 1, index: 0 }, .. }, :out_of_reach)
@@ -148,7 +148,7 @@ test "a pin's distance is measured from the prediction, which an earlier pin can
 test "a bad distance is refused whether its pair is pinned or ruled out" {
   lists: List<List<F64>> = [[0.0, 1.0], [2.0, 3.0]]
   bad = each((0.0, 2.0), (0.0, 3.0), (1.0, 2.0))
-  expect tracking.link(lists, pinning(lists, [(0.0, 2.0)]), (a, b) => if (a, b) == bad {
+  expect tracking.link(lists, with_pins(lists, [(0.0, 2.0)]), (a, b) => if (a, b) == bad {
     F64.nan()
   } else {
     1.0
@@ -215,13 +215,13 @@ test "of two pins into one list that are out of reach, the one from the earlier 
 
 test "so is the one from the earlier list, though its track started later" {
   lists: List<List<F64>> = [[0.0, 10.0], [1.0], [100.0, 200.0]]
-  options = pinning(lists, [(1.0, 100.0), (10.0, 200.0)], with_gap)
+  options = with_pins(lists, [(1.0, 100.0), (10.0, 200.0)], with_gap)
   expect_refusal(lists, options, pin(at(0, 1), at(2, 1)), :out_of_reach)
 }
 
 test "a pin that's out of reach is still named if a later track has a bad distance" {
   lists: List<List<F64>> = [[0.0, 10.0], [100.0]]
-  options = pinning(lists, [(0.0, 100.0)])
+  options = with_pins(lists, [(0.0, 100.0)])
   expect tracking.link(lists, options, (a, b) => if a == 10.0 {
     F64.nan()
   } else {

@@ -3,7 +3,7 @@
 
 import random
 import tracking { Link, Options, Pin, PinFault, Place, Sighting, Tracking }
-import ./pinning
+import ./pin_helpers
 
 // Positions are small whole numbers, so ties are common and sums of distances are exact.
 data Point { x: Int, y: Int }
@@ -16,11 +16,11 @@ fn random_scene(seed: u32) -> Scene {
   if each(true, false) { return scene }
 
   pins = scene.random_pins(edit rng)
-  scene.pinned(pinning.without_refused(pins, tried => { _ = scene.pinned(tried).run() }))
+  scene.pinned(pin_helpers.without_refused(pins, tried => { _ = scene.pinned(tried).run() }))
 }
 
 fn Scene.random_pins(self, edit rng: random.Rng) -> List<Pin> {
-  pinning.random_pins(edit rng, @lists.map(items => items.size), @options.max_gap)
+  pin_helpers.random_pins(edit rng, @lists.map(items => items.size), @options.max_gap)
 }
 
 fn Scene.pinned(self, pins: [Pin]) -> Scene {
@@ -82,7 +82,7 @@ fn Scene.chances(self, found: Tracking<Point>, list: Size) -> List<Chance> {
         link.distance.is_finite()
           and link.distance <= @options.limit
           and list - from.list - 1 <= @options.max_gap
-          and not pinning.is_ruled_out(link, @options.pins)
+          and not pin_helpers.is_ruled_out(link, @options.pins)
       }),
       made: links.first_where(link => track.sightings.any(sighting => sighting.place == link.to)),
     }
@@ -203,7 +203,7 @@ test "a tie goes to the track that started first, and to the earlier item" (seed
 
 test "each pin is followed, and is in no close call" (seed: u32) {
   scene = random_scene(seed)
-  pinning.expect_followed(scene.run(), scene.options.pins)
+  pin_helpers.expect_followed(scene.run(), scene.options.pins)
 }
 
 type Outcome = linked(Tracking<Point>) | refused(Pin, PinFault)
@@ -261,7 +261,7 @@ test "a pin is only refused for a true reason, whatever the order of the pins" (
     pins.retain(each => each != pin)
   }
 
-  pinning.expect_followed(plain.pinned(pins).run(), pins)
+  pin_helpers.expect_followed(plain.pinned(pins).run(), pins)
 }
 
 // Returns the pins into a list that are out of reach, if the lists before it can be linked. Every
@@ -309,12 +309,12 @@ test "any one close call's rival can be pinned" (seed: u32) {
   scene = unpinned_scene(edit rng)
   for call in scene.run().close_calls {
     pins = [Pin { from: call.rival.from, to: call.rival.to }]
-    pinning.expect_followed(scene.pinned(pins).run(), pins)
+    pin_helpers.expect_followed(scene.pinned(pins).run(), pins)
   }
 }
 
 test "pinning every link that was made changes no track, and leaves no close call" (seed: u32) {
   scene = random_scene(seed)
   found = scene.run()
-  expect scene.pinned(pinning.links_of(found)).run() == Tracking { ..found, close_calls: [] }
+  expect scene.pinned(pin_helpers.links_of(found)).run() == Tracking { ..found, close_calls: [] }
 }

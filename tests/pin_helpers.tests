@@ -1,4 +1,4 @@
-// What the judges of random scenes know about pins.
+// Helpers that draw pins for a scene, and judge whether a result follows them.
 
 import random
 import tracking { Link, Pin, Place, Problem, Tracking }
