@@ -2,7 +2,7 @@
 
 import big { Integer }
 import random
-import tracking { Options }
+import ./helpers { items_for }
 
 // This many times 2^exponent of the smallest F64. An F64 can hold it exactly.
 data Length { digits: Int, exponent: Size }
@@ -40,12 +40,7 @@ fn random_length(edit rng: random.Rng, exponents: [Size]) -> Length? {
 
 // Returns the item that each track gets.
 fn Scene.run(self) -> List<Size?> {
-  var lists: List<List<Size>> = [List.filled_by(@distances.size, track => track)]
-  lists.grow_by(@gap, [])
-  lists.push(List.filled_by(@distances[0].size, item => item))
-  options = Options { limit: as_float(@limit), max_gap: @gap }
-  found = tracking.link(lists, options, (track, item) => as_float(@distances[track][item]))
-  List.filled_by(@distances.size, track => found.track_of[@gap + 1].find(track))
+  items_for(@distances.map(row => row.map(as_float)), as_float(@limit), @gap)
 }
 
 // The total cost, and the number of tracks that got no item.

@@ -1,4 +1,4 @@
-// What the examples share. Their items are numbers on a line.
+// What several test files share. In most examples, the items are numbers on a line.
 
 import tracking { DivisionOptions, Lineage, Options, Place, Sighting, Tracking }
 
@@ -34,3 +34,14 @@ pub fn paths<T: Copy + Owned>(found: Tracking<T>) -> List<List<T>> {
 }
 
 pub fn at(list: Size, index: Size) -> Place { Place { list, index } }
+
+// Returns the item that each track gets, after it has been missing from `gap` lists. `distances` is
+// by track and then by item.
+pub fn items_for(distances: [List<F64>], limit: F64, gap: Size) -> List<Size?> {
+  var lists: List<List<Size>> = [List.filled_by(distances.size, track => track)]
+  lists.grow_by(gap, [])
+  lists.push(List.filled_by(distances[0].size, item => item))
+  options = Options { limit, max_gap: gap }
+  found = tracking.link(lists, options, (track, item) => distances[track][item])
+  List.filled_by(distances.size, track => found.track_of[gap + 1].find(track))
+}

@@ -3,6 +3,7 @@
 
 import random
 import tracking { Options }
+import ./helpers { items_for }
 
 // The distance from each track to each item, or none if they may never be linked.
 type Distances = List<List<Int?>>
@@ -14,15 +15,10 @@ fn random_distances(edit rng: random.Rng, draw: fn(edit random.Rng) -> Int) -> D
   })
 }
 
-// Returns the item that each track gets, after it has been missing from `gap` lists. The distances
-// and the limit are multiplied by `unit`.
-fn items_for(distances: Distances, limit: Int?, unit: F64, gap: Size) -> List<Size?> {
-  var lists: List<List<Size>> = [List.filled_by(distances.size, track => track)]
-  lists.grow_by(gap, [])
-  lists.push(List.filled_by(distances[0].size, item => item))
-  options = Options { limit: in_units(limit, unit), max_gap: gap }
-  found = tracking.link(lists, options, (track, item) => in_units(distances[track][item], unit))
-  List.filled_by(distances.size, track => found.track_of[gap + 1].find(track))
+// Like `items_for`, but the distances and the limit are multiplied by `unit`.
+fn items_in_units(distances: Distances, limit: Int?, unit: F64, gap: Size) -> List<Size?> {
+  scaled = distances.map(row => row.map(length => in_units(length, unit)))
+  items_for(scaled, in_units(limit, unit), gap)
 }
 
 fn in_units(length: Int?, unit: F64) -> F64 {
@@ -53,7 +49,7 @@ test "totals that differ only in the sixteenth digit are told apart" (seed: u32)
   // No total of distances comes near 2^58, so that stands in for an infinite limit.
   skip_cost = limit else (1 << 58)
   var cost = 0
-  for track, choice in items_for(distances, limit, unit, rng.below(2)) {
+  for track, choice in items_in_units(distances, limit, unit, rng.below(2)) {
     cost += if choice is some(item) {
       distances[track][item] else panic("forbidden")
     } else {
@@ -75,16 +71,18 @@ fn tells_from_nothing(small: F64, longest: F64, limit: F64, count: Size) -> Bool
   found.track_of[1][2] == 0
 }
 
-test "a 10^17th of the limit still counts, however many tracks there are" {
+test "any distance above 0 counts beside the limit, however many tracks there are" {
   limit = each(1e-200, 0.99, 1.0, 3.0, 1e200)
-  expect tells_from_nothing(limit * 1e-17, limit, limit, each(1, 1000))
+  small = each(limit * 1e-17, limit * 1e-100, 5e-324)
+  expect tells_from_nothing(small, limit, limit, each(1, 1000))
 }
 
-test "under a huge limit, so does a 10^17th of the longest distance times the number of tracks" {
+test "under a huge limit, any distance above 0 counts beside the longest" {
   count = each(1, 2, 7, 8, 1000)
   longest = each(1e-200, 0.99, 1.0, 1e200)
   limit = each(F64.max_value(), F64.infinity())
-  expect tells_from_nothing(longest * F64(count) * 1e-17, longest, limit, count)
+  small = each(longest * F64(count) * 1e-17, longest * 1e-100, 5e-324)
+  expect tells_from_nothing(small, longest, limit, count)
 }
 
 // Both ways of linking cost the same here, so the first track should always keep its nearest item.
@@ -97,7 +95,7 @@ test "rounding never settles a tie between whole distances" {
           [base, base + item_step],
           [base + track_step, base + track_step + item_step],
         ]
-        expect items_for(distances, limit, 1.0, 0) == [0, 1]
+        expect items_in_units(distances, limit, 1.0, 0) == [0, 1]
       }
     }
   }
