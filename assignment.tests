@@ -33,6 +33,21 @@ test "a row skips when making room for it costs more" {
   expect columns_for([[1, 8], [8, -1]], 16) == [1, 0]
 }
 
+// `density` is the chance that a row is offered a column, at a cost from `lowest` to `highest`.
+fn random_offers(
+  edit rng: random.Rng,
+  row_count: Size,
+  column_count: Size,
+  density: F64,
+  highest: Int,
+  lowest: Int = 0,
+) -> List<List<Offer<i128>>> {
+  List.filled_by(row_count, _ => {
+    columns = List.filled_by(column_count, column => column).filter(_ => rng.chance(density))
+    columns.map(column => Offer<i128> { column, cost: rng.between(lowest, highest) })
+  })
+}
+
 // Tries every way to place the rows.
 fn lowest_total(rows: [List<Offer<i128>>], taken: [Size], skip_cost: i128) -> i128 {
   row = rows.first() else return 0
@@ -52,10 +67,8 @@ test "no way of placing the rows is cheaper" (seed: u32) {
   highest = [2, 20, 1 << 61][rng.below(3)]
   skip_cost: i128 = if rng.chance(0.5) { highest } else { rng.between(0, highest) }
   column_count = rng.below(7)
-  rows = List.filled_by(rng.below(7), _ => {
-    columns = List.filled_by(column_count, column => column).filter(_ => rng.chance(0.7))
-    columns.map(column => Offer<i128> { column, cost: rng.between(0, highest) })
-  })
+  row_count = rng.below(7)
+  rows = random_offers(edit rng, row_count, column_count, 0.7, highest)
 
   var total: i128 = 0, taken = Set<Size>()
   for row, choice in solve(rows, column_count, skip_cost) {
@@ -83,10 +96,8 @@ test "in a tie, each column in turn goes to the row that offers least, or else t
   highest = rng.between(0, 3)
   skip_cost: i128 = rng.between(0, 2 * highest + 1)
   column_count = rng.below(6)
-  rows = List.filled_by(rng.below(6), _ => {
-    columns = List.filled_by(column_count, column => column).filter(_ => rng.chance(0.7))
-    columns.map(column => Offer<i128> { column, cost: rng.between(0, highest) })
-  })
+  row_count = rng.below(6)
+  rows = random_offers(edit rng, row_count, column_count, 0.7, highest)
 
   best = plans(rows, []).min_by(choices => {
     by_column = List.filled_by(column_count, column => {
@@ -108,10 +119,8 @@ test "large problems with long chains are solved, in either order" (seed: u32) {
   lowest = if rng.chance(0.3) { highest - 1 } else { 0 }
   density = [0.05, 0.2, 1.0][rng.below(3)]
   column_count = rng.between(20, 60)
-  rows = List.filled_by(rng.between(20, 60), _ => {
-    columns = List.filled_by(column_count, column => column).filter(_ => rng.chance(density))
-    columns.map(column => Offer<i128> { column, cost: rng.between(lowest, highest) })
-  })
+  row_count = rng.between(20, 60)
+  rows = random_offers(edit rng, row_count, column_count, density, highest, lowest)
 
   expect solved_total(rows, column_count, highest)
     == solved_total(rows.reversed(), column_count, highest)
@@ -130,10 +139,8 @@ fn full_of_ties(edit rng: random.Rng) -> Puzzle {
   skip_cost: i128 = rng.between(0, 2 * highest + 1)
   density = [0.1, 0.3, 1.0][rng.below(3)]
   column_count = rng.below(40)
-  rows = List.filled_by(rng.below(40), _ => {
-    columns = List.filled_by(column_count, column => column).filter(_ => rng.chance(density))
-    columns.map(column => Offer<i128> { column, cost: rng.between(0, highest) })
-  })
+  row_count = rng.below(40)
+  rows = random_offers(edit rng, row_count, column_count, density, highest)
 
   Puzzle { rows, column_count, skip_cost }
 }
