@@ -144,6 +144,14 @@ test "so it does when a third track has taken the item that it liked best" {
   expect paths(found) == [[0.0, -2.0], [0.0], [1.0, 1.0]]
 }
 
+test "of many ways that cost the same, each item in turn gets the nearest track that it can" {
+  lists: List<List<F64>> = [[0.0, 1.0, 2.0, 3.0], [2.0, 3.0, 4.0, 5.0]]
+  options = Options { limit: F64.infinity() }
+  expect paths(link(lists, options, apart)) == [[0.0, 5.0], [1.0, 4.0], [2.0, 2.0], [3.0, 3.0]]
+  expect paths(link(lists, options, (a, b) => (a - b).powi(2)))
+    == [[0.0, 2.0], [1.0, 3.0], [2.0, 4.0], [3.0, 5.0]]
+}
+
 test "items that are all at one spot are linked in order" {
   before = each(1..6)
   after = each(1..6)

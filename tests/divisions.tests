@@ -1,7 +1,7 @@
 // Examples of divisions.
 
 import tracking { CloseCall, Division, DivisionOptions, Kin, Lineage, Link, Options, Place }
-import ./helpers { apart, at, divide, paths, steady, usual, usual_dividing }
+import ./helpers { apart, at, divide, off_center, paths, steady, still, usual, usual_dividing }
 
 // Like `divide`, but every pair has this score.
 fn divide_at(lists: [List<F64>], score: F64, limit: F64 = 1.0) -> Lineage<F64> {
@@ -113,6 +113,12 @@ test "a mother is never joined to a later item" {
   expect found.kin[3] == Kin { founder: 3 }
 }
 
+test "nor is she a rival for one, though she's nearer to it" {
+  found = divide([[10.0], [8.0, 11.5], [9.5, 11.5]], Options { limit: 3.0, max_gap: 1 })
+  expect paths(found.tracking) == [[10.0], [8.0, 9.5], [11.5, 11.5]]
+  expect found.divisions.size == 1 and found.tracking.close_calls.is_empty()
+}
+
 test "of two leftovers that score the same, the earlier is the daughter" {
   found = divide([[10.0], [8.0, 10.5, 11.0]])
   expect paths(found.tracking) == [[10.0], [8.0], [10.5], [11.0]]
@@ -215,4 +221,30 @@ test "the score's own failure is passed on, even if the distance fails with anot
     (a, b) => if b < 0.0 { fail Blurred {} } else { apart(a, b) },
     (_, _, _) => fail Canceled {},
   ) fails Canceled {}
+}
+
+test "the distance's or the prediction's own failure is passed on after a division" {
+  lists: List<List<F64>> = [[10.0], [8.0, 11.5], [7.0, 12.0]]
+  expect tracking.link_dividing(
+    lists,
+    usual,
+    usual_dividing,
+    (a, b) => if b == 12.0 { fail Canceled {} } else { apart(a, b) },
+    off_center,
+  ) fails Canceled {}
+
+  expect tracking.link_predicted_dividing(
+    lists,
+    usual,
+    usual_dividing,
+    (seen, list) => if list == 2 { fail Canceled {} } else { still(seen, list) },
+    apart,
+    off_center,
+  ) fails Canceled {}
+}
+
+test "a call without divisions passes on a distance's failure, even if that's a DivisionProblem" {
+  expect tracking.link([[0.0], [1.0]], usual, (_, _) => {
+    fail tracking.DivisionProblem.bad_division_limit
+  }) fails :bad_division_limit
 }

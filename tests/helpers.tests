@@ -7,6 +7,9 @@ pub const usual_dividing = DivisionOptions { limit: 1.0 }
 
 pub fn apart(a: F64, b: F64) -> F64 { (a - b).abs() }
 
+// Expects no move.
+pub fn still(seen: [Sighting<F64>], _list: Size) -> F64 { seen[seen.size - 1].item }
+
 // Keeps the latest velocity, or expects no move after one sighting.
 pub fn steady(seen: [Sighting<F64>], list: Size) -> F64 {
   last = seen[seen.size - 1]

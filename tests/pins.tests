@@ -3,7 +3,7 @@
 import tracking {
   CloseCall, Division, DivisionOptions, Link, Options, Pin, PinFault, Place, Problem,
 }
-import ./helpers { apart, at, divide, off_center, paths, steady, usual, usual_dividing }
+import ./helpers { apart, at, divide, off_center, paths, steady, still, usual, usual_dividing }
 import ./pin_helpers { links_of }
 
 fn pin(from: Place, to: Place) -> Pin { Pin { from, to } }
@@ -48,6 +48,26 @@ test "a pinned track waits for its item, and an open track can't take that first
   lists: List<List<F64>> = [[0.0], [0.5], [1.0]]
   found = tracking.link(lists, with_pins(lists, [(0.0, 1.0)], with_gap), apart)
   expect paths(found) == [[0.0, 1.0], [0.5]] and found.close_calls.is_empty()
+}
+
+test "a waiting track is still predicted and measured in each list" {
+  lists: List<List<F64>> = [[0.0], [0.5], [1.0]]
+  var asked = List<(F64, Size)>(), measured = 0
+  found = tracking.link_predicted(
+    lists,
+    with_pins(lists, [(0.0, 1.0)], with_gap),
+    (seen, list) => {
+      asked.push((seen[0].item, list))
+      still(seen, list)
+    },
+    (a, b) => {
+      measured += 1
+      apart(a, b)
+    },
+  )
+
+  expect paths(found) == [[0.0, 1.0], [0.5]]
+  expect asked == [(0.0, 1), (0.0, 2), (0.5, 2)] and measured == 3
 }
 
 test "pins can follow on from each other, come in any order and be repeated" {
@@ -217,6 +237,43 @@ test "so is the one from the earlier list, though its track started later" {
   lists: List<List<F64>> = [[0.0, 10.0], [1.0], [100.0, 200.0]]
   options = with_pins(lists, [(1.0, 100.0), (10.0, 200.0)], with_gap)
   expect_refusal(lists, options, pin(at(0, 1), at(2, 1)), :out_of_reach)
+}
+
+test "of two pins into different lists, the one whose list is linked first is named" {
+  lists: List<List<F64>> = [[0.0, 10.0], [20.0], [100.0]]
+  options = with_pins(lists, [(0.0, 100.0), (10.0, 20.0)], with_gap)
+  expect_refusal(lists, options, pin(at(0, 1), at(1, 0)), :out_of_reach)
+}
+
+test "a pin that names no item is named before an earlier one that's out of reach" {
+  bad = pin(at(1, 0), at(2, 5))
+  options = Options { limit: 3.0, pins: [pin(at(0, 0), at(1, 0)), bad] }
+  expect_refusal([[0.0], [10.0], [11.0]], options, bad, :no_such_item)
+}
+
+data Canceled {}
+
+// The track of 1 is measured first, and misses its pin. The pin from 10 has the earlier place.
+test "once a pin is missed, only an earlier pin's own pair is measured, and may fail the call" {
+  lists: List<List<F64>> = [[0.0, 10.0], [1.0], [100.0, 200.0]]
+  options = with_pins(lists, [(1.0, 100.0), (10.0, 200.0)], with_gap)
+  cancel = each(100.0, 200.0)
+  bad = each(F64.nan(), -F64.infinity())
+  _ = tracking.link(lists, options, (a, b) => {
+    if a != 10.0 or b < 100.0 { return apart(a, b) }
+    if b == cancel { fail Canceled {} }
+    bad
+  }) catch failure {
+    expect if cancel == 200.0 {
+      failure is Canceled {}
+    } else {
+      failure is Problem.bad_pin(named, :out_of_reach) and named == options.pins[0]
+    }
+
+    return
+  }
+
+  panic("the call didn't fail")
 }
 
 test "a pin that's out of reach is still named if a later track has a bad distance" {

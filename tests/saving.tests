@@ -3,7 +3,7 @@
 import bytes { Bytes }
 import json { Json }
 import tracking { DivisionOptions, Lineage, Options, Pin, Place }
-import ./helpers { apart, paths }
+import ./helpers { apart, at, paths, usual }
 
 data Saved is Json, Bytes { pins: List<Pin> }
 
@@ -31,6 +31,30 @@ test "any pins or places load as they were saved, alone or in a list" (
   expect bytes.try_decode<List<Pin>>(bytes.encode(pins)) == pins
   expect json.try_decode<Place>(json.encode(place)) == place
   expect bytes.try_decode<Place>(bytes.encode(place)) == place
+}
+
+test "JSON with a negative index or a missing place doesn't load as a pin" {
+  text = each(
+    `{"from":{"list":0,"index":-1},"to":{"list":1,"index":0}}`,
+    `{"from":{"list":0,"index":0}}`,
+  )
+
+  expect json.try_decode<Pin>(text) is none
+}
+
+test "a pin that leads backward loads, and is only refused when it's used" {
+  pin = json.decode<Pin>(`{"from":{"list":1,"index":0},"to":{"list":0,"index":0}}`)
+  expect pin == Pin { from: at(1, 0), to: at(0, 0) }
+  options = Options { ..usual, pins: [pin] }
+  expect tracking.link([[0.0], [1.0]], options, apart) fails :bad_pin(_, :not_forward)
+}
+
+test "a pin keeps the bytes that callers have already saved" {
+  pin = Pin { from: at(1, 2), to: at(3, 300) }
+  saved: List<u8> = [
+    130, 97, 10, 184, 21, 130, 122, 84, 161, 160, 3, 25, 44, 1, 130, 122, 84, 161, 160, 1, 2,
+  ]
+  expect bytes.try_decode<Pin>(saved) == pin and bytes.encode(pin) == saved
 }
 
 data Session is Json, Bytes { options: Options, found: Lineage<F64> }
