@@ -150,7 +150,7 @@ test "the choices are the same whichever side is searched from" (seed: u32) {
   Puzzle { rows, column_count, skip_cost } = full_of_ties(edit rng)
   columns = transposed(rows, column_count)
   var by_column = Side<i128>.new(columns, rows.size, skip_cost)
-  while by_column.turns_left > 0 { by_column.take_turn(columns) }
+  while not by_column.is_finished() { by_column.take_turn(columns) }
 
   var plan = by_column.plan.transposed(skip_cost)
   expect plan.is_settled(rows, column_count, skip_cost)

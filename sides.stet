@@ -10,30 +10,34 @@ part of assignment
 // These only affect the speed, and were tuned on scenes like the benchmark's.
 const turns_to_transpose = 4  // About how long it takes to list the offers by column.
 const row_advantage = 3       // Racing wastes work, so the columns have to seem this much quicker.
-const turns_per_round = 16    // In case a guess is wrong, one of these goes to the other side.
+const most_turns_alone = 16   // The columns join in by then, however close the rows seem to be.
+const turns_per_round = 16    // In case a guess is wrong, one of these goes to the slower side.
 
 fn cheapest_plan<C: Cost>(rows: [List<Offer<C>>], column_count: Size, skip_cost: C) -> Plan<C> {
   // Most problems are solved here, without the time and memory that the other side takes.
   var by_row = Side<C>.new(rows, column_count, skip_cost)
-  for _ in 0..turns_per_round {
+  for _ in 0..most_turns_alone {
     by_row.take_turn(rows)
-    if by_row.turns_left == 0 { return take by_row.plan }
-    if by_row.turns_left > row_advantage * turns_to_transpose { break }
+    if by_row.is_finished() { return take by_row.plan }
+    if by_row.likely_turns_left > row_advantage * turns_to_transpose { break }
   }
 
   columns = transposed(rows, column_count)
   var by_column = Side<C>.new(columns, rows.size, skip_cost), turn = 0
-  while by_row.turns_left > 0 and by_column.turns_left > 0 {
+  while not by_row.is_finished() and not by_column.is_finished() {
     turn += 1
-    are_columns_ahead = by_row.turns_left > row_advantage * by_column.turns_left
-    if are_columns_ahead != (turn % turns_per_round == 0) {
-      by_column.take_turn(columns)
+    columns_seem_quicker = by_row.likely_turns_left > row_advantage * by_column.likely_turns_left
+    is_slower_sides_turn = turn % turns_per_round == 0
+    is_columns_turn = if columns_seem_quicker {
+      not is_slower_sides_turn
     } else {
-      by_row.take_turn(rows)
+      is_slower_sides_turn
     }
+
+    if is_columns_turn { by_column.take_turn(columns) } else { by_row.take_turn(rows) }
   }
 
-  if by_row.turns_left == 0 { take by_row.plan } else { by_column.plan.transposed(skip_cost) }
+  if by_row.is_finished() { take by_row.plan } else { by_column.plan.transposed(skip_cost) }
 }
 
 // A search from one side, whose members are its rows. It places them in order.
@@ -44,8 +48,8 @@ type Side<C: Cost> {
   offers_left: Int,  // Those of the rows that aren't placed yet.
   next_row: Size = 0,
 
-  // A guess, from the pace of the last turn. It's only 0 when the plan is finished.
-  turns_left: Int = 1,
+  // A guess from the pace of the last turn. It starts low, so that a new side gets tried.
+  likely_turns_left: Int = 1,
 }
 
 fn Side.new(rows: [List<Offer<C>>], column_count: Size, skip_cost: C) -> Side<C> {
@@ -58,11 +62,14 @@ fn Side.new(rows: [List<Offer<C>>], column_count: Size, skip_cost: C) -> Side<C>
   }
 }
 
+// A row with no offers needn't be placed, since it already skips.
+fn Side.is_finished(self) -> Bool { @offers_left == 0 }
+
 // Places rows until it has weighed as many offers as there are.
 fn Side.take_turn(edit self, rows: [List<Offer<C>>]) {
   offers_before = @offers_left
   end = @search.offers_weighed + @offer_count
-  while @offers_left > 0 and @search.offers_weighed < end {
+  while not @is_finished() and @search.offers_weighed < end {
     chain = @search.cheapest_chain(rows, @plan, @next_row)
     @search.raise_prices(edit @plan.prices, chain.cost)
     @plan.follow(chain.last_move, @search.moves_into)
@@ -70,10 +77,8 @@ fn Side.take_turn(edit self, rows: [List<Offer<C>>]) {
     @next_row += 1
   }
 
-  @turns_left = if @offers_left == 0 {
-    0
-  } else {
-    @offers_left.ceil_div(offers_before - @offers_left)
+  if not @is_finished() {
+    @likely_turns_left = @offers_left.ceil_div(offers_before - @offers_left)
   }
 }
 
