@@ -13,8 +13,9 @@ part proofs/lowest_total
 
 pub data Offer<C: Cost> { column: Size, cost: C }
 
-// Returns the offer that each row takes, or none for a row that skips. No cost may be negative, and
-// C needs room for the sum of three of them. ties.stet says which of the cheapest answers this is.
+// Returns the offer that each row takes, or none for a row that skips. A row's offers have to be in
+// the order of their columns. No cost may be negative, and C needs room for the sum of three of
+// them. ties.stet says which of the cheapest answers this is.
 pub fn solve<C: Cost>(rows: [List<Offer<C>>], column_count: Size, skip_cost: C) -> List<Offer<C>?> {
   claim is_assignment(rows, column_count, result)
   claim every other: List<Offer<C>?> {
@@ -70,12 +71,12 @@ type Plan<C: Cost> {
   prices: List<C>,           // By column.
 }
 
-// A row leaves the column that it holds, if any, and takes an offer or skips.
-type Move<C: Cost> { row: Size, offer: Offer<C>? }
+// A row leaves the column that it holds, if any, and takes this one, or skips if it's none.
+type Move { row: Size, column: Size? }
 
 // A way to fit in a new row. It takes a column, whose holder takes another, and so on, until some
 // row takes a free column or skips.
-type Chain<C: Cost> { cost: C, last_move: Move<C> }
+type Chain<C: Cost> { cost: C, last_move: Move }
 
 fn Plan.new(row_count: Size, column_count: Size) -> Plan<C> {
   Plan {
@@ -85,13 +86,25 @@ fn Plan.new(row_count: Size, column_count: Size) -> Plan<C> {
   }
 }
 
+// The column that the row leaves still names it as its holder, until another move takes that.
+fn Plan.make_move(edit self, rows: [List<Offer<C>>], move: Move) {
+  if move.column is some(column) {
+    offers = rows[move.row]
+    @choices[move.row] = offers[offers.partition_point(offer => offer.column < column)]
+    @holders[column] = move.row
+  } else {
+    @choices[move.row] = none
+  }
+}
+
 // Makes a chain's moves from the last to the first, so that each frees a column for the next.
-fn Plan.follow(edit self, last_move: Move<C>, moves_into: [Move<C>?]) {
+fn Plan.follow(edit self, rows: [List<Offer<C>>], last_move: Move, moves_into: [Move?]) {
   var move = last_move
   loop {
-    if move.offer is some(offer) { @holders[offer.column] = move.row }
-    vacated = replace(edit @choices[move.row], move.offer) else return
-    move = moves_into[vacated.column] else panic("a chain only passes through reached columns")
+    vacated = @choices[move.row]?.column
+    @make_move(rows, move)
+    column = vacated else return
+    move = moves_into[column] else panic("a chain only passes through reached columns")
   }
 }
 
@@ -139,7 +152,7 @@ type Search<C: Cost> {
   // By column: the cost of the cheapest known moves that end by taking it. That's `skip_cost` until
   // it's reached, since only cheaper moves are worth following.
   costs: List<C>,
-  moves_into: List<Move<C>?>,  // By column: the last of those moves.
+  moves_into: List<Move?>,  // By column: the last of those moves.
   reached: List<Size> = [],
   queue: Heap<Queued<C>> = Heap(),
   offers_weighed: Int = 0,  // In all searches so far.
@@ -163,7 +176,7 @@ fn Search.cheapest_chain(
   plan: Plan<C>,
   new_row: Size,
 ) -> Chain<C> {
-  var best = Chain<C> { cost: @skip_cost, last_move: Move { row: new_row, offer: none } }
+  var best = Chain<C> { cost: @skip_cost, last_move: Move { row: new_row, column: none } }
 
   // The row that has to move, and the chain's cost before it pays for its new place.
   var row = new_row, spent = costs.zero<C>()
@@ -173,7 +186,7 @@ fn Search.cheapest_chain(
       cost = spent.plus(offer.cost).plus(plan.prices[offer.column])
       if not (cost.is_below(@costs[offer.column]) and cost.is_below(best.cost)) { continue }
 
-      move = Move { row, offer }
+      move = Move { row, column: offer.column }
       if plan.holders[offer.column] is none {
         best = Chain { cost, last_move: move }
       } else {
@@ -187,12 +200,12 @@ fn Search.cheapest_chain(
     spent = @costs[column].minus(held.cost).minus(plan.prices[column])
     with_skip = spent.plus(@skip_cost)
     if with_skip.is_below(best.cost) {
-      best = Chain { cost: with_skip, last_move: Move { row, offer: none } }
+      best = Chain { cost: with_skip, last_move: Move { row, column: none } }
     }
   }
 }
 
-fn Search.reach(edit self, column: Size, cost: C, move: Move<C>) {
+fn Search.reach(edit self, column: Size, cost: C, move: Move) {
   if @costs[column] == @skip_cost { @reached.push(column) }
   @costs[column] = cost
   @moves_into[column] = move

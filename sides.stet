@@ -72,7 +72,7 @@ fn Side.take_turn(edit self, rows: [List<Offer<C>>]) {
   while not @is_finished() and @search.offers_weighed < end {
     chain = @search.cheapest_chain(rows, @plan, @next_row)
     @search.raise_prices(edit @plan.prices, chain.cost)
-    @plan.follow(chain.last_move, @search.moves_into)
+    @plan.follow(rows, chain.last_move, @search.moves_into)
     @offers_left -= rows[@next_row].size
     @next_row += 1
   }

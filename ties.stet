@@ -8,7 +8,7 @@
 part of assignment
 
 // At a settled plan's prices, the other cheapest plans are those in which each row pays what it
-// does now, and no column with a price is free. Each can be reached by rings of swaps, where a row
+// does now, and no column with a price is free. Each can be reached by rings of moves, where a row
 // takes the place of the next. One extra row, `nobody`, stands for the holder of each free column,
 // and for whoever a row displaces by skipping.
 type Ties {
@@ -21,13 +21,10 @@ type Ties {
   groups: List<Size?>,
   group_count: Size = 1,
 
-  // The rows that the current search has reached, and by row, the swap that displaces it.
+  // The rows that the current search has reached, and by row, the move that displaces it.
   reached: List<Size> = [],
-  displaced_by: List<Swap?>,
+  displaced_by: List<Move?>,
 }
-
-// A row takes a column, or skips.
-type Swap { row: Size, column: Size? }
 
 fn Plan.break_ties(edit self, rows: [List<Offer<C>>], skip_cost: C) {
   if not @has_ties(rows, skip_cost) { return }
@@ -77,20 +74,20 @@ fn Ties.new<C: Cost>(plan: Plan<C>, rows: [List<Offer<C>>], skip_cost: C) -> Tie
 fn Ties.decide<C: Cost>(edit self, edit plan: Plan<C>, rows: [List<Offer<C>>], column: Size) {
   holder = plan.holders[column] else @nobody
   favorite = @favorite(column, holder) else return
+  var winner: Size? = favorite
 
-  // No swap leads out of the rows that a failed search reached, so they become a group. That leaves
-  // the column just the rows that can have it, and shortens later searches.
-  if not @search(plan, holder, favorite) {
+  // No move leads out of the rows that a failed search reached, so they become a group, which also
+  // shortens later searches. The holder is in it and the favorite isn't, so the column gets a new
+  // favorite. The search has already found a way to that one, if there is one.
+  if not @search(plan, holder, Move { row: favorite, column }) {
     for row in @reached { @groups[row] = @group_count }
     @group_count += 1
+    winner = @favorite(column, holder)
   }
 
-  if @favorite(column, holder) is some(winner) {
-    if winner != holder {
-      @make_ring(edit plan, rows, Swap { row: winner, column }, holder)
-    }
-
-    @groups[winner] = none
+  if winner is some(row) {
+    if row != holder { @make_ring(edit plan, rows, Move { row, column }, holder) }
+    @groups[row] = none
   }
 
   for row in @reached { @displaced_by[row] = none }
@@ -102,55 +99,56 @@ fn Ties.favorite(self, column: Size, holder: Size) -> Size? {
   @rows_of[column].first_where(row => @groups[row] == @groups[holder])
 }
 
-// Looks breadth first for a chain of swaps that starts with one row and displaces another.
-fn Ties.search<C: Cost>(edit self, plan: Plan<C>, start: Size, goal: Size) -> Bool {
-  @reach(start, Swap { row: start, column: none })
+// Looks breadth first for a ring that allows the wanted move. That displaces `holder`, so a chain
+// of moves has to start there, and end by displacing the row that wants to move.
+fn Ties.search<C: Cost>(edit self, plan: Plan<C>, holder: Size, wanted: Move) -> Bool {
+  @reach(holder, wanted)
   var next = 0
-  while @displaced_by[goal] is none {
+  while @displaced_by[wanted.row] is none {
     row = @reached.get(next) else return false
     next += 1
     if row == @nobody {
       // A row that skips may stop, and a column with no price may be left free.
       for other, choice in plan.choices {
         if choice is some(offer) and plan.prices[offer.column] != costs.zero<C>() { continue }
-        @reach(other, Swap { row, column: choice?.column })
+        @reach(other, Move { row, column: choice?.column })
       }
     } else {
       for at in 0..@columns_of[row].size {
         column = @columns_of[row][at]
-        @reach(plan.holders[column] else @nobody, Swap { row, column })
+        @reach(plan.holders[column] else @nobody, Move { row, column })
       }
 
-      if @can_skip[row] { @reach(@nobody, Swap { row, column: none }) }
+      if @can_skip[row] { @reach(@nobody, Move { row, column: none }) }
     }
   }
 
   true
 }
 
-fn Ties.reach(edit self, displaced: Size, swap: Swap) {
-  if @displaced_by[displaced] is not none or @groups[displaced] != @groups[swap.row] { return }
-  @displaced_by[displaced] = swap
+fn Ties.reach(edit self, displaced: Size, move: Move) {
+  if @displaced_by[displaced] is not none or @groups[displaced] != @groups[move.row] { return }
+  @displaced_by[displaced] = move
   @reached.push(displaced)
 }
 
-// Makes the swap that displaces the search's start, and then the search's own, from last to first.
+// Makes the move that displaces the search's start, and then the search's own, from last to first.
 fn Ties.make_ring<C: Cost>(
   self,
   edit plan: Plan<C>,
   rows: [List<Offer<C>>],
-  last_swap: Swap,
+  last_move: Move,
   start: Size,
 ) {
-  var swap = last_swap
+  var move = last_move
   loop {
-    row: Size? = if swap.row == @nobody { none } else { swap.row }
-    if swap.column is some(column) { plan.holders[column] = row }
-    if row is some(at) {
-      plan.choices[at] = rows[at].first_where(offer => offer.column == swap.column)
+    if move.row != @nobody {
+      plan.make_move(rows, move)
+    } else if move.column is some(column) {
+      plan.holders[column] = none
     }
 
-    if swap.row == start { return }
-    swap = @displaced_by[swap.row] else panic("a ring only passes through reached rows")
+    if move.row == start { return }
+    move = @displaced_by[move.row] else panic("a ring only passes through reached rows")
   }
 }
