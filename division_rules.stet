@@ -67,8 +67,8 @@ spec fn are_the_divisions(divisions: [Division], kin: [Kin]) -> Bool {
 }
 
 // The daughters start together, within the allowed gap after their mother's end and within the
-// limit of where she was expected. The score is within the division limit, and if the mother is a
-// daughter herself, she has waited out the shortest cycle.
+// distance limit of where she was expected. The score is within the division limit, and if the
+// mother is a daughter herself, she has waited out the shortest cycle.
 pub spec fn Lineage.allows<T: Copy + Owned, P: Owned, E>(
   self,
   division: Division,
@@ -97,7 +97,7 @@ pub spec fn Lineage.allows<T: Copy + Owned, P: Owned, E>(
 spec fn is_within_reach<T: Copy + Owned, P: Owned, E>(
   seen: [Sighting<T>],
   next: Sighting<T>,
-  limit: F64,
+  distance_limit: F64,
   predict: fn([Sighting<T>], Size) -> P fails E,
   distance: fn(P, T) -> F64 fails E,
 ) -> Bool {
@@ -105,7 +105,7 @@ spec fn is_within_reach<T: Copy + Owned, P: Owned, E>(
 
   predict(seen, next.place.list) returns expected
     and distance(expected, next.item) returns length
-    and length <= limit
+    and length <= distance_limit
     and length.is_finite()
 }
 
@@ -134,11 +134,13 @@ pub spec fn Lineage.divides_at_lowest_cost<T: Copy + Owned, P: Owned, E>(
   }
 }
 
-spec fn Splitting.is_cheapest(self, limit: F64) -> Bool {
+spec fn Splitting.is_cheapest(self, division_limit: F64) -> Bool {
   opaque
 
   matching.is_matching(@scores, @seconds) and every other: List<Size?> {
-    if matching.is_matching(@scores, other) { matching.is_as_good(@scores, @seconds, other, limit) }
+    if matching.is_matching(@scores, other) {
+      matching.is_as_good(@scores, @seconds, other, division_limit)
+    }
   }
 }
 
@@ -180,7 +182,7 @@ spec fn Lineage.had_splitting<T: Copy + Owned, E>(
       every second in splitting.scores[row] {
         if second.column < splitting.seconds.size and splitting.seconds[second.column] == row {
           any division in @divisions {
-            division.mother == id and identical(division.score, second.distance)
+            division.mother == id and identical(division.score, second.penalty)
           }
         }
       }
@@ -224,7 +226,7 @@ spec fn are_scored<T: Copy + Owned, E>(
   holders: [Size?],
   list: Int,
   items: [T],
-  limit: F64,
+  division_limit: F64,
   score: fn([Sighting<T>], Sighting<T>, Sighting<T>) -> F64 fails E,
 ) -> Bool {
   (every second in found {
@@ -232,15 +234,15 @@ spec fn are_scored<T: Copy + Owned, E>(
       and holders[second.column] is none
       and (any each in near { each.column == second.column })
       and score_for(seen, got, second.column, list, items, score) is some(value)
-      and identical(second.distance, value)
-      and 0.0 <= value <= limit
+      and identical(second.penalty, value)
+      and 0.0 <= value <= division_limit
       and value.is_finite()
   })
     and every each in near {
       if each.column < holders.size and holders[each.column] is none {
         score_for(seen, got, each.column, list, items, score) is some(value)
           and value >= 0.0
-          and if value <= limit and value.is_finite() {
+          and if value <= division_limit and value.is_finite() {
             any second in found { second.column == each.column }
           }
       }

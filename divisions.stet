@@ -419,9 +419,9 @@ fn Lineage.choose_divisions<T: Copy + Owned, E>(
   }
 }
 
-// Returns the leftover items that are within a track's limit, and score within the division limit
-// beside the item that it got, unless it's too young to divide. It goes by the track's row, so no
-// distance is measured again.
+// Returns the leftover items that are within a track's distance limit, and score within the
+// division limit beside the item that it got, unless it's too young to divide. It goes by the
+// track's row, so no distance is measured again.
 fn score_leftovers<T: Copy + Owned, E>(
   track: Track<T>,
   kin: Kin,
@@ -493,7 +493,7 @@ fn score_leftovers<T: Copy + Owned, E>(
     }
 
     if value <= dividing.limit and value.is_finite() {
-      found.push(Candidate { column: candidate.column, distance: value })
+      found.push(Candidate { column: candidate.column, penalty: value })
     }
   }
 
@@ -518,7 +518,7 @@ fn Splitting.split_of(self, row: Size, linking: Linking) -> Split? {
   Split {
     first: min(got.column, second.column),
     last: max(got.column, second.column),
-    score: second.distance,
+    score: second.penalty,
   }
 }
 

@@ -1,4 +1,4 @@
-// Matches rows with columns by their distances. Distances are turned into whole numbers first, so
+// Matches rows with columns by their penalties. Penalties are turned into whole numbers first, so
 // that the solver's sums are exact, and rounding can't mislead its search.
 
 import big { Integer }
@@ -8,11 +8,12 @@ import ./scales { Scale }
 
 part proofs/scaled_total
 
-// A column that's within the limit of a row. Its distance is finite, and isn't negative.
-pub data Candidate { column: Size, distance: F64 }
+// A column that a row may take. Its penalty is a link's distance or a division's score. That's
+// finite, isn't negative, and is within the limit of its kind.
+pub data Candidate { column: Size, penalty: F64 }
 
 // Returns the row that each column goes to, among the candidates that pass `is_offered`. The total
-// of their distances, plus the limit for each row that gets nothing, is as low as it can be.
+// of their penalties, plus the limit for each row that gets nothing, is as low as it can be.
 //
 // If this were `pub`, each caller's release would have to prove its `proved require` again.
 internal fn cheapest(
@@ -135,7 +136,7 @@ pub spec fn held_by(rows: [List<Candidate>], holders: [Size?], row: Int) -> Cand
 }
 
 // `holders` costs less than `other`, or the same with at least as many matches. The cost is the sum
-// of the distances, plus the limit for each row that has no match. With no limit, more matches are
+// of the penalties, plus the limit for each row that has no match. With no limit, more matches are
 // always better.
 pub spec fn is_as_good(
   rows: [List<Candidate>],
@@ -145,7 +146,7 @@ pub spec fn is_as_good(
 ) -> Bool {
   opaque
 
-  longer_by = total_distance(rows, holders) - total_distance(rows, other)
+  longer_by = total_penalty(rows, holders) - total_penalty(rows, other)
   more_matches = skips(rows, other) - skips(rows, holders)
   if limit.is_finite() {
     saved = more_matches * scales.exact(limit)
@@ -155,12 +156,12 @@ pub spec fn is_as_good(
   }
 }
 
-spec fn total_distance(rows: [List<Candidate>], holders: [Size?]) -> Int {
-  range_list(0, rows.size).sum(row => distance_of(held_by(rows, holders, row)))
+spec fn total_penalty(rows: [List<Candidate>], holders: [Size?]) -> Int {
+  range_list(0, rows.size).sum(row => penalty_of(held_by(rows, holders, row)))
 }
 
-spec fn distance_of(held: Candidate?) -> Int {
-  if held is some(candidate) { scales.exact(candidate.distance) } else { 0 }
+spec fn penalty_of(held: Candidate?) -> Int {
+  if held is some(candidate) { scales.exact(candidate.penalty) } else { 0 }
 }
 
 spec fn skips(rows: [List<Candidate>], holders: [Size?]) -> Int {

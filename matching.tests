@@ -2,8 +2,8 @@
 fn holders_for(distances: [List<F64>], limit: F64) -> List<Size?> {
   rows = distances.map(row => {
     List
-      .filled_by(row.size, column => Candidate { column, distance: row[column] })
-      .filter(candidate => candidate.distance <= limit)
+      .filled_by(row.size, column => Candidate { column, penalty: row[column] })
+      .filter(candidate => candidate.penalty <= limit)
   })
 
   cheapest(rows, distances[0].size, limit, (_, _) => true)
@@ -33,8 +33,8 @@ test "the answer doesn't depend on the unit of distance" {
 
 test "with no limit, as many rows are matched as can be" {
   rows: List<List<Candidate>> = [
-    [Candidate { column: 0, distance: 0.0 }, Candidate { column: 1, distance: 9.0 }],
-    [Candidate { column: 0, distance: 9.0 }],
+    [Candidate { column: 0, penalty: 0.0 }, Candidate { column: 1, penalty: 9.0 }],
+    [Candidate { column: 0, penalty: 9.0 }],
   ]
 
   expect cheapest(rows, 2, F64.infinity(), (_, _) => true) == [1, 0]

@@ -24,7 +24,7 @@ internal fn close_contests(
 ) -> List<Contest> {
   proved require matching.is_in_column_order(rows, holders.size)
   proved require every candidates in rows {
-    every candidate in candidates { candidate.distance >= 0.0 }
+    every candidate in candidates { candidate.penalty >= 0.0 }
   }
 
   claim are_the_close_contests(rows, holders, margin, result)
@@ -47,7 +47,7 @@ internal fn close_contests(
         column_at(candidates, at, holders.size),
       )
 
-      pair = Pair { row, column: candidate.column, distance: candidate.distance }
+      pair = Pair { row, column: candidate.column, distance: candidate.penalty }
       if holders[pair.column] == row {
         chosen[pair.column] = pair
       } else {
@@ -121,7 +121,7 @@ spec fn are_the_close_contests_before(
 
 spec fn Pair.is_in(self, rows: [List<Candidate>]) -> Bool {
   @row < rows.size and any candidate in rows[@row] {
-    candidate.column == @column and identical(candidate.distance, @distance)
+    candidate.column == @column and identical(candidate.penalty, @distance)
   }
 }
 

@@ -2,7 +2,7 @@
 // row to every column.
 fn contests_in(distances: [List<F64>], holders: [Size?]) -> List<(Size, Size, Size)> {
   rows = distances.map(row => {
-    List.filled_by(row.size, column => Candidate { column, distance: row[column] })
+    List.filled_by(row.size, column => Candidate { column, penalty: row[column] })
   })
 
   close_contests(rows, holders, :fixed(1.0))

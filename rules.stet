@@ -396,7 +396,7 @@ spec fn are_within_limit<T: Copy + Owned, P: Owned, E>(
   matching.is_ascending_below(found, items.size)
     and (every candidate in found {
       distance(expected, items[candidate.column]) returns length
-        and identical(candidate.distance, length)
+        and identical(candidate.penalty, length)
         and 0.0 <= length <= limit
         and length.is_finite()
         and not is_ruled_out(pins, end, list, candidate.column)

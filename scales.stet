@@ -1,4 +1,4 @@
-// Turns distances into whole numbers without losing a digit, so that the solver's sums are exact.
+// Turns penalties into whole numbers without losing a digit, so that the solver's sums are exact.
 
 import ./costs { Cost }
 import ./matching { Candidate }
@@ -31,7 +31,7 @@ pub type Scale {
   unit: Size,
 
   // Each skip costs 1 more than the limit, so that a tie goes to the way with more links. Costs end
-  // in this many zeros, which keeps all those 1s together from outweighing any distance.
+  // in this many zeros, which keeps all those 1s together from outweighing any penalty.
   tie_bits: Size,
 
   limit: Binary,
@@ -43,7 +43,7 @@ pub fn Scale.new(rows: [List<Candidate>], limit: F64) -> Scale {
   var lowest = Int.max_value(), highest = 0
   for row in rows {
     for candidate in row {
-      length = Binary.new(candidate.distance)
+      length = Binary.new(candidate.penalty)
       if length.digits > 0 { lowest = min(lowest, length.exponent) }
       highest = max(highest, length.exponent)
     }
@@ -71,7 +71,7 @@ pub fn Scale.cost_bits(self) -> Int { digit_bits + @limit.exponent - @unit + @ti
 pub fn Scale.cost<C: Cost>(self, candidate: Candidate) -> C {
   claim result.amount() == @paid_for(candidate)
 
-  @scaled<C>(Binary.new(candidate.distance))
+  @scaled<C>(Binary.new(candidate.penalty))
 }
 
 pub fn Scale.skip_cost<C: Cost>(self) -> C {

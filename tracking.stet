@@ -451,7 +451,7 @@ fn within_limit<T: Copy + Owned, P: Owned, E>(
       fail Problem.bad_distance(track.end().place, Place { list, index })
     }
 
-    if length.is_finite() { found.push(Candidate { column: index, distance: length }) }
+    if length.is_finite() { found.push(Candidate { column: index, penalty: length }) }
   }
 
   found

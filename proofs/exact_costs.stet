@@ -31,7 +31,7 @@ spec fn Scale.units(self, length: Binary) -> Int {
 pub spec fn Scale.limit_units(self) -> Int { @units(@limit) }
 
 pub spec fn Scale.units_of(self, held: Candidate?) -> Int {
-  if held is some(candidate) { @units(Binary.new(candidate.distance)) } else { 0 }
+  if held is some(candidate) { @units(Binary.new(candidate.penalty)) } else { 0 }
 }
 
 // What the solver charges a row for a candidate, or for a skip.
@@ -43,12 +43,12 @@ pub spec fn Scale.keeps(self, limit: F64) -> Bool {
   limit.is_finite() and @unit_size() * @limit_units() == exact(limit)
 }
 
-// Every distance is a whole number of units. If the limit was lowered, it's still above any total.
+// Every penalty is a whole number of units. If the limit was lowered, it's still above any total.
 pub spec fn Scale.suits(self, rows: [List<Candidate>], limit: F64) -> Bool {
   rows.size < @tie_weight()
     and (every candidates in rows {
       every candidate in candidates {
-        @unit_size() * @units_of(candidate) == exact(candidate.distance)
+        @unit_size() * @units_of(candidate) == exact(candidate.penalty)
           and (@keeps(limit) or @tie_weight() * @units_of(candidate) <= @limit_units())
       }
     })
@@ -87,7 +87,7 @@ proof fn scale_suits(scale: Scale, rows: [List<Candidate>], limit: F64) {
       and (not limit.is_finite() or given.exponent >= scale.limit.exponent))
   require every candidates in rows {
     every candidate in candidates {
-      length = Binary.new(candidate.distance)
+      length = Binary.new(candidate.penalty)
       (length.digits == 0 or length.exponent >= scale.unit)
         and (is_given or scale.limit.exponent > length.exponent + scale.tie_bits)
     }
@@ -97,13 +97,13 @@ proof fn scale_suits(scale: Scale, rows: [List<Candidate>], limit: F64) {
 
   loses_nothing(scale, scale.limit)
   prove every candidate: Candidate {
-    length = Binary.new(candidate.distance)
+    length = Binary.new(candidate.penalty)
     if length.digits == 0 or length.exponent >= scale.unit {
-      scale.unit_size() * scale.units_of(candidate) == exact(candidate.distance)
+      scale.unit_size() * scale.units_of(candidate) == exact(candidate.penalty)
     }
   } by {
-    // Each distance is a whole number of units, because none has a lower exponent than the unit.
-    loses_nothing(scale, Binary.new(candidate.distance))
+    // Each penalty is a whole number of units, because none has a lower exponent than the unit.
+    loses_nothing(scale, Binary.new(candidate.penalty))
   }
 
   if not is_given {

@@ -56,9 +56,10 @@ spec fn starts_in_order(ids: [Size], track_count: Int) -> Bool {
   }
 }
 
-spec fn are_in_range(found: [Candidate], item_count: Int, limit: F64) -> Bool {
-  matching.is_ascending_below(found, item_count)
-    and every each in found { 0.0 <= each.distance <= limit and each.distance.is_finite() }
+spec fn are_in_range(found: [Candidate], item_count: Int, max_penalty: F64) -> Bool {
+  matching.is_ascending_below(found, item_count) and every each in found {
+    0.0 <= each.penalty <= max_penalty and each.penalty.is_finite()
+  }
 }
 
 // The part of `are_candidates` that holds even if the caller's functions have effects.
@@ -94,7 +95,7 @@ spec fn Linking.is_valid(self, row_count: Int, item_count: Int) -> Bool {
     and matching.is_in_column_order(@rows, item_count)
     and matching.is_matching(@rows, @holders)
     and every candidates in @rows {
-      every candidate in candidates { candidate.distance >= 0.0 }
+      every candidate in candidates { candidate.penalty >= 0.0 }
     }
 }
 

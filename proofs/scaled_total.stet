@@ -130,7 +130,7 @@ spec fn total_units(rows: [List<Candidate>], holders: [Size?], scale: Scale) -> 
   range_list(0, rows.size).sum(row => scale.units_of(held_by(rows, holders, row)))
 }
 
-// What a matching's scaled total and its total distance come to.
+// What a matching's scaled total and its total penalty come to.
 proof fn totals_in_units(rows: [List<Candidate>], holders: [Size?], limit: F64, scale: Scale) {
   require scale.suits(rows, limit)
 
@@ -138,7 +138,7 @@ proof fn totals_in_units(rows: [List<Candidate>], holders: [Size?], limit: F64, 
   spec skipped = skips(rows, holders)
   claim scaled_total(rows, holders, scale)
     == scale.tie_weight() * (units + skipped * scale.limit_units()) + skipped
-  claim total_distance(rows, holders) == scale.unit_size() * units
+  claim total_penalty(rows, holders) == scale.unit_size() * units
   claim 0 <= skipped <= rows.size
   claim if not scale.keeps(limit) { 0 <= units < scale.limit_units() }
 
@@ -148,7 +148,7 @@ proof fn totals_in_units(rows: [List<Candidate>], holders: [Size?], limit: F64, 
     all,
     scale.unit_size(),
     row => scale.units_of(held_by(rows, holders, row)),
-    row => distance_of(held_by(rows, holders, row)),
+    row => penalty_of(held_by(rows, holders, row)),
   )
   if not scale.keeps(limit) {
     sum_scaled(
@@ -198,7 +198,7 @@ proof fn lower_is_as_good(
   // The skips are too few to outweigh a unit.
   prove scale.tie_weight() * (longer_by - saved) <= more_matches
   prove longer_by < saved or (longer_by == saved and more_matches >= 0)
-  prove total_distance(rows, holders) - total_distance(rows, other) == scale.unit_size() * longer_by
+  prove total_penalty(rows, holders) - total_penalty(rows, other) == scale.unit_size() * longer_by
 }
 
 // Giving a free column to a row that has none is always better.
@@ -210,7 +210,7 @@ pub proof fn one_more_is_better(
   column: Size,
 ) {
   require row < rows.size, any candidate in rows[row] { candidate.column == column }
-  require every candidate in rows[row] { 0.0 <= candidate.distance <= limit }
+  require every candidate in rows[row] { 0.0 <= candidate.penalty <= limit }
   require column < holders.size, holders[column] is none, not holders.has(row)
   claim not is_as_good(rows, holders, holders.with_item_at(column, row), limit)
 
@@ -218,11 +218,11 @@ pub proof fn one_more_is_better(
   sum_differs_at(
     range_list(0, rows.size),
     row,
-    each => distance_of(held_by(rows, more, each)),
-    each => distance_of(held_by(rows, holders, each)),
+    each => penalty_of(held_by(rows, more, each)),
+    each => penalty_of(held_by(rows, holders, each)),
   )
   prove skips(rows, more) == skips(rows, holders) - 1
   if held_by(rows, more, row) is some(candidate) and limit.is_finite() {
-    scales.exact_keeps_order(candidate.distance, limit)
+    scales.exact_keeps_order(candidate.penalty, limit)
   }
 }

@@ -8,13 +8,13 @@ spec fn Splitting.has_splits(self, splits: [Split?]) -> Bool {
   splits.size == @scores.size
     and (every row, each in splits {
       if each is some(split) {
-        any second in @scores[row] { identical(second.distance, split.score) }
+        any second in @scores[row] { identical(second.penalty, split.score) }
       }
     })
     and every row, found in @scores {
       every second in found {
         if second.column < @seconds.size and @seconds[second.column] == row {
-          splits[row] is some(split) and identical(second.distance, split.score)
+          splits[row] is some(split) and identical(second.penalty, split.score)
         }
       }
     }

@@ -6,7 +6,7 @@ part of tracking
 proof fn leaves_no_pair_unlinked(round: Round, limit: F64, row: Size, index: Size) {
   require round.is_cheapest(limit), round.is_open.size == round.rows.size
   require row < round.rows.size, any candidate in round.rows[row] { candidate.column == index }
-  require every candidate in round.rows[row] { 0.0 <= candidate.distance <= limit }
+  require every candidate in round.rows[row] { 0.0 <= candidate.penalty <= limit }
   require index < round.holders.size
   claim round.holders[index] is not none or round.holders.has(row)
 
