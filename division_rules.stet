@@ -124,30 +124,30 @@ pub spec fn Lineage.divides_at_lowest_cost<T: Copy + Owned, P: Owned, E>(
 
   every list in 0..lists.size {
     any round: Round {
-      any splitting: Splitting {
+      any choice: DivisionChoice {
         @tracking.had_round(round, list, lists[list], options, predict, distance, @kin)
           and round.is_cheapest(options.limit)
-          and @had_splitting(splitting, round, list, lists[list], dividing, score)
-          and splitting.is_cheapest(dividing.limit)
+          and @had_division_choice(choice, round, list, lists[list], dividing, score)
+          and choice.is_cheapest(dividing.limit)
       }
     }
   }
 }
 
-spec fn Splitting.is_cheapest(self, division_limit: F64) -> Bool {
+spec fn DivisionChoice.is_cheapest(self, division_limit: F64) -> Bool {
   opaque
 
-  matching.is_matching(@scores, @seconds) and every other: List<Size?> {
+  matching.is_matching(@scores, @second_row_of) and every other: List<Size?> {
     if matching.is_matching(@scores, other) {
-      matching.is_as_good(@scores, @seconds, other, division_limit)
+      matching.is_as_good(@scores, @second_row_of, other, division_limit)
     }
   }
 }
 
-// The splitting has all the divisions that the round offered, and chose those that were made.
-spec fn Lineage.had_splitting<T: Copy + Owned, E>(
+// The choice has all the divisions that the round offered, and chose those that were made.
+spec fn Lineage.had_division_choice<T: Copy + Owned, E>(
   self,
-  splitting: Splitting,
+  choice: DivisionChoice,
   round: Round,
   list: Int,
   items: [T],
@@ -156,22 +156,22 @@ spec fn Lineage.had_splitting<T: Copy + Owned, E>(
 ) -> Bool {
   opaque
 
-  splitting.scores.size == round.live.size
+  choice.scores.size == round.live.size
     and round.rows.size == round.live.size
-    and splitting.seconds.size == round.holders.size
-    and round.sources.size == round.holders.size
-    and (every index, source in round.sources {
-      source == (round.holders[index] else splitting.seconds[index])
+    and choice.second_row_of.size == round.linked_row_of.size
+    and round.source_row_of.size == round.linked_row_of.size
+    and (every index, source in round.source_row_of {
+      source == (round.linked_row_of[index] else choice.second_row_of[index])
     })
     and (every row, id in round.live {
       id < @tracking.tracks.size
         and are_offered(
-          splitting.scores[row],
+          choice.scores[row],
           @tracking.tracks[id].seen_before(list),
           mother_of(@kin, id),
           row,
           round.rows[row],
-          round.holders,
+          round.linked_row_of,
           list,
           items,
           dividing,
@@ -179,8 +179,9 @@ spec fn Lineage.had_splitting<T: Copy + Owned, E>(
         )
     })
     and every row, id in round.live {
-      every second in splitting.scores[row] {
-        if second.column < splitting.seconds.size and splitting.seconds[second.column] == row {
+      every second in choice.scores[row] {
+        if second.column < choice.second_row_of.size
+            and choice.second_row_of[second.column] == row {
           any division in @divisions {
             division.mother == id and identical(division.score, second.penalty)
           }
@@ -197,7 +198,7 @@ spec fn are_offered<T: Copy + Owned, E>(
   mother: Size?,
   row: Int,
   near: [Candidate],
-  holders: [Size?],
+  linked_row_of: [Size?],
   list: Int,
   items: [T],
   dividing: DivisionOptions,
@@ -206,14 +207,14 @@ spec fn are_offered<T: Copy + Owned, E>(
   opaque
 
   start = seen.first() else return false
-  got = holders.find_where(holder => holder is some(taker) and taker == row)
+  got = linked_row_of.find_where(holder => holder is some(taker) and taker == row)
     else return found.size == 0
   if mother is not none and list - start.place.list < dividing.shortest_cycle {
     return found.size == 0
   }
 
   matching.is_ascending_below(found, items.size)
-    and are_scored(found, seen, got, near, holders, list, items, dividing.limit, score)
+    and are_scored(found, seen, got, near, linked_row_of, list, items, dividing.limit, score)
 }
 
 // No leftover that's near has a negative or NaN score, and `found` has just those whose scores are
@@ -223,15 +224,15 @@ spec fn are_scored<T: Copy + Owned, E>(
   seen: [Sighting<T>],
   got: Int,
   near: [Candidate],
-  holders: [Size?],
+  linked_row_of: [Size?],
   list: Int,
   items: [T],
   division_limit: F64,
   score: fn([Sighting<T>], Sighting<T>, Sighting<T>) -> F64 fails E,
 ) -> Bool {
   (every second in found {
-    second.column < holders.size
-      and holders[second.column] is none
+    second.column < linked_row_of.size
+      and linked_row_of[second.column] is none
       and (any each in near { each.column == second.column })
       and score_for(seen, got, second.column, list, items, score) is some(value)
       and identical(second.penalty, value)
@@ -239,7 +240,7 @@ spec fn are_scored<T: Copy + Owned, E>(
       and value.is_finite()
   })
     and every each in near {
-      if each.column < holders.size and holders[each.column] is none {
+      if each.column < linked_row_of.size and linked_row_of[each.column] is none {
         score_for(seen, got, each.column, list, items, score) is some(value)
           and value >= 0.0
           and if value <= division_limit and value.is_finite() {

@@ -252,41 +252,41 @@ fn Lineage.add_list<T: Copy + Owned, P: Owned, E>(
     divides_next(old self, self, list, items, options, dividing, predict, distance, score)
   }
 
-  linking = @tracking.choose_links(live, list, items, options, pins, predict, distance)
-  splitting = @choose_divisions(live, linking, list, items, dividing, score)
+  links = @tracking.choose_links(live, list, items, options, pins, predict, distance)
+  choice = @choose_divisions(live, links, list, items, dividing, score)
 
   // By item: the row that it's linked from. Both steps from a mother are links.
-  sources =
-    List.filled_by(items.size, index => linking.holders[index] else splitting.seconds[index])
-  contests = rivals.close_contests(linking.rows, sources, options.margin())
+  source_row_of =
+    List.filled_by(items.size, index => links.linked_row_of[index] else choice.second_row_of[index])
+  contests = rivals.close_contests(links.rows, source_row_of, options.margin())
   spec round = Round {
     live,
-    is_open: linking.is_open,
-    rows: linking.rows,
-    holders: linking.holders,
-    sources,
+    is_open: links.is_open,
+    rows: links.rows,
+    linked_row_of: links.linked_row_of,
+    source_row_of,
     contests,
   }
 
   @tracking.add_close_calls(contests, live)
 
   // A mother keeps neither item, so each starts a track.
-  splits = List.filled_by(live.size, row => splitting.split_of(row, linking))
-  keepers = linking.holders.map(holder => if holder is some(row) and splits[row] is none {
-    holder
-  } else {
-    none
-  })
+  daughter_items = List.filled_by(live.size, row => choice.daughter_items_of(row, links))
+  continued_row_of = links.linked_row_of.map(
+    holder => if holder is some(row) and daughter_items[row] is none { holder } else { none }
+  )
 
-  // Each item is one of a split's two, or stays with its source.
-  prove are_splits(splits, sources) and splitting.has_splits(splits)
-  prove every index, source in sources {
-    keepers[index] == if source is some(row) and splits[row] is none { source } else { none }
+  // Each item is one of two daughters, or continues the row that it's linked from.
+  prove are_daughter_items(daughter_items, source_row_of)
+    and choice.has_daughter_items(daughter_items)
+  prove every index, source in source_row_of {
+    continued_row_of[index]
+      == if source is some(row) and daughter_items[row] is none { source } else { none }
   }
 
-  ids = add_items(edit @tracking.tracks, edit live, list, items, keepers)
+  ids = add_items(edit @tracking.tracks, edit live, list, items, continued_row_of)
   @tracking.track_of.push(ids)
-  @add_kin(live, sources, splits, ids)
+  @add_kin(live, source_row_of, daughter_items, ids)
   proof adds_round(
     old @tracking,
     @tracking,
@@ -303,8 +303,8 @@ fn Lineage.add_list<T: Copy + Owned, P: Owned, E>(
     old self,
     self,
     round,
-    splitting,
-    splits,
+    choice,
+    daughter_items,
     list,
     items,
     options,
@@ -316,8 +316,8 @@ fn Lineage.add_list<T: Copy + Owned, P: Owned, E>(
     old self,
     self,
     round,
-    splitting,
-    splits,
+    choice,
+    daughter_items,
     list,
     items,
     options,
@@ -359,9 +359,9 @@ fn Lineage.add_list<T: Copy + Owned, P: Owned, E>(
 }
 
 // The divisions that a list offers the live tracks, and those that were chosen.
-data Splitting {
+data DivisionChoice {
   scores: List<List<Candidate>>,  // By row: the items that it may take as well, with their scores.
-  seconds: List<Size?>,           // By item: the row that takes it as well.
+  second_row_of: List<Size?>,     // By item: the row that takes it as well.
 }
 
 // Charging the division limit for each row that doesn't divide, as `cheapest` does, ranks the
@@ -369,20 +369,20 @@ data Splitting {
 fn Lineage.choose_divisions<T: Copy + Owned, E>(
   self,
   live: [Size],
-  linking: Linking,
+  links: LinkChoice,
   list: Size,
   items: [T],
   dividing: DivisionOptions,
   score: fn([Sighting<T>], Sighting<T>, Sighting<T>) -> F64 fails E,
-) -> Splitting fails DivisionProblem | E {
-  proved require linking.is_valid(live.size, items.size)
+) -> DivisionChoice fails DivisionProblem | E {
+  proved require links.is_valid(live.size, items.size)
   claim never fails :bad_division_limit
   claim if fails :bad_score(mother, got, second) {
     got.list == list and has_bad_score(mother, got, second, items, score)
   }
 
   claim if succeeds {
-    result.is_valid(linking) and result.is_cheapest(dividing.limit)
+    result.is_valid(links) and result.is_cheapest(dividing.limit)
   }
 
   claim if succeeds {
@@ -396,8 +396,8 @@ fn Lineage.choose_divisions<T: Copy + Owned, E>(
         @tracking.tracks[id].sightings,
         mother_of(@kin, id),
         row,
-        linking.rows[row],
-        linking.holders,
+        links.rows[row],
+        links.linked_row_of,
         list,
         items,
         dividing,
@@ -410,12 +410,12 @@ fn Lineage.choose_divisions<T: Copy + Owned, E>(
   var scores = List<List<Candidate>>()
   for row, id in live {
     track = @tracking.tracks[id]
-    scores.push(score_leftovers(track, @kin[id], row, linking, list, items, dividing, score))
+    scores.push(score_leftovers(track, @kin[id], row, links, list, items, dividing, score))
   }
 
-  Splitting {
+  DivisionChoice {
     scores,
-    seconds: matching.cheapest(scores, items.size, dividing.limit, (_, _) => true),
+    second_row_of: matching.cheapest(scores, items.size, dividing.limit, (_, _) => true),
   }
 }
 
@@ -426,20 +426,20 @@ fn score_leftovers<T: Copy + Owned, E>(
   track: Track<T>,
   kin: Kin,
   row: Size,
-  linking: Linking,
+  links: LinkChoice,
   list: Size,
   items: [T],
   dividing: DivisionOptions,
   score: fn([Sighting<T>], Sighting<T>, Sighting<T>) -> F64 fails E,
 ) -> List<Candidate> fails DivisionProblem | E {
-  proved require row < linking.rows.size and linking.is_valid(linking.rows.size, items.size)
+  proved require row < links.rows.size and links.is_valid(links.rows.size, items.size)
   claim never fails :bad_division_limit
   claim if fails :bad_score(mother, got, second) {
     got.list == list and has_bad_score(mother, got, second, items, score)
   }
 
   claim if succeeds {
-    are_leftovers(result, row, linking)
+    are_leftovers(result, row, links)
       and are_in_range(result, items.size, dividing.limit)
       and (result.is_empty() or is_old_enough(track, kin.mother, list, dividing))
   }
@@ -450,8 +450,8 @@ fn score_leftovers<T: Copy + Owned, E>(
       track.sightings,
       kin.mother,
       row,
-      linking.rows[row],
-      linking.holders,
+      links.rows[row],
+      links.linked_row_of,
       list,
       items,
       dividing,
@@ -462,29 +462,29 @@ fn score_leftovers<T: Copy + Owned, E>(
   age = list - track.start().place.list
   if kin.mother is not none and age < dividing.shortest_cycle { return [] }
 
-  held = held_in(linking.rows, linking.holders, row) else return []
+  held = held_in(links.rows, links.linked_row_of, row) else return []
   got = sighting_at(list, items, held.column)
   var found = List<Candidate>()
-  for at, candidate in linking.rows[row] {
-    invariant are_leftovers(found, row, linking)
+  for at, candidate in links.rows[row] {
+    invariant are_leftovers(found, row, links)
       and are_in_range(found, items.size, dividing.limit)
       and every each in found {
-        any near in linking.rows[row][..at] { near.column == each.column }
+        any near in links.rows[row][..at] { near.column == each.column }
       }
 
     invariant are_scored(
       found,
       track.sightings,
       held.column,
-      linking.rows[row][..at],
-      linking.holders,
+      links.rows[row][..at],
+      links.linked_row_of,
       list,
       items,
       dividing.limit,
       score,
     )
 
-    if linking.holders[candidate.column] is not none { continue }
+    if links.linked_row_of[candidate.column] is not none { continue }
 
     second = sighting_at(list, items, candidate.column)
     value = score(track.sightings, got, second)
@@ -501,21 +501,23 @@ fn score_leftovers<T: Copy + Owned, E>(
 }
 
 // Returns the candidate whose item went to this row, if any did.
-fn held_in(rows: [List<Candidate>], holders: [Size?], row: Size) -> Candidate? {
-  rows[row].first_where(candidate => holders[candidate.column] == row)
+fn held_in(rows: [List<Candidate>], row_of: [Size?], row: Size) -> Candidate? {
+  rows[row].first_where(candidate => row_of[candidate.column] == row)
 }
 
 fn sighting_at<T: Copy + Owned>(list: Size, items: [T], index: Size) -> Sighting<T> {
   Sighting { place: Place { list, index }, item: items[index] }
 }
 
-// The indexes of the two items that a row divides into, in order, and their score.
-data Split { first: Size, last: Size, score: F64 }
+// The indexes of the two items that a row divides into, in order, and their score. They become a
+// `Division` once they have tracks.
+data DaughterItems { first: Size, last: Size, score: F64 }
 
-fn Splitting.split_of(self, row: Size, linking: Linking) -> Split? {
-  second = try held_in(@scores, @seconds, row)
-  got = held_in(linking.rows, linking.holders, row) else panic("only a row with an item is scored")
-  Split {
+fn DivisionChoice.daughter_items_of(self, row: Size, links: LinkChoice) -> DaughterItems? {
+  second = try held_in(@scores, @second_row_of, row)
+  got = held_in(links.rows, links.linked_row_of, row)
+    else panic("only a row with an item is scored")
+  DaughterItems {
     first: min(got.column, second.column),
     last: max(got.column, second.column),
     score: second.penalty,
@@ -526,19 +528,19 @@ fn Splitting.split_of(self, row: Size, linking: Linking) -> Split? {
 fn Lineage.add_kin<T: Copy + Owned>(
   edit self,
   live: [Size],
-  sources: [Size?],
-  splits: [Split?],
+  source_row_of: [Size?],
+  daughter_items: [DaughterItems?],
   ids: [Size],
 ) {
   spec count = old @kin.size
   proved require @kin.size <= @tracking.tracks.size
     and is_family_tree(@kin)
     and are_the_divisions(@divisions, @kin)
-  proved require are_splits(splits, sources)
-    and can_divide(splits, live, ids, @kin, @tracking.tracks.size)
-    and ids.size == sources.size
+  proved require are_daughter_items(daughter_items, source_row_of)
+    and can_divide(daughter_items, live, ids, @kin, @tracking.tracks.size)
+    and ids.size == source_row_of.size
   claim identical(@tracking, old @tracking) and @has_family_trees()
-  claim has_made_splits(old self, self, live, sources, splits, ids, ids.size)
+  claim has_made_divisions(old self, self, live, source_row_of, daughter_items, ids, ids.size)
 
   for id in @kin.size..@tracking.tracks.size {
     invariant @kin.size == id and (old @kin).is_prefix_of(@kin)
@@ -547,12 +549,12 @@ fn Lineage.add_kin<T: Copy + Owned>(
     @kin.push(Kin { founder: id })
   }
 
-  for index, source in sources {
-    invariant has_made_splits(old self, self, live, sources, splits, ids, index)
+  for index, source in source_row_of {
+    invariant has_made_divisions(old self, self, live, source_row_of, daughter_items, ids, index)
 
-    if source is some(row) and splits[row] is some(split) and split.first == index {
-      daughters = [ids[split.first], ids[split.last]]
-      @add_division(Division { mother: live[row], daughters, score: split.score })
+    if source is some(row) and daughter_items[row] is some(pair) and pair.first == index {
+      daughters = [ids[pair.first], ids[pair.last]]
+      @add_division(Division { mother: live[row], daughters, score: pair.score })
     }
   }
 }

@@ -122,17 +122,17 @@ spec fn is_out_of_reach<T: Copy + Owned, P: Owned, E>(
 }
 
 // No way of linking the open tracks costs less, and nor does any way of joining the absent ones to
-// the items that those left. `holders` has each item's row, and so has each other way.
+// the items that those left. Each other way has a row for each item, as `linked_row_of` does.
 spec fn is_cheapest_in_turn(
   rows: [List<Candidate>],
   is_open: [Bool],
-  holders: [Size?],
+  linked_row_of: [Size?],
   limit: F64,
 ) -> Bool {
   opaque
 
-  links = only_where(holders, is_open, true)
-  joins = only_where(holders, is_open, false)
+  links = only_where(linked_row_of, is_open, true)
+  joins = only_where(linked_row_of, is_open, false)
   (every other: List<Size?> {
     if matching.is_matching(rows, other)
         and (every holder in other {
@@ -153,8 +153,8 @@ spec fn is_cheapest_in_turn(
     }
 }
 
-spec fn only_where(holders: [Size?], is_open: [Bool], wanted: Bool) -> [Size?] {
-  holders.map(holder => if holder is some(row) and is_open.get(row) == wanted {
+spec fn only_where(row_of: [Size?], is_open: [Bool], wanted: Bool) -> [Size?] {
+  row_of.map(holder => if holder is some(row) and is_open.get(row) == wanted {
     holder
   } else {
     none
@@ -166,8 +166,8 @@ data Round {
   live: List<Size>,             // By row: the number of a track that could continue.
   is_open: List<Bool>,          // By row: whether that track was in the previous list.
   rows: List<List<Candidate>>,  // By row: the items within its limit that no pin ruled out.
-  holders: List<Size?>,         // By item: the row that it went to, by a link or a join.
-  sources: List<Size?>,         // By item: the same, or else the row that took it to divide.
+  linked_row_of: List<Size?>,   // By item: the row that it went to, by a link or a join.
+  source_row_of: List<Size?>,   // By item: the same, or else the row that took it to divide.
   contests: List<Contest>,      // The close calls, by their rows and items.
 }
 
@@ -203,7 +203,8 @@ pub spec fn Tracking.links_at_lowest_cost_among<T: Copy + Owned, P: Owned, E>(
 }
 
 spec fn Round.is_cheapest(self, limit: F64) -> Bool {
-  matching.is_matching(@rows, @holders) and is_cheapest_in_turn(@rows, @is_open, @holders, limit)
+  matching.is_matching(@rows, @linked_row_of)
+    and is_cheapest_in_turn(@rows, @is_open, @linked_row_of, limit)
 }
 
 // The close calls are just the links that had a rival within the margin, each with its nearest one,
@@ -252,7 +253,7 @@ spec fn Round.has_just_the_close_contests(self, options: Options) -> Bool {
     none => :tenth_of_match
   }
 
-  rivals.are_the_close_contests(@rows, @sources, margin, @contests)
+  rivals.are_the_close_contests(@rows, @source_row_of, margin, @contests)
 }
 
 // The close calls that lead to this list are the round's contests.
@@ -321,17 +322,17 @@ spec fn Tracking.had_round<T: Copy + Owned, P: Owned, E>(
 // `ids` has each item's track. An item with a source continues that row's track or is its daughter,
 // and one with none starts a track without a mother.
 spec fn Round.leads_to(self, ids: [Size], kin: [Kin]) -> Bool {
-  @holders.size == ids.size and @sources.size == ids.size and every index, id in ids {
+  @linked_row_of.size == ids.size and @source_row_of.size == ids.size and every index, id in ids {
     from: Size? = if @live.has(id) { id } else { mother_of(kin, id) }
-    (if @sources[index] is some(row) {
+    (if @source_row_of[index] is some(row) {
       row < @live.size and from == @live[row]
     } else {
       from is none
     })
-      and if @holders[index] is none {
+      and if @linked_row_of[index] is none {
         not @live.has(id)
       } else {
-        @sources[index] == @holders[index]
+        @source_row_of[index] == @linked_row_of[index]
       }
   }
 }

@@ -17,7 +17,7 @@ part proofs/families
 part proofs/next_list
 part proofs/pinned
 part proofs/rounds
-part proofs/splittings
+part proofs/division_choices
 part proofs/unbroken
 
 pub data Options {
@@ -272,12 +272,12 @@ fn Tracking.add_list<T: Copy + Owned, P: Owned, E>(
     is_next(old self, self, list, items, options, predict, distance, [], [])
   }
 
-  Linking { is_open, rows, holders } =
+  LinkChoice { is_open, rows, linked_row_of } =
     @choose_links(live, list, items, options, pins, predict, distance)
-  contests = rivals.close_contests(rows, holders, options.margin())
-  spec round = Round { live, is_open, rows, holders, sources: holders, contests }
+  contests = rivals.close_contests(rows, linked_row_of, options.margin())
+  spec round = Round { live, is_open, rows, linked_row_of, source_row_of: linked_row_of, contests }
   @add_close_calls(contests, live)
-  ids = add_items(edit @tracks, edit live, list, items, holders)
+  ids = add_items(edit @tracks, edit live, list, items, linked_row_of)
   @track_of.push(ids)
   proof adds_round(old self, self, round, list, items, options, predict, distance, [], [])
   proof adding_keeps_the_pins(
@@ -310,10 +310,10 @@ fn Tracking.add_list<T: Copy + Owned, P: Owned, E>(
 }
 
 // The links and joins that a list offers the live tracks, and those that were chosen.
-data Linking {
+data LinkChoice {
   is_open: List<Bool>,          // By row: whether its track was in the previous list.
   rows: List<List<Candidate>>,  // By row: the items within its limit that no pin rules out.
-  holders: List<Size?>,         // By item: the row that it goes to.
+  linked_row_of: List<Size?>,   // By item: the row that it goes to.
 }
 
 fn Tracking.choose_links<T: Copy + Owned, P: Owned, E>(
@@ -325,7 +325,7 @@ fn Tracking.choose_links<T: Copy + Owned, P: Owned, E>(
   pins: PinIndex,
   predict: fn([Sighting<T>], Size) -> P fails E,
   distance: fn(P, T) -> F64 fails E,
-) -> Linking fails Problem | E {
+) -> LinkChoice fails Problem | E {
   proved require options.limit >= 0.0 and is_ascending_below(live, @tracks.size)
   proved require are_all_before(@tracks, list) and pins.is_for(options)
   claim never fails :bad_limit, not fails :bad_rival_margin
@@ -344,7 +344,7 @@ fn Tracking.choose_links<T: Copy + Owned, P: Owned, E>(
 
   claim if succeeds {
     result.is_valid(live.size, items.size)
-      and is_cheapest_in_turn(result.rows, result.is_open, result.holders, options.limit)
+      and is_cheapest_in_turn(result.rows, result.is_open, result.linked_row_of, options.limit)
       and are_allowed_rows(result.rows, live, @tracks, list, items.size, options)
       and every row, id in live {
         result.is_open[row] == was_seen_within(@tracks[id].sightings, list, 0)
@@ -378,8 +378,8 @@ fn Tracking.choose_links<T: Copy + Owned, P: Owned, E>(
   }
 
   is_open = live.map(id => @tracks[id].gap_before(list) == 0)
-  holders = link_then_join(rows, is_open, items.size, options.limit)
-  Linking { is_open, rows, holders }
+  linked_row_of = link_then_join(rows, is_open, items.size, options.limit)
+  LinkChoice { is_open, rows, linked_row_of }
 }
 
 // Returns the items of a list that a track may take.
@@ -474,12 +474,12 @@ fn link_then_join(
     not is_open[row] and links[index] is none
   })
 
-  holders = List.filled_by(item_count, index => links[index] else joins[index])
+  linked_row_of = List.filled_by(item_count, index => links[index] else joins[index])
 
   // Merging loses neither, since they share no row and no item.
-  prove identical(only_where(holders, is_open, true), links)
-    and identical(only_where(holders, is_open, false), joins)
-  holders
+  prove identical(only_where(linked_row_of, is_open, true), links)
+    and identical(only_where(linked_row_of, is_open, false), joins)
+  linked_row_of
 }
 
 // Notes the close calls of the list that's about to be added.
@@ -503,19 +503,19 @@ fn Tracking.link_for(self, pair: Pair, live: [Size]) -> Link {
   }
 }
 
-// Adds each item to the track `live[holder]`, or if it has no holder, to a new live track. Returns
-// the number of each item's track.
+// Adds each item to the track `live[row]`, or if it has no row, to a new live track. Returns the
+// number of each item's track.
 fn add_items<T: Copy + Owned>(
   edit tracks: List<Track<T>>,
   edit live: List<Size>,
   list: Size,
   items: [T],
-  holders: [Size?],
+  row_of: [Size?],
 ) -> List<Size> {
   proved require is_ascending_below(live, tracks.size)
-  proved require holders.size == items.size and holds_one_each(holders, live.size)
+  proved require row_of.size == items.size and holds_one_each(row_of, live.size)
   claim result.size == items.size and has_added(old tracks, tracks, list, items, result)
-  claim follows_holders(result, holders, old live, old tracks.size)
+  claim follows_rows(result, row_of, old live, old tracks.size)
   claim starts_in_order(result, old tracks.size)
   claim is_ascending_below(live, tracks.size)
     and gains_new_tracks(old live, live, old tracks.size, tracks.size)
@@ -523,13 +523,13 @@ fn add_items<T: Copy + Owned>(
   var ids = List<Size>()
   for index, item in items {
     invariant ids.size == index and has_added(old tracks, tracks, list, items, ids)
-    invariant follows_holders(ids, holders, old live, old tracks.size)
+    invariant follows_rows(ids, row_of, old live, old tracks.size)
 
-    // New tracks go at the end, so each holder still names the track that it was matched with.
+    // New tracks go at the end, so each row still names the track that it was matched with.
     invariant (old live).is_prefix_of(live) and is_ascending_below(live, tracks.size)
 
     sighting = Sighting { place: Place { list, index }, item }
-    if holders[index] is some(row) {
+    if row_of[index] is some(row) {
       ids.push(live[row])
       tracks[live[row]].sightings.push(sighting)
     } else {

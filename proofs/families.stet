@@ -3,59 +3,59 @@
 part of tracking
 
 // These items are in the row and went to no row, and if there are any, the row got an item.
-spec fn are_leftovers(found: [Candidate], row: Int, linking: Linking) -> Bool {
-  matching.is_ascending_below(found, linking.holders.size)
-    and 0 <= row < linking.rows.size
+spec fn are_leftovers(found: [Candidate], row: Int, links: LinkChoice) -> Bool {
+  matching.is_ascending_below(found, links.linked_row_of.size)
+    and 0 <= row < links.rows.size
     and every candidate in found {
-      linking.holders[candidate.column] is none
-        and (any near in linking.rows[row] { near.column == candidate.column })
+      links.linked_row_of[candidate.column] is none
+        and (any near in links.rows[row] { near.column == candidate.column })
     }
 }
 
-spec fn Splitting.is_valid(self, linking: Linking) -> Bool {
-  @scores.size == linking.rows.size
-    and @seconds.size == linking.holders.size
-    and matching.is_matching(@scores, @seconds)
-    and every row, found in @scores { are_leftovers(found, row, linking) }
+spec fn DivisionChoice.is_valid(self, links: LinkChoice) -> Bool {
+  @scores.size == links.rows.size
+    and @second_row_of.size == links.linked_row_of.size
+    and matching.is_matching(@scores, @second_row_of)
+    and every row, found in @scores { are_leftovers(found, row, links) }
 }
 
-// A row that splits is the source of just its two items.
-spec fn are_splits(splits: [Split?], sources: [Size?]) -> Bool {
-  (every row, each in splits {
-    if each is some(split) {
-      split.first < split.last < sources.size
-        and sources[split.first] == row
-        and sources[split.last] == row
+// A row that divides is the source of just its two items.
+spec fn are_daughter_items(daughter_items: [DaughterItems?], source_row_of: [Size?]) -> Bool {
+  (every row, each in daughter_items {
+    if each is some(pair) {
+      pair.first < pair.last < source_row_of.size
+        and source_row_of[pair.first] == row
+        and source_row_of[pair.last] == row
     }
   })
-    and every index, source in sources {
+    and every index, source in source_row_of {
       if source is some(row) {
-        row < splits.size
-          and if splits[row] is some(split) { index == split.first or index == split.last }
+        row < daughter_items.size
+          and if daughter_items[row] is some(pair) { index == pair.first or index == pair.last }
       }
     }
 }
 
-// Each row has a track of its own, with no daughters yet, and a split's items have started new
+// Each row has a track of its own, with no daughters yet, and daughters' items have started new
 // ones.
 spec fn can_divide(
-  splits: [Split?],
+  daughter_items: [DaughterItems?],
   live: [Size],
   ids: [Size],
   kin: [Kin],
   track_count: Int,
 ) -> Bool {
-  splits.size <= live.size
+  daughter_items.size <= live.size
     and is_ascending_below(live, track_count)
     and starts_in_order(ids, kin.size)
     and (every id in ids { id < track_count })
-    and every row, each in splits {
+    and every row, each in daughter_items {
       live[row] < kin.size
         and kin[live[row]].daughters is none
-        and if each is some(split) {
-          split.first < split.last < ids.size
-            and ids[split.first] >= kin.size
-            and ids[split.last] >= kin.size
+        and if each is some(pair) {
+          pair.first < pair.last < ids.size
+            and ids[pair.first] >= kin.size
+            and ids[pair.last] >= kin.size
         }
     }
 }
@@ -92,30 +92,35 @@ spec fn adds_division<T: Copy + Owned>(
     }
 }
 
-spec fn is_division_for(division: Division, split: Split, mother: Size, ids: [Size]) -> Bool {
-  split.first < split.last < ids.size
+spec fn is_division_for(
+  division: Division,
+  pair: DaughterItems,
+  mother: Size,
+  ids: [Size],
+) -> Bool {
+  pair.first < pair.last < ids.size
     and division.mother == mother
-    and division.daughters[0] == ids[split.first]
-    and division.daughters[1] == ids[split.last]
-    and identical(division.score, split.score)
+    and division.daughters[0] == ids[pair.first]
+    and division.daughters[1] == ids[pair.last]
+    and identical(division.score, pair.score)
 }
 
-// The splits whose first items are before `end` have been made, and no others.
-spec fn has_made_splits<T: Copy + Owned>(
+// The divisions whose first items are before `end` have been made, and no others.
+spec fn has_made_divisions<T: Copy + Owned>(
   before: Lineage<T>,
   after: Lineage<T>,
   live: [Size],
-  sources: [Size?],
-  splits: [Split?],
+  source_row_of: [Size?],
+  daughter_items: [DaughterItems?],
   ids: [Size],
   end: Int,
 ) -> Bool {
   extends_kin(before.kin, after.kin, before.kin.size)
-    and splits.size <= live.size
-    and ids.size == sources.size
-    and (every row, each in splits {
-      if each is some(split) and split.first < end {
-        any division in after.divisions { is_division_for(division, split, live[row], ids) }
+    and daughter_items.size <= live.size
+    and ids.size == source_row_of.size
+    and (every row, each in daughter_items {
+      if each is some(pair) and pair.first < end {
+        any division in after.divisions { is_division_for(division, pair, live[row], ids) }
       } else {
         daughters_of(after.kin, live[row]) is none
       }
@@ -124,9 +129,9 @@ spec fn has_made_splits<T: Copy + Owned>(
       if id >= before.kin.size {
         daughters_of(after.kin, id) is none
           and mother_of(after.kin, id)
-            == if sources[index] is some(row)
-                and splits.get(row) is some(some(split))
-                and split.first < end {
+            == if source_row_of[index] is some(row)
+                and daughter_items.get(row) is some(some(pair))
+                and pair.first < end {
                   live[row]
                 } else {
                   none
@@ -135,10 +140,10 @@ spec fn has_made_splits<T: Copy + Owned>(
     })
     and before.divisions.is_prefix_of(after.divisions)
     and every at in before.divisions.size..after.divisions.size {
-      any row, each in splits {
-        each is some(split)
-          and split.first < end
-          and is_division_for(after.divisions[at], split, live[row], ids)
+      any row, each in daughter_items {
+        each is some(pair)
+          and pair.first < end
+          and is_division_for(after.divisions[at], pair, live[row], ids)
       }
     }
 }

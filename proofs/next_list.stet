@@ -8,10 +8,10 @@ spec fn is_ascending_below(ids: [Size], bound: Int) -> Bool {
   }
 }
 
-spec fn holds_one_each(holders: [Size?], row_count: Int) -> Bool {
-  every index, holder in holders {
+spec fn holds_one_each(row_of: [Size?], row_count: Int) -> Bool {
+  every index, holder in row_of {
     if holder is some(row) {
-      row < row_count and every other in 0..index { holders[other] != holder }
+      row < row_count and every other in 0..index { row_of[other] != holder }
     }
   }
 }
@@ -39,13 +39,9 @@ spec fn has_added<T: Copy + Owned>(
     }
 }
 
-spec fn follows_holders(ids: [Size], holders: [Size?], live: [Size], track_count: Int) -> Bool {
-  ids.size <= holders.size and every index, id in ids {
-    if holders[index] is some(row) {
-      row < live.size and id == live[row]
-    } else {
-      id >= track_count
-    }
+spec fn follows_rows(ids: [Size], row_of: [Size?], live: [Size], track_count: Int) -> Bool {
+  ids.size <= row_of.size and every index, id in ids {
+    if row_of[index] is some(row) { row < live.size and id == live[row] } else { id >= track_count }
   }
 }
 
@@ -88,12 +84,12 @@ spec fn are_allowed_rows<T: Copy + Owned>(
   }
 }
 
-spec fn Linking.is_valid(self, row_count: Int, item_count: Int) -> Bool {
+spec fn LinkChoice.is_valid(self, row_count: Int, item_count: Int) -> Bool {
   @is_open.size == row_count
     and @rows.size == row_count
-    and @holders.size == item_count
+    and @linked_row_of.size == item_count
     and matching.is_in_column_order(@rows, item_count)
-    and matching.is_matching(@rows, @holders)
+    and matching.is_matching(@rows, @linked_row_of)
     and every candidates in @rows {
       every candidate in candidates { candidate.penalty >= 0.0 }
     }

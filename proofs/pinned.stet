@@ -71,12 +71,12 @@ spec fn keep_pins_before<T: Copy + Owned>(
 // `ids` has each item's track, and none of those has divided. A row's track only divided if it had
 // two candidates, and otherwise has just the item that it holds.
 spec fn Round.continues(self, ids: [Size], kin: [Kin]) -> Bool {
-  @holders.size == ids.size
+  @linked_row_of.size == ids.size
     and @rows.size == @live.size
     and (every id in ids { daughters_of(kin, id) is none })
     and every row, id in @live {
       if daughters_of(kin, id) is none {
-        every index, holder in @holders { (ids[index] == id) == (holder == row) }
+        every index, holder in @linked_row_of { (ids[index] == id) == (holder == row) }
       } else {
         any one in @rows[row] {
           any other in @rows[row] { one.column != other.column }
@@ -96,14 +96,14 @@ proof fn holds_pinned_item<T: Copy + Owned>(
 ) {
   require have_distinct_ends(tracks), is_ascending_below(round.live, tracks.size)
   require round.is_open.size == round.live.size, round.rows.size == round.live.size
-  require round.holders.size == items.size, round.is_cheapest(options.limit)
+  require round.linked_row_of.size == items.size, round.is_cheapest(options.limit)
   require are_allowed_rows(round.rows, round.live, tracks, list, items.size, options)
   require options.pins.has(pin),
     row < round.live.size,
     tracks[round.live[row]].end().place == pin.from
   claim every each in round.rows[row] { pin.to.list == list and each.column == pin.to.index }
   claim if pin.to.list == list {
-    pin.to.index < items.size and round.holders[pin.to.index] == row
+    pin.to.index < items.size and round.linked_row_of[pin.to.index] == row
   }
 
   if pin.to.list == list {
@@ -173,7 +173,9 @@ proof fn pins_have_no_rivals<T: Copy + Owned>(
   options: Options,
 ) {
   require have_distinct_ends(before.tracks), is_ascending_below(round.live, before.tracks.size)
-  require are_allowed_rows(round.rows, round.live, before.tracks, list, round.sources.size, options)
+  require are_allowed_rows(
+    round.rows, round.live, before.tracks, list, round.source_row_of.size, options,
+  )
   require round.has_just_the_close_contests(options),
     adds_calls(before, after, round.contests, round.live, list)
   claim if before.doubts_no_pin(options.pins) { after.doubts_no_pin(options.pins) }

@@ -141,7 +141,7 @@ proof fn adds_round<T: Copy + Owned, P: Owned, E>(
       )
   }
 
-  require round.holders.size == items.size, round.is_cheapest(options.limit)
+  require round.linked_row_of.size == items.size, round.is_cheapest(options.limit)
   require round.leads_to(after.track_of[list], kin)
   require every id in after.track_of[list] { id >= before.tracks.size or round.live.has(id) }
   require round.has_just_the_close_contests(options),

@@ -7,12 +7,12 @@ proof fn leaves_no_pair_unlinked(round: Round, limit: F64, row: Size, index: Siz
   require round.is_cheapest(limit), round.is_open.size == round.rows.size
   require row < round.rows.size, any candidate in round.rows[row] { candidate.column == index }
   require every candidate in round.rows[row] { 0.0 <= candidate.penalty <= limit }
-  require index < round.holders.size
-  claim round.holders[index] is not none or round.holders.has(row)
+  require index < round.linked_row_of.size
+  claim round.linked_row_of[index] is not none or round.linked_row_of.has(row)
 
-  if round.holders[index] is none and not round.holders.has(row) {
-    spec holders = only_where(round.holders, round.is_open, round.is_open[row])
-    matching.one_more_is_better(round.rows, holders, limit, row, index)
+  if round.linked_row_of[index] is none and not round.linked_row_of.has(row) {
+    spec row_of = only_where(round.linked_row_of, round.is_open, round.is_open[row])
+    matching.one_more_is_better(round.rows, row_of, limit, row, index)
   }
 }
 
@@ -88,9 +88,9 @@ proof fn starts_out_of_reach<T: Copy + Owned, P: Owned, E>(
 
   // The item started a track, so it went to no row. The track that ended had a row, and got no
   // item.
-  prove round.holders[start.place.index] is none and round.live.has(earlier)
+  prove round.linked_row_of[start.place.index] is none and round.live.has(earlier)
   if round.live.find(earlier) is some(row) {
-    prove not round.holders.has(row)
+    prove not round.linked_row_of.has(row)
     prove are_candidates(
       round.rows[row],
       ended.sightings,

@@ -3,18 +3,18 @@
 
 part of tracking
 
-// Just the rows that took a second item split, each with that item's score.
-spec fn Splitting.has_splits(self, splits: [Split?]) -> Bool {
-  splits.size == @scores.size
-    and (every row, each in splits {
-      if each is some(split) {
-        any second in @scores[row] { identical(second.penalty, split.score) }
+// Just the rows that took a second item divide, each with that item's score.
+spec fn DivisionChoice.has_daughter_items(self, daughter_items: [DaughterItems?]) -> Bool {
+  daughter_items.size == @scores.size
+    and (every row, each in daughter_items {
+      if each is some(pair) {
+        any second in @scores[row] { identical(second.penalty, pair.score) }
       }
     })
     and every row, found in @scores {
       every second in found {
-        if second.column < @seconds.size and @seconds[second.column] == row {
-          splits[row] is some(split) and identical(second.penalty, split.score)
+        if second.column < @second_row_of.size and @second_row_of[second.column] == row {
+          daughter_items[row] is some(pair) and identical(second.penalty, pair.score)
         }
       }
     }
@@ -79,11 +79,11 @@ spec fn divides_next<T: Copy + Owned, P: Owned, E>(
   opaque
 
   follows(before, after, list, items) and any round: Round {
-    any splitting: Splitting {
+    any choice: DivisionChoice {
       after.tracking.had_round(round, list, items, options, predict, distance, after.kin)
         and round.is_cheapest(options.limit)
-        and after.had_splitting(splitting, round, list, items, dividing, score)
-        and splitting.is_cheapest(dividing.limit)
+        and after.had_division_choice(choice, round, list, items, dividing, score)
+        and choice.is_cheapest(dividing.limit)
     }
   }
 }
@@ -105,8 +105,8 @@ proof fn new_divisions_are_allowed<T: Copy + Owned, P: Owned, E>(
   before: Lineage<T>,
   after: Lineage<T>,
   round: Round,
-  splitting: Splitting,
-  splits: [Split?],
+  choice: DivisionChoice,
+  daughter_items: [DaughterItems?],
   list: Size,
   items: [T],
   options: Options,
@@ -121,8 +121,8 @@ proof fn new_divisions_are_allowed<T: Copy + Owned, P: Owned, E>(
 
   require before.kin.size == tracks.size,
     are_live(round.live, tracks, list, options.max_gap, before.kin)
-  require round.rows.size == round.live.size, round.sources.size == items.size
-  require every index, source in round.sources {
+  require round.rows.size == round.live.size, round.source_row_of.size == items.size
+  require every index, source in round.source_row_of {
     if source is some(row) {
       row < round.rows.size and any near in round.rows[row] { near.column == index }
     }
@@ -142,44 +142,47 @@ proof fn new_divisions_are_allowed<T: Copy + Owned, P: Owned, E>(
     )
   }
 
-  require may_divide(splitting.scores, round.live, before, list, items.size, dividing)
-  require splitting.has_splits(splits), are_splits(splits, round.sources)
-  require every row, each in splits {
-    if each is some(split) {
-      ids[split.first] >= tracks.size
-        and ids[split.last] >= tracks.size
+  require may_divide(choice.scores, round.live, before, list, items.size, dividing)
+  require choice.has_daughter_items(daughter_items),
+    are_daughter_items(daughter_items, round.source_row_of)
+  require every row, each in daughter_items {
+    if each is some(pair) {
+      ids[pair.first] >= tracks.size
+        and ids[pair.last] >= tracks.size
         and not ids.has(round.live[row])
     }
   }
 
-  require has_made_splits(before, after, round.live, round.sources, splits, ids, ids.size)
+  require has_made_divisions(
+    before, after, round.live, round.source_row_of, daughter_items, ids, ids.size,
+  )
 
   claim adds_allowed_divisions(before, after, list, items, options, dividing, predict, distance)
 
   // An item is within reach of its source. This package proves without this step and the next, but
   // some of its callers' functions don't.
-  prove every index, source in round.sources {
+  prove every index, source in round.source_row_of {
     if source is some(row) {
       next = Sighting { place: Place { list, index }, item: items[index] }
       is_within_reach(tracks[round.live[row]].sightings, next, options.limit, predict, distance)
     }
   }
 
-  // A split was one of those on offer, so its score and its mother's age are allowed.
-  prove every row, each in splits {
-    if each is some(split) {
+  // Each pair was one of those on offer, so its score and its mother's age are allowed.
+  prove every row, each in daughter_items {
+    if each is some(pair) {
       id = round.live[row]
-      0.0 <= split.score <= dividing.limit
-        and split.score.is_finite()
+      0.0 <= pair.score <= dividing.limit
+        and pair.score.is_finite()
         and (mother_of(before.kin, id) is none
           or list - tracks[id].start().place.list >= dividing.shortest_cycle)
     }
   }
 
-  // So the division that was made for each split is allowed.
+  // So the division that was made for each pair is allowed.
   prove every division in after.divisions {
-    every row, each in splits {
-      if each is some(split) and is_division_for(division, split, round.live[row], ids) {
+    every row, each in daughter_items {
+      if each is some(pair) and is_division_for(division, pair, round.live[row], ids) {
         after.allows(division, options, dividing, predict, distance)
       }
     }
@@ -190,8 +193,8 @@ proof fn adds_divisions<T: Copy + Owned, P: Owned, E>(
   before: Lineage<T>,
   after: Lineage<T>,
   round: Round,
-  splitting: Splitting,
-  splits: [Split?],
+  choice: DivisionChoice,
+  daughter_items: [DaughterItems?],
   list: Size,
   items: [T],
   options: Options,
@@ -208,23 +211,23 @@ proof fn adds_divisions<T: Copy + Owned, P: Owned, E>(
   require before.kin.size == tracks.size,
     are_live(round.live, tracks, list, options.max_gap, before.kin)
   require after.tracking.had_round(round, list, items, options, predict, distance, after.kin)
-  require round.is_cheapest(options.limit), splitting.is_cheapest(dividing.limit)
-  require round.rows.size == round.live.size, splitting.scores.size == round.live.size
-  require round.holders.size == items.size,
-    round.sources.size == items.size,
-    splitting.seconds.size == items.size
-  require every index, source in round.sources {
-    source == (round.holders[index] else splitting.seconds[index])
+  require round.is_cheapest(options.limit), choice.is_cheapest(dividing.limit)
+  require round.rows.size == round.live.size, choice.scores.size == round.live.size
+  require round.linked_row_of.size == items.size,
+    round.source_row_of.size == items.size,
+    choice.second_row_of.size == items.size
+  require every index, source in round.source_row_of {
+    source == (round.linked_row_of[index] else choice.second_row_of[index])
   }
 
   require every row, id in round.live {
     are_offered(
-      splitting.scores[row],
+      choice.scores[row],
       tracks[id].sightings,
       mother_of(before.kin, id),
       row,
       round.rows[row],
-      round.holders,
+      round.linked_row_of,
       list,
       items,
       dividing,
@@ -232,13 +235,16 @@ proof fn adds_divisions<T: Copy + Owned, P: Owned, E>(
     )
   }
 
-  require splitting.has_splits(splits), are_splits(splits, round.sources)
-  require has_made_splits(before, after, round.live, round.sources, splits, ids, ids.size)
+  require choice.has_daughter_items(daughter_items),
+    are_daughter_items(daughter_items, round.source_row_of)
+  require has_made_divisions(
+    before, after, round.live, round.source_row_of, daughter_items, ids, ids.size,
+  )
 
   claim divides_next(before, after, list, items, options, dividing, predict, distance, score)
 
   prove every track in tracks { identical(track.seen_before(list), track.sightings) }
-  prove after.had_splitting(splitting, round, list, items, dividing, score)
+  prove after.had_division_choice(choice, round, list, items, dividing, score)
 }
 
 proof fn divisions_stay_allowed<T: Copy + Owned, P: Owned, E>(
@@ -298,11 +304,11 @@ proof fn dividing_keeps_the_rules<T: Copy + Owned, P: Owned, E>(
       before.tracking, after.tracking, lists, list, options, predict, distance, before.kin,
       after.kin,
     )
-    keeps_splittings(before, after, lists, list, dividing, score)
+    keeps_division_choices(before, after, lists, list, dividing, score)
   }
 }
 
-proof fn keeps_splittings<T: Copy + Owned, E>(
+proof fn keeps_division_choices<T: Copy + Owned, E>(
   before: Lineage<T>,
   after: Lineage<T>,
   lists: [List<T>],
@@ -313,9 +319,9 @@ proof fn keeps_splittings<T: Copy + Owned, E>(
   require list < lists.size, follows(before, after, list, lists[list])
   claim every earlier in 0..list {
     every round: Round {
-      every splitting: Splitting {
-        if before.had_splitting(splitting, round, earlier, lists[earlier], dividing, score) {
-          after.had_splitting(splitting, round, earlier, lists[earlier], dividing, score)
+      every choice: DivisionChoice {
+        if before.had_division_choice(choice, round, earlier, lists[earlier], dividing, score) {
+          after.had_division_choice(choice, round, earlier, lists[earlier], dividing, score)
         }
       }
     }
