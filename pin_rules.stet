@@ -31,6 +31,8 @@ pub proof fn loads_as_saved(pin: Pin) {
   claim bytes.try_decode<Pin>(bytes.encode(pin)) == pin
 }
 
+const no_pins: List<Pin> = []
+
 // A pinned track takes no other item, and a pinned item goes to no other track.
 spec fn is_ruled_out(pins: [Pin], from: Place, list: Int, index: Int) -> Bool {
   any pin in pins {

@@ -29,6 +29,9 @@ Pin is Shown {
   fn text(self) -> Text { "the pin from {@from} to {@to}" }
 }
 
+// Of several bad pins, a failure names the first in this order, and not in the caller's.
+fn Pin.rank(self) -> (Size, Size, Size, Size) { (@from.list, @from.index, @to.list, @to.index) }
+
 // The caller's pins, by each of their ends.
 data PinIndex { by_from: Map<Place, Pin> = Map(), by_to: Map<Place, Pin> = Map() }
 
@@ -43,8 +46,7 @@ fn index_pins<T: Copy + Owned>(lists: [List<T>], options: Options) -> PinIndex f
     result.is_for(options) and every pin in options.pins { pin.names_items(lists) }
   }
 
-  // They're sorted so that the caller's order doesn't decide which one a failure names.
-  pins = options.pins.sorted_by(pin => (pin.from.list, pin.from.index, pin.to.list, pin.to.index))
+  pins = options.pins.sorted_by(pin => pin.rank())
   var index = PinIndex {}
   for at, pin in pins {
     invariant index.has_just(pins[..at])
@@ -72,21 +74,26 @@ fn Place.is_in<T: Copy + Owned>(self, lists: [List<T>]) -> Bool {
   @list < lists.size and @index < lists[@list].size
 }
 
-// Drops the candidates that a pin rules out, for the track that ends at `end`. Nothing else has to
-// know of pins: a pinned pair is left alone in its row and its column, so it's always linked, has
-// no rival, and offers no second item to divide with.
-fn PinIndex.narrow(self, edit found: List<Candidate>, end: Place, list: Size) fails Problem {
+// Drops the candidates that a pin rules out, for the track that ends at `end`. A pinned pair that's
+// within reach is left alone in its row and its column. So the later steps can ignore pins: that
+// pair is always linked, has no rival, and offers no second item to divide with.
+fn PinIndex.narrow(self, edit found: List<Candidate>, end: Place, list: Size) {
   if @by_from.get(end) is some(pin) {
     found.retain(candidate => pin.to == Place { list, index: candidate.column })
-    if pin.to.list == list and found.is_empty() { fail :bad_pin(pin, :out_of_reach) }
   } else if not @by_to.is_empty() {
     found.retain(candidate => not @by_to.has(Place { list, index: candidate.column }))
   }
 }
 
-// Tracks are measured in the order of their starts, but a failure names the pin from the first
-// place. So once a pin is missed, this tries the earlier ones into its list, among the tracks that
-// are left to measure.
+// Returns the pin that a track which ends at `end` has to follow into this list, if there is one.
+fn PinIndex.due(self, end: Place, list: Size) -> Pin? {
+  pin = try @by_from.get(end)
+  if pin.to.list == list { pin } else { none }
+}
+
+// Tracks are measured in the order of their starts, so a track that's still unmeasured may miss a
+// pin that ranks before the one that was missed. This measures just those pins' own pairs, since a
+// bad distance or a failure in any other pair mustn't replace the refusal.
 fn Tracking.first_out_of_reach<T: Copy + Owned, P: Owned, E>(
   self,
   missed: Pin,
@@ -106,14 +113,12 @@ fn Tracking.first_out_of_reach<T: Copy + Owned, P: Owned, E>(
 
   var first = missed
   for id in unmeasured {
-    pin = pins.by_from.get(@tracks[id].end().place) else continue
-    if pin.to.list != missed.to.list or not pin.from.is_before(first.from) { continue }
+    pin = pins.due(@tracks[id].end().place, missed.to.list) else continue
+    if pin.rank() >= first.rank() { continue }
 
-    length = distance(predict(@tracks[id].sightings, pin.to.list), items[pin.to.index])
-    if length > options.limit or length == F64.infinity() { first = pin }
+    expected = predict(@tracks[id].sightings, pin.to.list)
+    if is_too_far(distance(expected, items[pin.to.index]), options.limit) { first = pin }
   }
 
   first
 }
-
-fn Place.is_before(self, other: Place) -> Bool { (@list, @index) < (other.list, other.index) }

@@ -361,65 +361,33 @@ fn Tracking.choose_links<T: Copy + Owned, P: Owned, E>(
   // A proof can't follow `map` through a closure that has effects.
   var rows = List<List<Candidate>>()
   for row, id in live {
-    found = candidates(
-      @tracks[id],
-      list,
-      items,
-      options,
-      pins,
-      predict,
-      distance,
-    ) catch Problem.bad_pin(pin, fault) {
-      first = @first_out_of_reach(pin, live[row + 1..], items, options, pins, predict, distance)
-      fail :bad_pin(first, fault)
+    end = @tracks[id].end().place
+    var found = within_limit(@tracks[id], list, items, options.limit, predict, distance)
+    spec near = found
+    pins.narrow(edit found, end, list)
+    if found.is_empty() and pins.due(end, list) is some(missed) {
+      first = @first_out_of_reach(missed, live[row + 1..], items, options, pins, predict, distance)
+      fail :bad_pin(first, :out_of_reach)
     }
 
+    prove is_narrowed(near, found, options.pins, end, list)
+    prove are_allowed(found, end, list, items.size, options)
+    prove are_candidates(
+      found,
+      @tracks[id].sightings,
+      list,
+      items,
+      options.limit,
+      options.pins,
+      predict,
+      distance,
+    )
     rows.push(found)
   }
 
   is_open = live.map(id => @tracks[id].gap_before(list) == 0)
   linked_row_of = link_then_join(rows, is_open, items.size, options.limit)
   LinkChoice { is_open, rows, linked_row_of }
-}
-
-// Returns the items of a list that a track may take.
-fn candidates<T: Copy + Owned, P: Owned, E>(
-  track: Track<T>,
-  list: Size,
-  items: [T],
-  options: Options,
-  pins: PinIndex,
-  predict: fn([Sighting<T>], Size) -> P fails E,
-  distance: fn(P, T) -> F64 fails E,
-) -> List<Candidate> fails Problem | E {
-  proved require options.limit >= 0.0 and pins.is_for(options)
-  claim never fails :bad_limit, not fails :bad_rival_margin
-  claim if fails :bad_distance(_, to) {
-    to.list == list and has_bad_distance(items, to.index, distance)
-  }
-
-  claim if fails :bad_pin(pin, fault) {
-    fault is :out_of_reach
-      and options.pins.has(pin)
-      and pin.to.list == list
-      and pin.is_missed_by(track, items, options.limit, predict, distance)
-  }
-
-  claim if succeeds {
-    are_allowed(result, track.end().place, list, items.size, options)
-  }
-
-  claim if succeeds {
-    are_candidates(
-      result, track.sightings, list, items, options.limit, options.pins, predict, distance,
-    )
-  }
-
-  var found = within_limit(track, list, items, options.limit, predict, distance)
-  spec near = found
-  pins.narrow(edit found, track.end().place, list)
-  prove is_narrowed(near, found, options.pins, track.end().place, list)
-  found
 }
 
 // Returns the items of a list that are within the limit of where a track is expected.
@@ -439,23 +407,26 @@ fn within_limit<T: Copy + Owned, P: Owned, E>(
 
   claim if succeeds { are_in_range(result, items.size, limit) }
   claim if succeeds {
-    are_candidates(result, track.sightings, list, items, limit, [], predict, distance)
+    are_candidates(result, track.sightings, list, items, limit, no_pins, predict, distance)
   }
 
   expected = predict(track.sightings, list)
   var found = List<Candidate>()
   for index, item in items {
     length = distance(expected, item)
-    if length > limit { continue }
+    if is_too_far(length, limit) { continue }
     if not (length >= 0.0) {
       fail Problem.bad_distance(track.end().place, Place { list, index })
     }
 
-    if length.is_finite() { found.push(Candidate { column: index, penalty: length }) }
+    found.push(Candidate { column: index, penalty: length })
   }
 
   found
 }
+
+// An infinite distance forbids a link even with no limit. NaN isn't too far, since it's an error.
+fn is_too_far(length: F64, limit: F64) -> Bool { length > min(limit, F64.max_value()) }
 
 // Returns the row that each item goes to. The open tracks, which were in the previous list, choose
 // first. The absent ones are then joined to the items that would otherwise start new tracks.
