@@ -3,8 +3,9 @@
 
 part of tracking
 
-// The rules that hold without divisions. The lowest cost is that of the links and joins, before any
-// track divided, and the close calls are those of all links, including both from each mother.
+// Four of those claims in one, for callers to claim. The lowest cost is that of the links and
+// joins, before any track divided, and the close calls are those of all links, including both from
+// each mother.
 pub spec fn Lineage.keeps_the_link_rules<T: Copy + Owned, P: Owned, E>(
   self,
   lists: [List<T>],
@@ -12,14 +13,10 @@ pub spec fn Lineage.keeps_the_link_rules<T: Copy + Owned, P: Owned, E>(
   predict: fn([Sighting<T>], Size) -> P fails E,
   distance: fn(P, T) -> F64 fails E,
 ) -> Bool {
-  @tracking.has_each_item_once(lists)
+  @tracking.is_well_formed(lists, options.max_gap)
+    and (every track in @tracking.tracks { track.stays_within(options.limit, predict, distance) })
     and @tracking.links_at_lowest_cost_among(lists, options, predict, distance, @kin)
     and @tracking.has_just_the_close_calls_among(lists, options, predict, distance, @kin)
-    and every track in @tracking.tracks {
-      track.is_in_order()
-        and track.bridges_at_most(options.max_gap)
-        and track.stays_within(options.limit, predict, distance)
-    }
 }
 
 pub spec fn Lineage.has_family_trees(self) -> Bool {

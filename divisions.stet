@@ -74,7 +74,15 @@ pub fn link_dividing<T: Copy + Owned, E>(
   claim if succeeds { result.tracking.doubts_no_pin(options.pins) }
   claim if succeeds { result.tracking.is_well_formed(lists, options.max_gap) }
   claim if succeeds {
-    result.keeps_the_link_rules(lists, options, last_item, distance)
+    every track in result.tracking.tracks { track.stays_within(options.limit, last_item, distance) }
+  }
+
+  claim if succeeds {
+    result.tracking.links_at_lowest_cost_among(lists, options, last_item, distance, result.kin)
+  }
+
+  claim if succeeds {
+    result.tracking.has_just_the_close_calls_among(lists, options, last_item, distance, result.kin)
   }
 
   claim if succeeds {
@@ -122,7 +130,15 @@ pub fn link_predicted_dividing<T: Copy + Owned, P: Owned, E>(
   claim if succeeds { result.tracking.doubts_no_pin(options.pins) }
   claim if succeeds { result.tracking.is_well_formed(lists, options.max_gap) }
   claim if succeeds {
-    result.keeps_the_link_rules(lists, options, predict, distance)
+    every track in result.tracking.tracks { track.stays_within(options.limit, predict, distance) }
+  }
+
+  claim if succeeds {
+    result.tracking.links_at_lowest_cost_among(lists, options, predict, distance, result.kin)
+  }
+
+  claim if succeeds {
+    result.tracking.has_just_the_close_calls_among(lists, options, predict, distance, result.kin)
   }
 
   claim if succeeds {

@@ -1,7 +1,13 @@
-// The terms that `link` and `link_predicted` use in their claims. The calls that follow
-// divisions use them too, with their `kin`, which is empty for the others.
+// The terms that `link` and `link_predicted` use in their claims. The calls that follow divisions
+// use them too, with their `kin`.
+//
+// A claim that names the caller's `predict`, `distance` or `score` says nothing if that function
+// has effects. So the rules that hold regardless have terms and claims of their own.
 
 part of tracking
+
+// The kin of tracks that can't divide. None has a mother or daughters.
+const no_kin: List<Kin> = []
 
 spec fn Options.has_bad_margin(self) -> Bool {
   @rival_margin is some(margin) and not (margin >= 0.0)
@@ -84,7 +90,7 @@ pub spec fn Tracking.breaks_no_track<T: Copy + Owned, P: Owned, E>(
   predict: fn([Sighting<T>], Size) -> P fails E,
   distance: fn(P, T) -> F64 fails E,
 ) -> Bool {
-  @breaks_no_track_among(options, predict, distance, [])
+  @breaks_no_track_among(options, predict, distance, no_kin)
 }
 
 // The same, among tracks that may divide. It concerns those without daughters, and starts without a
@@ -180,7 +186,7 @@ pub spec fn Tracking.links_at_lowest_cost<T: Copy + Owned, P: Owned, E>(
   predict: fn([Sighting<T>], Size) -> P fails E,
   distance: fn(P, T) -> F64 fails E,
 ) -> Bool {
-  @links_at_lowest_cost_among(lists, options, predict, distance, [])
+  @links_at_lowest_cost_among(lists, options, predict, distance, no_kin)
 }
 
 // The same, among tracks that may divide.
@@ -216,7 +222,7 @@ pub spec fn Tracking.has_just_the_close_calls<T: Copy + Owned, P: Owned, E>(
   predict: fn([Sighting<T>], Size) -> P fails E,
   distance: fn(P, T) -> F64 fails E,
 ) -> Bool {
-  @has_just_the_close_calls_among(lists, options, predict, distance, [])
+  @has_just_the_close_calls_among(lists, options, predict, distance, no_kin)
 }
 
 // The same, among tracks that may divide.
@@ -293,7 +299,7 @@ spec fn Tracking.had_round<T: Copy + Owned, P: Owned, E>(
   opaque
 
   0 <= list < @track_of.size
-    and is_ascending_below(round.live, @tracks.size)
+    and are_ids_in_order(round.live, @tracks.size)
     and (every id, track in @tracks {
       round.live.has(id)
         == (was_seen_within(track.seen_before(list), list, options.max_gap)

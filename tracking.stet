@@ -116,13 +116,7 @@ pub fn link<T: Copy + Owned, E>(
   claim if fails :bad_pin(pin, fault) { pin.has_fault(fault, lists, options, last_item, distance) }
   claim if succeeds { result.follows_pins(options.pins) }
   claim if succeeds { result.doubts_no_pin(options.pins) }
-  claim if succeeds { result.has_each_item_once(lists) }
-  claim if succeeds {
-    every track in result.tracks {
-      track.is_in_order() and track.bridges_at_most(options.max_gap)
-    }
-  }
-
+  claim if succeeds { result.is_well_formed(lists, options.max_gap) }
   claim if succeeds {
     every track in result.tracks {
       every at in 1..track.sightings.size {
@@ -175,13 +169,7 @@ pub fn link_predicted<T: Copy + Owned, P: Owned, E>(
   claim if fails :bad_pin(pin, fault) { pin.has_fault(fault, lists, options, predict, distance) }
   claim if succeeds { result.follows_pins(options.pins) }
   claim if succeeds { result.doubts_no_pin(options.pins) }
-  claim if succeeds { result.has_each_item_once(lists) }
-  claim if succeeds {
-    every track in result.tracks {
-      track.is_in_order() and track.bridges_at_most(options.max_gap)
-    }
-  }
-
+  claim if succeeds { result.is_well_formed(lists, options.max_gap) }
   claim if succeeds {
     every track in result.tracks { track.stays_within(options.limit, predict, distance) }
   }
@@ -326,7 +314,7 @@ fn Tracking.choose_links<T: Copy + Owned, P: Owned, E>(
   predict: fn([Sighting<T>], Size) -> P fails E,
   distance: fn(P, T) -> F64 fails E,
 ) -> LinkChoice fails Problem | E {
-  proved require options.limit >= 0.0 and is_ascending_below(live, @tracks.size)
+  proved require options.limit >= 0.0 and are_ids_in_order(live, @tracks.size)
   proved require are_all_before(@tracks, list) and pins.is_for(options)
   claim never fails :bad_limit, not fails :bad_rival_margin
   claim if fails :bad_distance(_, to) {
@@ -483,12 +471,12 @@ fn add_items<T: Copy + Owned>(
   items: [T],
   row_of: [Size?],
 ) -> List<Size> {
-  proved require is_ascending_below(live, tracks.size)
+  proved require are_ids_in_order(live, tracks.size)
   proved require row_of.size == items.size and holds_one_each(row_of, live.size)
   claim result.size == items.size and has_added(old tracks, tracks, list, items, result)
   claim follows_rows(result, row_of, old live, old tracks.size)
   claim starts_in_order(result, old tracks.size)
-  claim is_ascending_below(live, tracks.size)
+  claim are_ids_in_order(live, tracks.size)
     and gains_new_tracks(old live, live, old tracks.size, tracks.size)
 
   var ids = List<Size>()
@@ -497,7 +485,7 @@ fn add_items<T: Copy + Owned>(
     invariant follows_rows(ids, row_of, old live, old tracks.size)
 
     // New tracks go at the end, so each row still names the track that it was matched with.
-    invariant (old live).is_prefix_of(live) and is_ascending_below(live, tracks.size)
+    invariant (old live).is_prefix_of(live) and are_ids_in_order(live, tracks.size)
 
     sighting = Sighting { place: Place { list, index }, item }
     if row_of[index] is some(row) {

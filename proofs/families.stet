@@ -46,7 +46,7 @@ spec fn can_divide(
   track_count: Int,
 ) -> Bool {
   daughter_items.size <= live.size
-    and is_ascending_below(live, track_count)
+    and are_ids_in_order(live, track_count)
     and starts_in_order(ids, kin.size)
     and (every id in ids { id < track_count })
     and every row, each in daughter_items {

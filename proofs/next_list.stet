@@ -2,7 +2,7 @@
 
 part of tracking
 
-spec fn is_ascending_below(ids: [Size], bound: Int) -> Bool {
+spec fn are_ids_in_order(ids: [Size], bound: Int) -> Bool {
   every at, id in ids {
     id < bound and every earlier in 0..at { ids[earlier] < id }
   }
@@ -109,7 +109,7 @@ spec fn are_live<T: Copy + Owned>(
   max_gap: Int,
   kin: [Kin],
 ) -> Bool {
-  is_ascending_below(live, tracks.size) and every id, track in tracks {
+  are_ids_in_order(live, tracks.size) and every id, track in tracks {
     live.has(id)
       == (was_seen_within(track.sightings, list, max_gap) and daughters_of(kin, id) is none)
   }
@@ -138,9 +138,9 @@ proof fn stay_live<T: Copy + Owned>(
     are_live(was_live, before, list, max_gap, old_kin)
   require extends_kin(old_kin, kin, before.size)
   require every id in ids { id >= before.size or was_live.has(id) }
-  require is_ascending_below(grown, after.size),
+  require are_ids_in_order(grown, after.size),
     gains_new_tracks(was_live, grown, before.size, after.size)
-  require is_ascending_below(live, after.size)
+  require are_ids_in_order(live, after.size)
   require every id, track in after {
     live.has(id)
       == (grown.has(id)

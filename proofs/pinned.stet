@@ -94,7 +94,7 @@ proof fn holds_pinned_item<T: Copy + Owned>(
   pin: Pin,
   row: Size,
 ) {
-  require have_distinct_ends(tracks), is_ascending_below(round.live, tracks.size)
+  require have_distinct_ends(tracks), are_ids_in_order(round.live, tracks.size)
   require round.is_open.size == round.live.size, round.rows.size == round.live.size
   require round.linked_row_of.size == items.size, round.is_cheapest(options.limit)
   require are_allowed_rows(round.rows, round.live, tracks, list, items.size, options)
@@ -172,7 +172,7 @@ proof fn pins_have_no_rivals<T: Copy + Owned>(
   list: Size,
   options: Options,
 ) {
-  require have_distinct_ends(before.tracks), is_ascending_below(round.live, before.tracks.size)
+  require have_distinct_ends(before.tracks), are_ids_in_order(round.live, before.tracks.size)
   require are_allowed_rows(
     round.rows, round.live, before.tracks, list, round.source_row_of.size, options,
   )
