@@ -10,6 +10,8 @@ import ./rivals { Contest, Margin, Pair }
 
 part divisions
 part division_rules
+part link_choice
+part linking
 part pin_rules
 part pins
 part rules
@@ -295,208 +297,4 @@ fn Tracking.add_list<T: Copy + Owned, P: Owned, E>(
     [],
     [],
   )
-}
-
-// The links and joins that a list offers the live tracks, and those that were chosen.
-data LinkChoice {
-  is_open: List<Bool>,          // By row: whether its track was in the previous list.
-  rows: List<List<Candidate>>,  // By row: the items within its limit that no pin rules out.
-  linked_row_of: List<Size?>,   // By item: the row that it goes to.
-}
-
-fn Tracking.choose_links<T: Copy + Owned, P: Owned, E>(
-  self,
-  live: [Size],
-  list: Size,
-  items: [T],
-  options: Options,
-  pins: PinIndex,
-  predict: fn([Sighting<T>], Size) -> P fails E,
-  distance: fn(P, T) -> F64 fails E,
-) -> LinkChoice fails Problem | E {
-  proved require options.limit >= 0.0 and are_ids_in_order(live, @tracks.size)
-  proved require are_all_before(@tracks, list) and pins.is_for(options)
-  claim never fails :bad_limit, not fails :bad_rival_margin
-  claim if fails :bad_distance(_, to) {
-    to.list == list and has_bad_distance(items, to.index, distance)
-  }
-
-  claim if fails :bad_pin(pin, fault) {
-    fault is :out_of_reach
-      and options.pins.has(pin)
-      and pin.to.list == list
-      and any track in @tracks {
-        pin.is_missed_by(track, items, options.limit, predict, distance)
-      }
-  }
-
-  claim if succeeds {
-    result.is_valid(live.size, items.size)
-      and is_cheapest_in_turn(result.rows, result.is_open, result.linked_row_of, options.limit)
-      and are_allowed_rows(result.rows, live, @tracks, list, items.size, options)
-      and every row, id in live {
-        result.is_open[row] == was_seen_within(@tracks[id].sightings, list, 0)
-      }
-  }
-
-  claim if succeeds {
-    result.rows.size == live.size and every row, found in result.rows {
-      seen = @tracks[live[row]].sightings
-      are_candidates(found, seen, list, items, options.limit, options.pins, predict, distance)
-    }
-  }
-
-  // A proof can't follow `map` through a closure that has effects.
-  var rows = List<List<Candidate>>()
-  for row, id in live {
-    end = @tracks[id].end().place
-    var found = within_limit(@tracks[id], list, items, options.limit, predict, distance)
-    spec near = found
-    pins.narrow(edit found, end, list)
-    if found.is_empty() and pins.due(end, list) is some(missed) {
-      first = @first_out_of_reach(missed, live[row + 1..], items, options, pins, predict, distance)
-      fail :bad_pin(first, :out_of_reach)
-    }
-
-    prove is_narrowed(near, found, options.pins, end, list)
-    prove are_allowed(found, end, list, items.size, options)
-    prove are_candidates(
-      found,
-      @tracks[id].sightings,
-      list,
-      items,
-      options.limit,
-      options.pins,
-      predict,
-      distance,
-    )
-    rows.push(found)
-  }
-
-  is_open = live.map(id => @tracks[id].gap_before(list) == 0)
-  linked_row_of = link_then_join(rows, is_open, items.size, options.limit)
-  LinkChoice { is_open, rows, linked_row_of }
-}
-
-// Returns the items of a list that are within the limit of where a track is expected.
-fn within_limit<T: Copy + Owned, P: Owned, E>(
-  track: Track<T>,
-  list: Size,
-  items: [T],
-  limit: F64,
-  predict: fn([Sighting<T>], Size) -> P fails E,
-  distance: fn(P, T) -> F64 fails E,
-) -> List<Candidate> fails Problem | E {
-  proved require limit >= 0.0
-  claim never fails :bad_limit, not fails :bad_rival_margin, not fails :bad_pin(_, _)
-  claim if fails :bad_distance(_, to) {
-    to.list == list and has_bad_distance(items, to.index, distance)
-  }
-
-  claim if succeeds { are_in_range(result, items.size, limit) }
-  claim if succeeds {
-    are_candidates(result, track.sightings, list, items, limit, no_pins, predict, distance)
-  }
-
-  expected = predict(track.sightings, list)
-  var found = List<Candidate>()
-  for index, item in items {
-    length = distance(expected, item)
-    if is_too_far(length, limit) { continue }
-    if not (length >= 0.0) {
-      fail Problem.bad_distance(track.end().place, Place { list, index })
-    }
-
-    found.push(Candidate { column: index, penalty: length })
-  }
-
-  found
-}
-
-// An infinite distance forbids a link even with no limit. NaN isn't too far, since it's an error.
-fn is_too_far(length: F64, limit: F64) -> Bool { length > min(limit, F64.max_value()) }
-
-// Returns the row that each item goes to. The open tracks, which were in the previous list, choose
-// first. The absent ones are then joined to the items that would otherwise start new tracks.
-fn link_then_join(
-  rows: [List<Candidate>],
-  is_open: [Bool],
-  item_count: Size,
-  limit: F64,
-) -> List<Size?> {
-  proved require is_open.size == rows.size and matching.is_in_column_order(rows, item_count)
-  claim result.size == item_count and matching.is_matching(rows, result)
-  claim is_cheapest_in_turn(rows, is_open, result, limit)
-
-  links = matching.cheapest(rows, item_count, limit, (row, _) => is_open[row])
-  joins = matching.cheapest(rows, item_count, limit, (row, index) => {
-    not is_open[row] and links[index] is none
-  })
-
-  linked_row_of = List.filled_by(item_count, index => links[index] else joins[index])
-
-  // Merging loses neither, since they share no row and no item.
-  prove identical(only_where(linked_row_of, is_open, true), links)
-    and identical(only_where(linked_row_of, is_open, false), joins)
-  linked_row_of
-}
-
-// Notes the close calls of the list that's about to be added.
-fn Tracking.add_close_calls<T: Copy + Owned>(edit self, contests: [Contest], live: [Size]) {
-  claim adds_calls(old self, self, contests, live, @track_of.size)
-
-  for contest in contests {
-    @close_calls.push(CloseCall {
-      link: @link_for(contest.chosen, live),
-      rival: @link_for(contest.rival, live),
-    })
-  }
-}
-
-// Returns the link that a pair stands for, in the list that's about to be added.
-fn Tracking.link_for(self, pair: Pair, live: [Size]) -> Link {
-  Link {
-    from: @tracks[live[pair.row]].end().place,
-    to: Place { list: @track_of.size, index: pair.column },
-    distance: pair.distance,
-  }
-}
-
-// Adds each item to the track `live[row]`, or if it has no row, to a new live track. Returns the
-// number of each item's track.
-fn add_items<T: Copy + Owned>(
-  edit tracks: List<Track<T>>,
-  edit live: List<Size>,
-  list: Size,
-  items: [T],
-  row_of: [Size?],
-) -> List<Size> {
-  proved require are_ids_in_order(live, tracks.size)
-  proved require row_of.size == items.size and holds_one_each(row_of, live.size)
-  claim result.size == items.size and has_added(old tracks, tracks, list, items, result)
-  claim follows_rows(result, row_of, old live, old tracks.size)
-  claim starts_in_order(result, old tracks.size)
-  claim are_ids_in_order(live, tracks.size)
-    and gains_new_tracks(old live, live, old tracks.size, tracks.size)
-
-  var ids = List<Size>()
-  for index, item in items {
-    invariant ids.size == index and has_added(old tracks, tracks, list, items, ids)
-    invariant follows_rows(ids, row_of, old live, old tracks.size)
-
-    // New tracks go at the end, so each row still names the track that it was matched with.
-    invariant (old live).is_prefix_of(live) and are_ids_in_order(live, tracks.size)
-
-    sighting = Sighting { place: Place { list, index }, item }
-    if row_of[index] is some(row) {
-      ids.push(live[row])
-      tracks[live[row]].sightings.push(sighting)
-    } else {
-      ids.push(tracks.size)
-      live.push(tracks.size)
-      tracks.push(Track { sightings: [sighting] })
-    }
-  }
-
-  ids
 }
