@@ -156,222 +156,7 @@ pub fn link_predicted_dividing<T: Copy + Owned, P: Owned, E>(
     result.divides_at_lowest_cost(lists, options, dividing, predict, distance, score)
   }
 
-  options.check()
-  if not (dividing.limit >= 0.0) { fail DivisionProblem.bad_division_limit }
-  pins = index_pins(lists, options)
-
-  var lineage = Lineage<T> {}, live = List<Size>()
-  for list, items in lists {
-    // Each rule holds of the lists so far.
-    invariant lineage.tracking.is_well_formed(lists[..list], options.max_gap)
-      and lineage.tracking.doubts_no_pin(options.pins)
-      and lineage.has_family_trees()
-    invariant lineage.keeps_the_link_rules(lists[..list], options, predict, distance)
-      and every division in lineage.divisions {
-        lineage.allows(division, options, dividing, predict, distance)
-      }
-
-    invariant lineage.divides_at_lowest_cost(
-      lists[..list],
-      options,
-      dividing,
-      predict,
-      distance,
-      score,
-    )
-
-    // No track that could continue has been dropped, and no mother has been kept.
-    invariant are_live(live, lineage.tracking.tracks, list, options.max_gap, lineage.kin)
-
-    // Each pin from an earlier list has been followed, or else its track is waiting.
-    invariant keep_pins_before(lineage.tracking.tracks, lineage.kin, options.pins, list)
-
-    spec before = lineage
-    lineage.add_list(edit live, list, items, options, pins, dividing, predict, distance, score)
-    proof adding_stays_well_formed(before.tracking, lineage.tracking, lists, list, options.max_gap)
-    proof adding_keeps_the_rules(
-      before.tracking, lineage.tracking, lists, list, options, predict, distance, before.kin,
-      lineage.kin,
-    )
-    proof divisions_stay_allowed(before, lineage, list, items, options, dividing, predict, distance)
-    proof dividing_keeps_the_rules(
-      before, lineage, lists, list, options, dividing, predict, distance, score,
-    )
-  }
-
-  proof no_pin_is_left(lineage.tracking, lists, lineage.kin, options.pins)
-  proof lowest_cost_breaks_no_track(
-    lineage.tracking, lists, options, predict, distance, lineage.kin,
-  )
-  lineage
-}
-
-// Links one more list to the live tracks, makes its divisions, and notes its close calls.
-fn Lineage.add_list<T: Copy + Owned, P: Owned, E>(
-  edit self,
-  edit live: List<Size>,
-  list: Size,
-  items: [T],
-  options: Options,
-  pins: PinIndex,
-  dividing: DivisionOptions,
-  predict: fn([Sighting<T>], Size) -> P fails E,
-  distance: fn(P, T) -> F64 fails E,
-  score: fn([Sighting<T>], Sighting<T>, Sighting<T>) -> F64 fails E,
-) fails Problem | DivisionProblem | E {
-  proved require options.limit >= 0.0 and @tracking.track_of.size == list and @has_family_trees()
-  proved require are_live(live, @tracking.tracks, list, options.max_gap, @kin)
-    and are_all_before(@tracking.tracks, list)
-  proved require pins.is_for(options)
-    and have_distinct_ends(@tracking.tracks)
-    and keep_pins_before(@tracking.tracks, @kin, options.pins, list)
-  claim never fails :bad_limit, not fails :bad_rival_margin, not fails :bad_division_limit
-  claim if fails :bad_distance(_, to) {
-    to.list == list and has_bad_distance(items, to.index, distance)
-  }
-
-  claim if fails :bad_pin(pin, fault) {
-    fault is :out_of_reach
-      and options.pins.has(pin)
-      and pin.to.list == list
-      and any track in old @tracking.tracks {
-        pin.is_missed_by(track, items, options.limit, predict, distance)
-      }
-  }
-
-  claim if succeeds {
-    keep_pins_before(@tracking.tracks, @kin, options.pins, list + 1)
-  }
-
-  claim if succeeds {
-    are_live(live, @tracking.tracks, list + 1, options.max_gap, @kin)
-  }
-
-  claim if succeeds and (old @tracking).doubts_no_pin(options.pins) {
-    @tracking.doubts_no_pin(options.pins)
-  }
-
-  claim if succeeds { @has_family_trees() }
-  claim if succeeds {
-    adds_list_within(old @tracking, @tracking, list, items, options.max_gap)
-  }
-
-  claim if succeeds {
-    is_next(old @tracking, @tracking, list, items, options, predict, distance, old @kin, @kin)
-  }
-
-  claim if succeeds {
-    adds_allowed_divisions(old self, self, list, items, options, dividing, predict, distance)
-  }
-
-  claim if succeeds {
-    divides_next(old self, self, list, items, options, dividing, predict, distance, score)
-  }
-
-  links = @tracking.choose_links(live, list, items, options, pins, predict, distance)
-  choice = @choose_divisions(live, links, list, items, dividing, score)
-
-  // By item: the row that it's linked from. Both steps from a mother are links.
-  source_row_of =
-    List.filled_by(items.size, index => links.linked_row_of[index] else choice.second_row_of[index])
-  contests = rivals.close_contests(links.rows, source_row_of, options.margin())
-  spec round = Round {
-    live,
-    is_open: links.is_open,
-    rows: links.rows,
-    linked_row_of: links.linked_row_of,
-    source_row_of,
-    contests,
-  }
-
-  @tracking.add_close_calls(contests, live)
-
-  // A mother keeps neither item, so each starts a track.
-  daughter_items = List.filled_by(live.size, row => choice.daughter_items_of(row, links))
-  continued_row_of = links.linked_row_of.map(
-    holder => if holder is some(row) and daughter_items[row] is none { holder } else { none }
-  )
-
-  // Each item is one of two daughters, or continues the row that it's linked from.
-  prove are_daughter_items(daughter_items, source_row_of)
-    and choice.has_daughter_items(daughter_items)
-  prove every index, source in source_row_of {
-    continued_row_of[index]
-      == if source is some(row) and daughter_items[row] is none { source } else { none }
-  }
-
-  ids = add_items(edit @tracking.tracks, edit live, list, items, continued_row_of)
-  @tracking.track_of.push(ids)
-  @add_kin(live, source_row_of, daughter_items, ids)
-  proof adds_round(
-    old @tracking,
-    @tracking,
-    round,
-    list,
-    items,
-    options,
-    predict,
-    distance,
-    old @kin,
-    @kin,
-  )
-  proof new_divisions_are_allowed(
-    old self,
-    self,
-    round,
-    choice,
-    daughter_items,
-    list,
-    items,
-    options,
-    dividing,
-    predict,
-    distance,
-  )
-  proof adds_divisions(
-    old self,
-    self,
-    round,
-    choice,
-    daughter_items,
-    list,
-    items,
-    options,
-    dividing,
-    predict,
-    distance,
-    score,
-  )
-  proof adding_keeps_the_pins(
-    old @tracking.tracks,
-    @tracking.tracks,
-    round,
-    list,
-    items,
-    ids,
-    options,
-    old @kin,
-    @kin,
-  )
-  proof pins_have_no_rivals(old @tracking, @tracking, round, list, options)
-  spec grown = live
-  live.retain(id => {
-    @kin[id].daughters is none and @tracking.tracks[id].gap_before(list + 1) <= options.max_gap
-  })
-
-  proof stay_live(
-    old @tracking.tracks,
-    @tracking.tracks,
-    old live,
-    grown,
-    live,
-    list,
-    items,
-    ids,
-    options.max_gap,
-    old @kin,
-    @kin,
-  )
+  link_lists(lists, options, dividing, predict, distance, score)
 }
 
 // The divisions that a list offers the live tracks, and those that were chosen.
@@ -406,20 +191,7 @@ fn Lineage.choose_divisions<T: Copy + Owned, E>(
   }
 
   claim if succeeds {
-    every row, id in live {
-      are_offered(
-        result.scores[row],
-        @tracking.tracks[id].sightings,
-        mother_of(@kin, id),
-        row,
-        links.rows[row],
-        links.linked_row_of,
-        list,
-        items,
-        dividing,
-        score,
-      )
-    }
+    are_scored_rows(result.scores, live, self, links, list, items, dividing, score)
   }
 
   // A proof can't follow `map` through a closure that has effects.
@@ -538,6 +310,33 @@ fn DivisionChoice.daughter_items_of(self, row: Size, links: LinkChoice) -> Daugh
     last: max(got.column, second.column),
     score: second.penalty,
   }
+}
+
+// Where a list's items go, once its divisions are chosen.
+data Routes {
+  daughter_items: List<DaughterItems?>,  // By row.
+
+  // By item: the row that it's linked from. Both steps from a mother are links.
+  source_row_of: List<Size?>,
+
+  // By item: the row whose track it continues. A mother keeps neither item, so each starts a track.
+  continued_row_of: List<Size?>,
+}
+
+fn DivisionChoice.routes(self, links: LinkChoice) -> Routes {
+  proved require links.is_valid(links.rows.size, links.linked_row_of.size) and @is_valid(links)
+  claim result.are_for(links, self)
+
+  daughter_items = List.filled_by(links.rows.size, row => @daughter_items_of(row, links))
+  source_row_of = List.filled_by(@second_row_of.size, index => {
+    links.linked_row_of[index] else @second_row_of[index]
+  })
+
+  continued_row_of = links.linked_row_of.map(linked => {
+    if linked is some(row) and daughter_items[row] is none { linked } else { none }
+  })
+
+  Routes { daughter_items, source_row_of, continued_row_of }
 }
 
 // Gives each new track its kin, and records the divisions. `ids` has each item's track.

@@ -36,19 +36,11 @@ fn Tracking.choose_links<T: Copy + Owned, P: Owned, E>(
   }
 
   claim if succeeds {
-    result.is_valid(live.size, items.size)
-      and is_cheapest_in_turn(result.rows, result.is_open, result.linked_row_of, options.limit)
-      and are_allowed_rows(result.rows, live, @tracks, list, items.size, options)
-      and every row, id in live {
-        result.is_open[row] == was_seen_within(@tracks[id].sightings, list, 0)
-      }
+    result.is_allowed_and_cheapest(live, @tracks, list, items.size, options)
   }
 
   claim if succeeds {
-    result.rows.size == live.size and every row, found in result.rows {
-      seen = @tracks[live[row]].sightings
-      are_candidates(found, seen, list, items, options.limit, options.pins, predict, distance)
-    }
+    are_measured_rows(result.rows, live, @tracks, list, items, options, predict, distance)
   }
 
   // A proof can't follow `map` through a closure that has effects.

@@ -20,6 +20,7 @@ part proofs/next_list
 part proofs/pinned
 part proofs/rounds
 part proofs/division_choices
+part proofs/steps
 part proofs/unbroken
 
 pub data Options {
@@ -186,115 +187,14 @@ pub fn link_predicted<T: Copy + Owned, P: Owned, E>(
 
   claim if succeeds { result.breaks_no_track(options, predict, distance) }
 
-  options.check()
-  pins = index_pins(lists, options)
-  var tracking = Tracking<T> {}
-
-  // The numbers of the tracks that can still continue. Each has a row of candidates in each list.
-  var live = List<Size>()
-  for list, items in lists {
-    // Each rule holds of the lists so far.
-    invariant tracking.is_well_formed(lists[..list], options.max_gap)
-      and tracking.doubts_no_pin(options.pins)
-
-    // A line that names one of the caller's functions says nothing if that has effects, so the
-    // rules that do are kept apart.
-    invariant tracking.links_at_lowest_cost(lists[..list], options, predict, distance)
-      and tracking.has_just_the_close_calls(lists[..list], options, predict, distance)
-      and every track in tracking.tracks { track.stays_within(options.limit, predict, distance) }
-
-    // No track that could continue has been dropped.
-    invariant are_live(live, tracking.tracks, list, options.max_gap, [])
-
-    // Each pin from an earlier list has been followed, or else its track is waiting.
-    invariant keep_pins_before(tracking.tracks, [], options.pins, list)
-
-    spec before = tracking
-    tracking.add_list(edit live, list, items, options, pins, predict, distance)
-    proof adding_stays_well_formed(before, tracking, lists, list, options.max_gap)
-    proof adding_keeps_the_rules(before, tracking, lists, list, options, predict, distance, [], [])
+  lineage = link_lists(lists, options, none, predict, distance, no_score) catch DivisionProblem(_) {
+    panic("only a call with divisions has their problems")
   }
 
-  proof no_pin_is_left(tracking, lists, [], options.pins)
-  proof lowest_cost_breaks_no_track(tracking, lists, options, predict, distance, [])
-  tracking
+  take lineage.tracking
 }
 
-// Links one more list to the live tracks, and notes its close calls.
-fn Tracking.add_list<T: Copy + Owned, P: Owned, E>(
-  edit self,
-  edit live: List<Size>,
-  list: Size,
-  items: [T],
-  options: Options,
-  pins: PinIndex,
-  predict: fn([Sighting<T>], Size) -> P fails E,
-  distance: fn(P, T) -> F64 fails E,
-) fails Problem | E {
-  proved require options.limit >= 0.0 and @track_of.size == list
-  proved require are_live(live, @tracks, list, options.max_gap, [])
-    and are_all_before(@tracks, list)
-  proved require pins.is_for(options)
-    and have_distinct_ends(@tracks)
-    and keep_pins_before(@tracks, [], options.pins, list)
-  claim never fails :bad_limit, not fails :bad_rival_margin
-  claim if fails :bad_distance(_, to) {
-    to.list == list and has_bad_distance(items, to.index, distance)
-  }
-
-  claim if fails :bad_pin(pin, fault) {
-    fault is :out_of_reach
-      and options.pins.has(pin)
-      and pin.to.list == list
-      and any track in old @tracks {
-        pin.is_missed_by(track, items, options.limit, predict, distance)
-      }
-  }
-
-  claim if succeeds { keep_pins_before(@tracks, [], options.pins, list + 1) }
-  claim if succeeds and (old self).doubts_no_pin(options.pins) { @doubts_no_pin(options.pins) }
-  claim if succeeds { are_live(live, @tracks, list + 1, options.max_gap, []) }
-  claim if succeeds {
-    adds_list_within(old self, self, list, items, options.max_gap)
-  }
-
-  claim if succeeds {
-    is_next(old self, self, list, items, options, predict, distance, [], [])
-  }
-
-  LinkChoice { is_open, rows, linked_row_of } =
-    @choose_links(live, list, items, options, pins, predict, distance)
-  contests = rivals.close_contests(rows, linked_row_of, options.margin())
-  spec round = Round { live, is_open, rows, linked_row_of, source_row_of: linked_row_of, contests }
-  @add_close_calls(contests, live)
-  ids = add_items(edit @tracks, edit live, list, items, linked_row_of)
-  @track_of.push(ids)
-  proof adds_round(old self, self, round, list, items, options, predict, distance, [], [])
-  proof adding_keeps_the_pins(
-    old @tracks,
-    @tracks,
-    round,
-    list,
-    items,
-    @track_of[list],
-    options,
-    [],
-    [],
-  )
-  proof pins_have_no_rivals(old self, self, round, list, options)
-  spec grown = live
-  live.retain(id => @tracks[id].gap_before(list + 1) <= options.max_gap)
-  proof stay_live(
-    old @tracks,
-    @tracks,
-    old live,
-    grown,
-    live,
-    list,
-    items,
-    @track_of[list],
-    options.max_gap,
-    [],
-    [],
-  )
+// Stands in for a score where there are no divisions, and so is never called.
+fn no_score<T: Copy + Owned>(_seen: [Sighting<T>], _got: Sighting<T>, _second: Sighting<T>) -> F64 {
+  F64.infinity()
 }

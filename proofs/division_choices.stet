@@ -46,219 +46,50 @@ spec fn may_divide<T: Copy + Owned>(
   }
 }
 
-// One more list was added, and each of its divisions is allowed.
-spec fn adds_allowed_divisions<T: Copy + Owned, P: Owned, E>(
-  before: Lineage<T>,
-  after: Lineage<T>,
-  list: Size,
+// Each row has just the second items that the caller's score allows its track.
+spec fn are_scored_rows<T: Copy + Owned, E>(
+  scores: [List<Candidate>],
+  live: [Size],
+  lineage: Lineage<T>,
+  links: LinkChoice,
+  list: Int,
   items: [T],
-  options: Options,
   dividing: DivisionOptions,
-  predict: fn([Sighting<T>], Size) -> P fails E,
-  distance: fn(P, T) -> F64 fails E,
-) -> Bool {
-  opaque
-
-  follows(before, after, list, items) and every at in before.divisions.size..after.divisions.size {
-    after.allows(after.divisions[at], options, dividing, predict, distance)
-  }
-}
-
-// One more list was added, and its divisions are the cheapest.
-spec fn divides_next<T: Copy + Owned, P: Owned, E>(
-  before: Lineage<T>,
-  after: Lineage<T>,
-  list: Size,
-  items: [T],
-  options: Options,
-  dividing: DivisionOptions,
-  predict: fn([Sighting<T>], Size) -> P fails E,
-  distance: fn(P, T) -> F64 fails E,
   score: fn([Sighting<T>], Sighting<T>, Sighting<T>) -> F64 fails E,
 ) -> Bool {
-  opaque
-
-  follows(before, after, list, items) and any round: Round {
-    any choice: DivisionChoice {
-      after.tracking.had_round(round, list, items, options, predict, distance, after.kin)
-        and round.is_cheapest(options.limit)
-        and after.had_division_choice(choice, round, list, items, dividing, score)
-        and choice.is_cheapest(dividing.limit)
-    }
+  scores.size == live.size and links.rows.size == live.size and every row, id in live {
+    id < lineage.tracking.tracks.size
+      and are_offered(
+        scores[row],
+        lineage.tracking.tracks[id].sightings,
+        mother_of(lineage.kin, id),
+        row,
+        links.rows[row],
+        links.linked_row_of,
+        list,
+        items,
+        dividing,
+        score,
+      )
   }
 }
 
-// `after` is `before` with one more list, which continues no mother.
-spec fn follows<T: Copy + Owned>(
-  before: Lineage<T>,
-  after: Lineage<T>,
-  list: Size,
-  items: [T],
-) -> Bool {
-  adds_list(before.tracking, after.tracking, list, items)
-    and extends_kin(before.kin, after.kin, before.tracking.tracks.size)
-    and before.divisions.is_prefix_of(after.divisions)
-    and every id in after.tracking.track_of[list] { daughters_of(before.kin, id) is none }
-}
-
-proof fn new_divisions_are_allowed<T: Copy + Owned, P: Owned, E>(
-  before: Lineage<T>,
-  after: Lineage<T>,
-  round: Round,
-  choice: DivisionChoice,
-  daughter_items: [DaughterItems?],
-  list: Size,
-  items: [T],
-  options: Options,
+// The step's new divisions are allowed, and the earlier ones still are.
+proof fn keeps_measured_divisions<T: Copy + Owned, P: Owned, E>(
+  step: Step<T>,
   dividing: DivisionOptions,
   predict: fn([Sighting<T>], Size) -> P fails E,
   distance: fn(P, T) -> F64 fails E,
 ) {
-  require follows(before, after, list, items), are_all_before(before.tracking.tracks, list)
-
+  spec before = step.before
+  spec after = step.after
   spec tracks = before.tracking.tracks
-  spec ids = after.tracking.track_of[list]
+  spec options = step.options
 
-  require before.kin.size == tracks.size,
-    are_live(round.live, tracks, list, options.max_gap, before.kin)
-  require round.rows.size == round.live.size, round.source_row_of.size == items.size
-  require every index, source in round.source_row_of {
-    if source is some(row) {
-      row < round.rows.size and any near in round.rows[row] { near.column == index }
-    }
-  }
-
-  require every row, id in round.live {
-    seen = tracks[id].sightings
-    are_candidates(
-      round.rows[row],
-      seen,
-      list,
-      items,
-      options.limit,
-      options.pins,
-      predict,
-      distance,
-    )
-  }
-
-  require may_divide(choice.scores, round.live, before, list, items.size, dividing)
-  require choice.has_daughter_items(daughter_items),
-    are_daughter_items(daughter_items, round.source_row_of)
-  require every row, each in daughter_items {
-    if each is some(pair) {
-      ids[pair.first] >= tracks.size
-        and ids[pair.last] >= tracks.size
-        and not ids.has(round.live[row])
-    }
-  }
-
-  require has_made_divisions(
-    before, after, round.live, round.source_row_of, daughter_items, ids, ids.size,
-  )
-
-  claim adds_allowed_divisions(before, after, list, items, options, dividing, predict, distance)
-
-  // An item is within reach of its source. This package proves without this step and the next, but
-  // some of its callers' functions don't.
-  prove every index, source in round.source_row_of {
-    if source is some(row) {
-      next = Sighting { place: Place { list, index }, item: items[index] }
-      is_within_reach(tracks[round.live[row]].sightings, next, options.limit, predict, distance)
-    }
-  }
-
-  // Each pair was one of those on offer, so its score and its mother's age are allowed.
-  prove every row, each in daughter_items {
-    if each is some(pair) {
-      id = round.live[row]
-      0.0 <= pair.score <= dividing.limit
-        and pair.score.is_finite()
-        and (mother_of(before.kin, id) is none
-          or list - tracks[id].start().place.list >= dividing.shortest_cycle)
-    }
-  }
-
-  // So the division that was made for each pair is allowed.
-  prove every division in after.divisions {
-    every row, each in daughter_items {
-      if each is some(pair) and is_division_for(division, pair, round.live[row], ids) {
-        after.allows(division, options, dividing, predict, distance)
-      }
-    }
-  }
-}
-
-proof fn adds_divisions<T: Copy + Owned, P: Owned, E>(
-  before: Lineage<T>,
-  after: Lineage<T>,
-  round: Round,
-  choice: DivisionChoice,
-  daughter_items: [DaughterItems?],
-  list: Size,
-  items: [T],
-  options: Options,
-  dividing: DivisionOptions,
-  predict: fn([Sighting<T>], Size) -> P fails E,
-  distance: fn(P, T) -> F64 fails E,
-  score: fn([Sighting<T>], Sighting<T>, Sighting<T>) -> F64 fails E,
-) {
-  require follows(before, after, list, items), are_all_before(before.tracking.tracks, list)
-
-  spec tracks = before.tracking.tracks
-  spec ids = after.tracking.track_of[list]
-
-  require before.kin.size == tracks.size,
-    are_live(round.live, tracks, list, options.max_gap, before.kin)
-  require after.tracking.had_round(round, list, items, options, predict, distance, after.kin)
-  require round.is_cheapest(options.limit), choice.is_cheapest(dividing.limit)
-  require round.rows.size == round.live.size, choice.scores.size == round.live.size
-  require round.linked_row_of.size == items.size,
-    round.source_row_of.size == items.size,
-    choice.second_row_of.size == items.size
-  require every index, source in round.source_row_of {
-    source == (round.linked_row_of[index] else choice.second_row_of[index])
-  }
-
-  require every row, id in round.live {
-    are_offered(
-      choice.scores[row],
-      tracks[id].sightings,
-      mother_of(before.kin, id),
-      row,
-      round.rows[row],
-      round.linked_row_of,
-      list,
-      items,
-      dividing,
-      score,
-    )
-  }
-
-  require choice.has_daughter_items(daughter_items),
-    are_daughter_items(daughter_items, round.source_row_of)
-  require has_made_divisions(
-    before, after, round.live, round.source_row_of, daughter_items, ids, ids.size,
-  )
-
-  claim divides_next(before, after, list, items, options, dividing, predict, distance, score)
-
-  prove every track in tracks { identical(track.seen_before(list), track.sightings) }
-  prove after.had_division_choice(choice, round, list, items, dividing, score)
-}
-
-proof fn divisions_stay_allowed<T: Copy + Owned, P: Owned, E>(
-  before: Lineage<T>,
-  after: Lineage<T>,
-  list: Size,
-  items: [T],
-  options: Options,
-  dividing: DivisionOptions,
-  predict: fn([Sighting<T>], Size) -> P fails E,
-  distance: fn(P, T) -> F64 fails E,
-) {
-  require before.has_family_trees()
-  require adds_allowed_divisions(before, after, list, items, options, dividing, predict, distance)
+  require step.makes_its_links(), step.is_measured_by(predict, distance)
+  require step.divisions is some(choice)
+    and step.makes_divisions(choice)
+    and may_divide(choice.scores, step.live, before, step.list, step.items.size, dividing)
   require every division in before.divisions {
     before.allows(division, options, dividing, predict, distance)
   }
@@ -266,64 +97,121 @@ proof fn divisions_stay_allowed<T: Copy + Owned, P: Owned, E>(
   claim every division in after.divisions {
     after.allows(division, options, dividing, predict, distance)
   }
+
+  unfold step.makes_its_links()
+  if step.divisions is some(choice) { unfold step.makes_divisions(choice) }
+
+  // No mother is continued, so the earlier divisions stay as they were.
+  prove every division in before.divisions {
+    after.allows(division, options, dividing, predict, distance)
+  }
+
+  // An item is within reach of its source. This package proves without this step and the next, but
+  // some of its callers' functions don't.
+  prove every index, source in step.source_row_of {
+    if source is some(row) {
+      next = Sighting { place: Place { list: step.list, index }, item: step.items[index] }
+      is_within_reach(tracks[step.live[row]].sightings, next, options.limit, predict, distance)
+    }
+  }
+
+  // Each pair was one of those on offer, so its score and its mother's age are allowed.
+  prove every row, each in step.daughter_items {
+    if each is some(pair) {
+      id = step.live[row]
+      0.0 <= pair.score <= dividing.limit
+        and pair.score.is_finite()
+        and (mother_of(before.kin, id) is none
+          or step.list - tracks[id].start().place.list >= dividing.shortest_cycle)
+    }
+  }
+
+  // So the division that was made for each pair is allowed.
+  prove every division in after.divisions {
+    every row, each in step.daughter_items {
+      if each is some(pair) and is_division_for(division, pair, step.live[row], step.ids()) {
+        after.allows(division, options, dividing, predict, distance)
+      }
+    }
+  }
 }
 
-proof fn dividing_keeps_the_rules<T: Copy + Owned, P: Owned, E>(
-  before: Lineage<T>,
-  after: Lineage<T>,
+// The step's divisions are the cheapest, and the finished tracks still show the earlier choices.
+proof fn keeps_scored_divisions<T: Copy + Owned, P: Owned, E>(
+  step: Step<T>,
   lists: [List<T>],
-  list: Size,
-  options: Options,
   dividing: DivisionOptions,
   predict: fn([Sighting<T>], Size) -> P fails E,
   distance: fn(P, T) -> F64 fails E,
   score: fn([Sighting<T>], Sighting<T>, Sighting<T>) -> F64 fails E,
 ) {
-  require list < lists.size, before.has_family_trees()
-  require divides_next(
-    before,
-    after,
-    list,
-    lists[list],
-    options,
+  require step.is_for(lists), step.makes_its_links(), step.is_measured_by(predict, distance)
+  require step.divisions is some(choice)
+    and step.makes_divisions(choice)
+    and choice.is_cheapest(dividing.limit)
+    and step.is_scored_by(choice, dividing, score)
+  require step.before.divides_at_lowest_cost(
+    lists[..step.list],
+    step.options,
     dividing,
     predict,
     distance,
     score,
   )
-  require before.divides_at_lowest_cost(lists[..list], options, dividing, predict, distance, score)
-  claim after.divides_at_lowest_cost(
-    lists[..=list],
-    options,
+  claim step.after.divides_at_lowest_cost(
+    lists[..=step.list],
+    step.options,
     dividing,
     predict,
     distance,
     score,
-  ) by {
-    keeps_rounds(
-      before.tracking, after.tracking, lists, list, options, predict, distance, before.kin,
-      after.kin,
-    )
-    keeps_division_choices(before, after, lists, list, dividing, score)
+  )
+
+  adds_measured_round(step, predict, distance)
+  keeps_measured_rounds(step, lists, predict, distance)
+  if step.divisions is some(choice) {
+    adds_scored_choice(step, choice, dividing, score)
+    keeps_scored_choices(step, choice, lists, dividing, score)
   }
 }
 
-proof fn keeps_division_choices<T: Copy + Owned, E>(
-  before: Lineage<T>,
-  after: Lineage<T>,
-  lists: [List<T>],
-  list: Size,
+proof fn adds_scored_choice<T: Copy + Owned, E>(
+  step: Step<T>,
+  choice: DivisionChoice,
   dividing: DivisionOptions,
   score: fn([Sighting<T>], Sighting<T>, Sighting<T>) -> F64 fails E,
 ) {
-  require list < lists.size, follows(before, after, list, lists[list])
-  claim every earlier in 0..list {
+  require step.makes_its_links(),
+    step.makes_divisions(choice),
+    step.is_scored_by(choice, dividing, score)
+  claim step.after.had_division_choice(choice, step.round(), step.list, step.items, dividing, score)
+
+  unfold step.makes_its_links()
+  unfold step.makes_divisions(choice)
+  keeps_the_past(step, step.list)
+  prove every track in step.before.tracking.tracks {
+    identical(track.seen_before(step.list), track.sightings)
+  }
+}
+
+proof fn keeps_scored_choices<T: Copy + Owned, E>(
+  step: Step<T>,
+  latest: DivisionChoice,
+  lists: [List<T>],
+  dividing: DivisionOptions,
+  score: fn([Sighting<T>], Sighting<T>, Sighting<T>) -> F64 fails E,
+) {
+  require step.is_for(lists), step.makes_its_links(), step.makes_divisions(latest)
+  claim every list in 0..step.list {
     every round: Round {
       every choice: DivisionChoice {
-        if before.had_division_choice(choice, round, earlier, lists[earlier], dividing, score) {
-          after.had_division_choice(choice, round, earlier, lists[earlier], dividing, score)
+        if step.before.had_division_choice(choice, round, list, lists[list], dividing, score) {
+          step.after.had_division_choice(choice, round, list, lists[list], dividing, score)
         }
       }
     }
   }
+
+  unfold step.makes_its_links()
+  unfold step.makes_divisions(latest)
 }

@@ -36,6 +36,26 @@ spec fn are_daughter_items(daughter_items: [DaughterItems?], source_row_of: [Siz
     }
 }
 
+// Each item is one of two daughters, or continues the row that it's linked from, or has no row.
+spec fn Routes.are_for(self, links: LinkChoice, choice: DivisionChoice) -> Bool {
+  choice.gives_sources(@source_row_of, links)
+    and choice.has_daughter_items(@daughter_items)
+    and are_daughter_items(@daughter_items, @source_row_of)
+    and @continued_row_of.size == @source_row_of.size
+    and every index, source in @source_row_of {
+      @continued_row_of[index]
+        == if source is some(row) and @daughter_items[row] is none { source } else { none }
+    }
+}
+
+spec fn DivisionChoice.gives_sources(self, source_row_of: [Size?], links: LinkChoice) -> Bool {
+  source_row_of.size == links.linked_row_of.size
+    and source_row_of.size == @second_row_of.size
+    and every index, source in source_row_of {
+      source == (links.linked_row_of[index] else @second_row_of[index])
+    }
+}
+
 // Each row has a track of its own, with no daughters yet, and daughters' items have started new
 // ones.
 spec fn can_divide(

@@ -95,6 +95,49 @@ spec fn LinkChoice.is_valid(self, row_count: Int, item_count: Int) -> Bool {
     }
 }
 
+// What's known of a choice even if the caller's functions have effects.
+spec fn LinkChoice.is_allowed_and_cheapest<T: Copy + Owned>(
+  self,
+  live: [Size],
+  tracks: [Track<T>],
+  list: Int,
+  item_count: Int,
+  options: Options,
+) -> Bool {
+  @is_valid(live.size, item_count)
+    and is_cheapest_in_turn(@rows, @is_open, @linked_row_of, options.limit)
+    and are_allowed_rows(@rows, live, tracks, list, item_count, options)
+    and every row, id in live {
+      @is_open[row] == was_seen_within(tracks[id].sightings, list, 0)
+    }
+}
+
+// Each row has just the items that the caller's functions and pins allow its track.
+spec fn are_measured_rows<T: Copy + Owned, P: Owned, E>(
+  rows: [List<Candidate>],
+  live: [Size],
+  tracks: [Track<T>],
+  list: Int,
+  items: [T],
+  options: Options,
+  predict: fn([Sighting<T>], Size) -> P fails E,
+  distance: fn(P, T) -> F64 fails E,
+) -> Bool {
+  rows.size == live.size and every row, found in rows {
+    live[row] < tracks.size
+      and are_candidates(
+        found,
+        tracks[live[row]].sightings,
+        list,
+        items,
+        options.limit,
+        options.pins,
+        predict,
+        distance,
+      )
+  }
+}
+
 spec fn gains_new_tracks(before: [Size], after: [Size], old_count: Int, new_count: Int) -> Bool {
   before.is_prefix_of(after) and every id in old_count..new_count {
     any each in after { each == id }
@@ -121,38 +164,29 @@ spec fn are_all_before<T: Copy + Owned>(tracks: [Track<T>], list: Int) -> Bool {
   }
 }
 
-proof fn stay_live<T: Copy + Owned>(
-  before: [Track<T>],
-  after: [Track<T>],
-  was_live: [Size],
-  grown: [Size],
-  live: [Size],
-  list: Size,
-  items: [T],
-  ids: [Size],
-  max_gap: Int,
-  old_kin: [Kin],
-  kin: [Kin],
-) {
-  require has_added(before, after, list, items, ids),
-    are_live(was_live, before, list, max_gap, old_kin)
-  require extends_kin(old_kin, kin, before.size)
-  require every id in ids { id >= before.size or was_live.has(id) }
+// `grown` has the step's live tracks and its new ones, and `live` has those that can go on.
+proof fn stay_live<T: Copy + Owned>(step: Step<T>, grown: [Size], live: [Size]) {
+  spec before = step.before.tracking.tracks
+  spec after = step.after.tracking.tracks
+
+  require step.makes_its_links()
   require are_ids_in_order(grown, after.size),
-    gains_new_tracks(was_live, grown, before.size, after.size)
+    gains_new_tracks(step.live, grown, before.size, after.size)
   require are_ids_in_order(live, after.size)
   require every id, track in after {
     live.has(id)
       == (grown.has(id)
-        and was_seen_within(track.sightings, list + 1, max_gap)
-        and daughters_of(kin, id) is none)
+        and was_seen_within(track.sightings, step.list + 1, step.options.max_gap)
+        and daughters_of(step.after.kin, id) is none)
   }
 
-  claim are_live(live, after, list + 1, max_gap, kin)
+  claim are_live(live, after, step.list + 1, step.options.max_gap, step.after.kin)
+
+  unfold step.makes_its_links()
 }
 
 // `after` is `before` with the items of one more list.
-spec fn adds_list<T: Copy + Owned>(
+spec fn adds_items<T: Copy + Owned>(
   before: Tracking<T>,
   after: Tracking<T>,
   list: Size,
@@ -165,31 +199,12 @@ spec fn adds_list<T: Copy + Owned>(
     and has_added(before.tracks, after.tracks, list, items, after.track_of[list])
 }
 
-// The same, and no track that got an item had been missing for too long.
-spec fn adds_list_within<T: Copy + Owned>(
-  before: Tracking<T>,
-  after: Tracking<T>,
-  list: Size,
-  items: [T],
-  max_gap: Int,
-) -> Bool {
-  opaque
+proof fn stays_well_formed<T: Copy + Owned>(step: Step<T>, lists: [List<T>]) {
+  require step.is_for(lists), step.makes_its_links()
+  require step.before.tracking.is_well_formed(lists[..step.list], step.options.max_gap)
+  claim step.after.tracking.is_well_formed(lists[..=step.list], step.options.max_gap)
 
-  adds_list(before, after, list, items) and every id in after.track_of[list] {
-    if id < before.tracks.size { was_seen_within(before.tracks[id].sightings, list, max_gap) }
-  }
-}
-
-proof fn adding_stays_well_formed<T: Copy + Owned>(
-  before: Tracking<T>,
-  after: Tracking<T>,
-  lists: [List<T>],
-  list: Size,
-  max_gap: Int,
-) {
-  require list < lists.size, adds_list_within(before, after, list, lists[list], max_gap)
-  require before.is_well_formed(lists[..list], max_gap)
-  claim after.is_well_formed(lists[..=list], max_gap)
+  unfold step.makes_its_links()
 }
 
 // The first `count` tracks keep their mothers and daughters, and only gain later tracks as
@@ -204,73 +219,42 @@ spec fn extends_kin(before: [Kin], after: [Kin], count: Int) -> Bool {
   }
 }
 
-// One more list was added, and the new links keep the rules.
-spec fn is_next<T: Copy + Owned, P: Owned, E>(
-  before: Tracking<T>,
-  after: Tracking<T>,
-  list: Size,
-  items: [T],
-  options: Options,
-  predict: fn([Sighting<T>], Size) -> P fails E,
-  distance: fn(P, T) -> F64 fails E,
-  old_kin: [Kin],
-  kin: [Kin],
-) -> Bool {
-  opaque
-
-  adds_list(before, after, list, items)
-    and extends_kin(old_kin, kin, before.tracks.size)
-    and (every index, id in after.track_of[list] {
-      if id < before.tracks.size {
-        predict(before.tracks[id].sightings, list) returns expected
-          and distance(expected, items[index]) returns length
-          and length <= options.limit
-      }
-    })
-    and before.close_calls.is_prefix_of(after.close_calls)
-    and (every call in after.close_calls[before.close_calls.size..] { call.link.to.list == list })
-    and any round: Round {
-      after.had_round(round, list, items, options, predict, distance, kin)
-        and round.is_cheapest(options.limit)
-        and round.has_just_the_close_contests(options)
-        and if are_in_list_order(before.close_calls, list) { after.reports(round, list) }
-    }
-}
-
-proof fn adding_keeps_the_rules<T: Copy + Owned, P: Owned, E>(
-  before: Tracking<T>,
-  after: Tracking<T>,
+proof fn keeps_measured_links<T: Copy + Owned, P: Owned, E>(
+  step: Step<T>,
   lists: [List<T>],
-  list: Size,
-  options: Options,
   predict: fn([Sighting<T>], Size) -> P fails E,
   distance: fn(P, T) -> F64 fails E,
-  old_kin: [Kin],
-  kin: [Kin],
 ) {
-  require list < lists.size,
-    is_next(before, after, list, lists[list], options, predict, distance, old_kin, kin)
-  require before.has_each_item_once(lists[..list])
-  claim if every track in before.tracks { track.stays_within(options.limit, predict, distance) } {
-    every track in after.tracks { track.stays_within(options.limit, predict, distance) }
+  spec after = step.after.tracking
+  spec done = lists[..=step.list]
+
+  require step.is_for(lists), step.makes_its_links(), step.is_measured_by(predict, distance)
+  require step.before.keeps_the_link_rules(lists[..step.list], step.options, predict, distance)
+
+  claim every track in after.tracks {
+    track.stays_within(step.options.limit, predict, distance)
+  } by {
+    unfold step.makes_its_links()
+    prove every index, id in step.ids() {
+      if id < step.before.tracking.tracks.size {
+        predict(step.before.tracking.tracks[id].sightings, step.list) returns expected
+          and distance(expected, step.items[index]) returns length
+          and length <= step.options.limit
+      }
+    }
   }
 
-  claim if before.links_at_lowest_cost_among(lists[..list], options, predict, distance, old_kin) {
-    after.links_at_lowest_cost_among(lists[..=list], options, predict, distance, kin)
-  } by {
-    keeps_rounds(before, after, lists, list, options, predict, distance, old_kin, kin)
+  claim after.links_at_lowest_cost_among(done, step.options, predict, distance, step.after.kin) by {
+    adds_measured_round(step, predict, distance)
+    keeps_measured_rounds(step, lists, predict, distance)
   }
 
-  claim if before.has_just_the_close_calls_among(
-    lists[..list],
-    options,
-    predict,
-    distance,
-    old_kin,
-  ) {
-    after.has_just_the_close_calls_among(lists[..=list], options, predict, distance, kin)
-  } by {
-    keeps_rounds(before, after, lists, list, options, predict, distance, old_kin, kin)
-    keeps_reports(before, after, list, lists[list])
+  claim after.has_just_the_close_calls_among(
+    done, step.options, predict, distance, step.after.kin,
+  ) by {
+    adds_measured_round(step, predict, distance)
+    keeps_measured_rounds(step, lists, predict, distance)
+    adds_reports(step)
+    keeps_reports(step)
   }
 }

@@ -111,37 +111,31 @@ proof fn holds_pinned_item<T: Copy + Owned>(
   }
 }
 
-proof fn adding_keeps_the_pins<T: Copy + Owned>(
-  before: [Track<T>],
-  after: [Track<T>],
-  round: Round,
-  list: Size,
-  items: [T],
-  ids: [Size],
-  options: Options,
-  old_kin: [Kin],
-  kin: [Kin],
-) {
-  require ids.size == items.size, has_added(before, after, list, items, ids)
-  require have_distinct_ends(before), are_live(round.live, before, list, options.max_gap, old_kin)
-  require round.is_open.size == round.live.size,
-    round.continues(ids, kin),
-    round.is_cheapest(options.limit)
-  require are_allowed_rows(round.rows, round.live, before, list, items.size, options)
-  require every pin in options.pins { 0 <= pin.to.list - pin.from.list - 1 <= options.max_gap }
-  require keep_pins_before(before, old_kin, options.pins, list)
-  claim keep_pins_before(after, kin, options.pins, list + 1)
+proof fn keeps_the_pins<T: Copy + Owned>(step: Step<T>) {
+  spec before = step.before.tracking.tracks
+  spec pins = step.options.pins
 
-  prove every pin in options.pins {
-    every row in 0..round.live.size {
-      id = round.live[row]
+  require step.makes_its_links(), have_distinct_ends(before)
+  require every pin in pins { 0 <= pin.to.list - pin.from.list - 1 <= step.options.max_gap }
+  require keep_pins_before(before, step.before.kin, pins, step.list)
+
+  claim keep_pins_before(step.after.tracking.tracks, step.after.kin, pins, step.list + 1)
+
+  unfold step.makes_its_links()
+  prove every pin in pins {
+    every row in 0..step.live.size {
+      id = step.live[row]
       if before[id].end().place == pin.from {
-        daughters_of(kin, id) is none
-          and if pin.to.list == list { ids.get(pin.to.index) == id } else { not ids.has(id) }
+        daughters_of(step.after.kin, id) is none
+          and if pin.to.list == step.list {
+            step.ids().get(pin.to.index) == id
+          } else {
+            not step.ids().has(id)
+          }
       }
     }
   } by {
-    holds_pinned_item(before, round, list, items, options, pin, row)
+    holds_pinned_item(before, step.round(), step.list, step.items, step.options, pin, row)
   }
 }
 
@@ -165,18 +159,10 @@ proof fn no_pin_is_left<T: Copy + Owned>(
 }
 
 // A pinned pair is alone in its row and its column, so it's in no contest.
-proof fn pins_have_no_rivals<T: Copy + Owned>(
-  before: Tracking<T>,
-  after: Tracking<T>,
-  round: Round,
-  list: Size,
-  options: Options,
-) {
-  require have_distinct_ends(before.tracks), are_ids_in_order(round.live, before.tracks.size)
-  require are_allowed_rows(
-    round.rows, round.live, before.tracks, list, round.source_row_of.size, options,
-  )
-  require round.has_just_the_close_contests(options),
-    adds_calls(before, after, round.contests, round.live, list)
-  claim if before.doubts_no_pin(options.pins) { after.doubts_no_pin(options.pins) }
+proof fn pins_have_no_rivals<T: Copy + Owned>(step: Step<T>) {
+  require step.makes_its_links(), have_distinct_ends(step.before.tracking.tracks)
+  require step.before.tracking.doubts_no_pin(step.options.pins)
+  claim step.after.tracking.doubts_no_pin(step.options.pins)
+
+  unfold step.makes_its_links()
 }

@@ -3,57 +3,70 @@
 
 part of tracking
 
-proof fn keeps_the_past<T: Copy + Owned>(
-  before: Tracking<T>,
-  after: Tracking<T>,
-  list: Size,
-  items: [T],
-  earlier: Int,
-) {
-  require adds_list(before, after, list, items), earlier <= list
-  claim every id, track in after.tracks {
-    if id < before.tracks.size {
-      identical(track.seen_before(earlier), before.tracks[id].seen_before(earlier))
+proof fn keeps_the_past<T: Copy + Owned>(step: Step<T>, earlier: Int) {
+  spec before = step.before.tracking.tracks
+
+  require adds_items(step.before.tracking, step.after.tracking, step.list, step.items),
+    earlier <= step.list
+
+  claim every id, track in step.after.tracking.tracks {
+    if id < before.size {
+      identical(track.seen_before(earlier), before[id].seen_before(earlier))
     } else {
       track.seen_before(earlier).size == 0
     }
   }
 }
 
-proof fn keeps_rounds<T: Copy + Owned, P: Owned, E>(
-  before: Tracking<T>,
-  after: Tracking<T>,
+proof fn keeps_measured_rounds<T: Copy + Owned, P: Owned, E>(
+  step: Step<T>,
   lists: [List<T>],
-  list: Size,
-  options: Options,
   predict: fn([Sighting<T>], Size) -> P fails E,
   distance: fn(P, T) -> F64 fails E,
-  old_kin: [Kin],
-  kin: [Kin],
 ) {
-  require list < lists.size, adds_list(before, after, list, lists[list])
-  require extends_kin(old_kin, kin, before.tracks.size)
-  claim every earlier in 0..list {
+  spec before = step.before
+  spec after = step.after
+
+  require step.is_for(lists), step.makes_its_links()
+
+  claim every list in 0..step.list {
     every round: Round {
-      if before.had_round(round, earlier, lists[earlier], options, predict, distance, old_kin) {
-        after.had_round(round, earlier, lists[earlier], options, predict, distance, kin)
+      if before.tracking.had_round(
+        round,
+        list,
+        lists[list],
+        step.options,
+        predict,
+        distance,
+        before.kin,
+      ) {
+        after.tracking.had_round(
+          round,
+          list,
+          lists[list],
+          step.options,
+          predict,
+          distance,
+          after.kin,
+        )
       }
     }
   }
+
+  unfold step.makes_its_links()
 }
 
-proof fn keeps_reports<T: Copy + Owned>(
-  before: Tracking<T>,
-  after: Tracking<T>,
-  list: Size,
-  items: [T],
-) {
-  require adds_list(before, after, list, items), before.close_calls.is_prefix_of(after.close_calls)
-  require every call in after.close_calls[before.close_calls.size..] { call.link.to.list == list }
-  claim every earlier in 0..list {
+proof fn keeps_reports<T: Copy + Owned>(step: Step<T>) {
+  require step.makes_its_links()
+  claim every list in 0..step.list {
     every round: Round {
-      if before.reports(round, earlier) { after.reports(round, earlier) }
+      if step.before.tracking.reports(round, list) { step.after.tracking.reports(round, list) }
     }
+  }
+
+  unfold step.makes_its_links()
+  prove every call in step.after.tracking.close_calls[step.before.tracking.close_calls.size..] {
+    call.link.to.list == step.list
   }
 }
 
@@ -88,70 +101,43 @@ spec fn leaves_end<T: Copy + Owned>(
   })
 }
 
-proof fn adds_reports<T: Copy + Owned>(
-  before: Tracking<T>,
-  after: Tracking<T>,
-  round: Round,
-  list: Size,
-  items: [T],
-) {
-  require adds_list(before, after, list, items), are_all_before(before.tracks, list)
-  require are_in_list_order(before.close_calls, list),
-    adds_calls(before, after, round.contests, round.live, list)
-  claim after.reports(round, list)
+proof fn adds_reports<T: Copy + Owned>(step: Step<T>) {
+  spec before = step.before.tracking
+  spec after = step.after.tracking
 
-  keeps_the_past(before, after, list, items, list)
-  prove every track in before.tracks { identical(track.seen_before(list), track.sightings) }
+  require step.makes_its_links(), are_in_list_order(before.close_calls, step.list)
+
+  claim after.reports(step.round(), step.list)
+  claim are_in_list_order(after.close_calls, step.list + 1)
+  claim step.round().has_just_the_close_contests(step.options)
+
+  unfold step.makes_its_links()
+  keeps_the_past(step, step.list)
+  prove every track in before.tracks { identical(track.seen_before(step.list), track.sightings) }
   spec added = after.close_calls[before.close_calls.size..]
   prove identical(after.close_calls, before.close_calls + added)
 }
 
-proof fn adds_round<T: Copy + Owned, P: Owned, E>(
-  before: Tracking<T>,
-  after: Tracking<T>,
-  round: Round,
-  list: Size,
-  items: [T],
-  options: Options,
+proof fn adds_measured_round<T: Copy + Owned, P: Owned, E>(
+  step: Step<T>,
   predict: fn([Sighting<T>], Size) -> P fails E,
   distance: fn(P, T) -> F64 fails E,
-  old_kin: [Kin],
-  kin: [Kin],
 ) {
-  require adds_list(before, after, list, items), are_all_before(before.tracks, list)
-  require are_live(round.live, before.tracks, list, options.max_gap, old_kin)
-  require extends_kin(old_kin, kin, before.tracks.size)
-  require every each in old_kin {
-    if each.daughters is some(daughters) { daughters[0] < before.tracks.size }
-  }
+  require step.makes_its_links(), step.is_measured_by(predict, distance)
+  claim step.after.tracking.had_round(
+    step.round(),
+    step.list,
+    step.items,
+    step.options,
+    predict,
+    distance,
+    step.after.kin,
+  )
+  claim step.round().is_cheapest(step.options.limit)
 
-  require round.is_open.size == round.live.size, round.rows.size == round.live.size
-  require every row, id in round.live {
-    seen = before.tracks[id].sightings
-    round.is_open[row] == was_seen_within(seen, list, 0)
-      and are_candidates(
-        round.rows[row],
-        seen,
-        list,
-        items,
-        options.limit,
-        options.pins,
-        predict,
-        distance,
-      )
-  }
-
-  require round.linked_row_of.size == items.size, round.is_cheapest(options.limit)
-  require round.leads_to(after.track_of[list], kin)
-  require every id in after.track_of[list] { id >= before.tracks.size or round.live.has(id) }
-  require round.has_just_the_close_contests(options),
-    adds_calls(before, after, round.contests, round.live, list)
-  claim after.had_round(round, list, items, options, predict, distance, kin)
-  claim is_next(before, after, list, items, options, predict, distance, old_kin, kin)
-
-  keeps_the_past(before, after, list, items, list)
-  prove every track in before.tracks { identical(track.seen_before(list), track.sightings) }
-  prove if are_in_list_order(before.close_calls, list) { after.reports(round, list) } by {
-    adds_reports(before, after, round, list, items)
+  unfold step.makes_its_links()
+  keeps_the_past(step, step.list)
+  prove every track in step.before.tracking.tracks {
+    identical(track.seen_before(step.list), track.sightings)
   }
 }
