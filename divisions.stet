@@ -61,9 +61,7 @@ pub fn link_dividing<T: Copy + Owned, E>(
   claim (fails :bad_rival_margin) == (options.limit >= 0.0 and options.has_bad_margin())
   claim (fails :bad_division_limit)
     == (options.limit >= 0.0 and not options.has_bad_margin() and not (dividing.limit >= 0.0))
-  claim if fails :bad_distance(_, to) {
-    to.list < lists.size and has_bad_distance(lists[to.list], to.index, distance)
-  }
+  claim if fails :bad_distance(_, to) { to.has_bad_distance(lists, distance) }
 
   claim if fails :bad_score(mother, got, second) {
     got.list < lists.size and has_bad_score(mother, got, second, lists[got.list], score)
@@ -117,9 +115,7 @@ pub fn link_predicted_dividing<T: Copy + Owned, P: Owned, E>(
   claim (fails :bad_rival_margin) == (options.limit >= 0.0 and options.has_bad_margin())
   claim (fails :bad_division_limit)
     == (options.limit >= 0.0 and not options.has_bad_margin() and not (dividing.limit >= 0.0))
-  claim if fails :bad_distance(_, to) {
-    to.list < lists.size and has_bad_distance(lists[to.list], to.index, distance)
-  }
+  claim if fails :bad_distance(_, to) { to.has_bad_distance(lists, distance) }
 
   claim if fails :bad_score(mother, got, second) {
     got.list < lists.size and has_bad_score(mother, got, second, lists[got.list], score)

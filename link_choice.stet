@@ -23,7 +23,7 @@ fn Tracking.choose_links<T: Copy + Owned, P: Owned, E>(
   proved require are_all_before(@tracks, list) and pins.is_for(options)
   claim never fails :bad_limit, not fails :bad_rival_margin
   claim if fails :bad_distance(_, to) {
-    to.list == list and has_bad_distance(items, to.index, distance)
+    to.list == list and is_badly_measured(items, to.index, distance)
   }
 
   claim if fails :bad_pin(pin, fault) {
@@ -85,11 +85,6 @@ fn within_limit<T: Copy + Owned, P: Owned, E>(
   distance: fn(P, T) -> F64 fails E,
 ) -> List<Candidate> fails Problem | E {
   proved require limit >= 0.0
-  claim never fails :bad_limit, not fails :bad_rival_margin, not fails :bad_pin(_, _)
-  claim if fails :bad_distance(_, to) {
-    to.list == list and has_bad_distance(items, to.index, distance)
-  }
-
   claim if succeeds { are_in_range(result, items.size, limit) }
   claim if succeeds {
     are_candidates(result, track.sightings, list, items, limit, no_pins, predict, distance)

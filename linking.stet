@@ -18,9 +18,7 @@ fn link_lists<T: Copy + Owned, P: Owned, E>(
       and not options.has_bad_margin()
       and dividing is some(rules)
       and not (rules.limit >= 0.0))
-  claim if fails :bad_distance(_, to) {
-    to.list < lists.size and has_bad_distance(lists[to.list], to.index, distance)
-  }
+  claim if fails :bad_distance(_, to) { to.has_bad_distance(lists, distance) }
 
   claim if fails :bad_score(mother, got, second) {
     got.list < lists.size and has_bad_score(mother, got, second, lists[got.list], score)

@@ -13,8 +13,16 @@ spec fn Options.has_bad_margin(self) -> Bool {
   @rival_margin is some(margin) and not (margin >= 0.0)
 }
 
-// The caller's function gave this item a distance that's negative or NaN.
-spec fn has_bad_distance<T: Copy + Owned, P: Owned, E>(
+// The caller's function gave the item at this place a distance that's negative or NaN.
+spec fn Place.has_bad_distance<T: Copy + Owned, P: Owned, E>(
+  self,
+  lists: [List<T>],
+  distance: fn(P, T) -> F64 fails E,
+) -> Bool {
+  @list < lists.size and is_badly_measured(lists[@list], @index, distance)
+}
+
+spec fn is_badly_measured<T: Copy + Owned, P: Owned, E>(
   items: [T],
   index: Size,
   distance: fn(P, T) -> F64 fails E,

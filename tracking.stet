@@ -112,9 +112,7 @@ pub fn link<T: Copy + Owned, E>(
 ) -> Tracking<T> fails Problem | E {
   claim (fails :bad_limit) == not (options.limit >= 0.0)
   claim (fails :bad_rival_margin) == (options.limit >= 0.0 and options.has_bad_margin())
-  claim if fails :bad_distance(_, to) {
-    to.list < lists.size and has_bad_distance(lists[to.list], to.index, distance)
-  }
+  claim if fails :bad_distance(_, to) { to.has_bad_distance(lists, distance) }
 
   claim if fails :bad_pin(pin, fault) { pin.has_fault(fault, lists, options, last_item, distance) }
   claim if succeeds { result.follows_pins(options.pins) }
@@ -165,9 +163,7 @@ pub fn link_predicted<T: Copy + Owned, P: Owned, E>(
 ) -> Tracking<T> fails Problem | E {
   claim (fails :bad_limit) == not (options.limit >= 0.0)
   claim (fails :bad_rival_margin) == (options.limit >= 0.0 and options.has_bad_margin())
-  claim if fails :bad_distance(_, to) {
-    to.list < lists.size and has_bad_distance(lists[to.list], to.index, distance)
-  }
+  claim if fails :bad_distance(_, to) { to.has_bad_distance(lists, distance) }
 
   claim if fails :bad_pin(pin, fault) { pin.has_fault(fault, lists, options, predict, distance) }
   claim if succeeds { result.follows_pins(options.pins) }
