@@ -1,11 +1,21 @@
 # tracking
-A Stet package that links unlabeled items across a series of lists into tracks, such as the cells in
-each picture from a microscope. You give it the lists, a distance and a limit, and optionally a
-prediction. It returns the tracks, their starts and ends, and the links that were close calls.
-If you ask, it also follows cells through their [divisions](#divisions), and keeps the links that
-you've [pinned](#pins).
+This Stet package follows unlabeled items through a series of lists. For example, each picture from
+a microscope gives a list of cells, with nothing to say which cell is which. You give the package
+those lists, a distance function and a limit on how far an item can move. It returns a track for
+each cell, and tells you which links were close calls. It can also use your prediction of where a
+track goes next, bridge short absences, keep links that you've [pinned](#pins), and follow cells
+through their [divisions](#divisions).
 
-Add it to a program with `stet add DIR lab/tracking`, where DIR is this folder.
+## A first program
+Make a program and add the package to it, where DIR is this folder:
+
+```sh
+stet new cells tool empty
+cd cells
+stet add DIR lab/tracking
+```
+Put this in src/main.stet, and run it with `stet run`. Its items are positions on a line, and one of
+them is missing from the third picture.
 
 ```stet
 import lab/tracking { Options }
@@ -23,9 +33,20 @@ fn main() {
 [0, 1, 2, 3] from list 0 to 3
 [10, 11, 12] from list 0 to 3
 ```
-Items can be of any type that can be copied and borrows nothing, so use Text and not Str.
-demo/main.stet follows cells in two dimensions with a prediction, pins a close call's rival, and
-prints a family tree. Run it with `stet run demo/main.stet`.
+Items can be of any type that can be copied and borrows nothing, so use Text and not Str. For a
+larger example, run `stet run demo/main.stet` in this folder. It follows cells in two dimensions
+with a prediction, pins a close call's rival, and prints a family tree.
+
+## What you can rely on
+These rules are proved of every result:
+- Every item is in exactly one track, and a track holds at most one item from each list.
+- No link bridges more missing lists than you allow, and each of your pins is followed.
+- No link is longer than the limit, and each list is linked at the lowest cost.
+- The close calls are just the links that had a rival nearly as good.
+
+The search for the cheapest links isn't proved. Its answer is **checked on every call**, and a wrong
+one would panic. If your own functions count, print or log, only the first two of these rules are
+proved. [The last section](#whats-proved-and-whats-only-tested) has the full list.
 
 ## Calls
 - `link(lists, options, distance)` measures from each track's last item.
@@ -47,15 +68,19 @@ a `Problem`. If your own function fails, its failure is passed on.
 |-|-|
 | `tracks` | The tracks, in the order of their starts. Each has `sightings`, `start()` and `end()`. A sighting has the `item` and its `place`, which is a `list` and an `index`. |
 | `track_of[list][index]` | The number of an item's track |
-| `close_calls` | Each doubtful `link`, with its nearest `rival`. Both have `from`, `to` and `distance`. |
+| `close_calls` | Each doubtful `link`, with its nearest `rival`, in the order of the items that the links lead to. Both have `from`, `to` and `distance`. |
 
 ## How it links
 Each list goes through three steps.
 1. The open tracks, which were in the previous list, are linked to its items at the lowest cost. That
-   is the sum of the links' distances, plus the limit for each track that gets no item.
+   is the sum of the links' distances, plus the limit for each track that gets no item. With no
+   limit, as many links are made as can be, with the shortest total.
 2. Tracks that have been missing for up to `max_gap` lists are joined to the remaining items, at the
    lowest cost too.
 3. Each item that's still left starts a track.
+
+Each step is settled before the next, so a track never waits for a better item in a later list, and
+the whole series may not have the lowest cost.
 
 Totals are compared exactly, however much the distances differ in size. A tie goes to the way with
 more links. After that, each item in turn gets the nearest track that it can still have, or of
@@ -141,7 +166,8 @@ Divisions are chosen at the lowest cost, which is the sum of their scores, plus 
 for each item that's still left. With no division limit, as many are made as can be. The mother's
 track then ends for good, before this list, and each of the two items starts a daughter's track.
 Predictions and scores see only a daughter's own sightings. Both steps from a mother are links, and
-may be close calls, but neither is the other's rival.
+may be close calls, but neither is the other's rival. Close calls go by distance alone, so two
+divisions with nearly the same score may not be reported.
 
 | `dividing`, a `DivisionOptions` | Meaning | Default |
 |-|-|-|
@@ -212,75 +238,63 @@ once. That takes about 1.3 times as long.
 
 A few thousand pins add about 2% to the time for pictures of 10,000 cells, or 5% in a dense crowd.
 
-## What's proved
-The search for the cheapest links or divisions isn't proved. Its answer is **checked on every
-call**, and one that isn't allowed or isn't the cheapest would panic. The rules on tracks and
-divisions below rest on that check.
+## What's proved and what's only tested
+The proofs cover all four calls, unless a call panics or never finishes. They rest on the check of
+the search's answer, which every call makes for its links and its divisions.
 
-These are proved of all four calls, unless they panic or never finish:
-- Every item is in exactly one track, the one that `track_of` names, and tracks hold nothing else.
-- A track holds at most one item from each list, in the order of the lists.
-- No link bridges more than `max_gap` missing lists.
-- No link is longer than the limit. With a prediction, it's measured from the predicted position.
+**These are proved even if your functions count, print or log:**
+- Every item is in just the track that `track_of` names, and tracks hold nothing else.
+- A track's items come from different lists, in order, with no gap over `max_gap`.
 - Each pin's two items are consecutive sightings of one track.
-- Each list is linked to the open tracks at the lowest cost that keeps the pins, and what's left of
-  it is joined to the absent tracks in the same way. A tie goes to the way with more links. With no
-  limit, as many links are made as can be, with the shortest total. This holds of each step, before
-  any track divides, and not of the whole series.
-- No track ends while an item within its limit and `max_gap` starts another, unless their distance
-  is infinite. This leaves out a mother's end and a daughter's start.
-- The close calls are just the links that had a rival within the margin, in the same list. Each is
-  reported once, in order, with its nearest rival, or the first of equal ones. A pair that a pin
-  rules out is no rival, and a pinned link is never a close call.
-- A bad limit or margin is refused, even with no lists, and a good one isn't.
-- A call that succeeds met no negative or NaN distance. `bad_distance` means that your function can
-  give one for the item that it names, but see the gap below.
-- `bad_pin` names one of your pins, with a fault that's true of it. For `out_of_reach` with a
-  prediction, see the gap below.
+- A track has no daughters or two, which name it as their mother, and have its founder and the next
+  generation. `divisions` lists each such family once, in order.
 
-These are also proved of `link_dividing` and `link_predicted_dividing`:
-- A track has no daughters or two, in order, and just those name it as their mother. They have its
-  founder and the next generation. A track with no mother is its own founder, in generation 0.
-- `divisions` has one for each track with daughters, in the order of the first daughters, with the
-  score that your function gave it.
-- Daughters start together, in a list after their mother's end, within her limit and `max_gap`.
-- No division exceeds the division limit, or comes before the shortest cycle.
-- Given a list's links and joins, its divisions have the lowest cost that keeps the pins. A tie goes
-  to the choice with more divisions. With no division limit, as many are made as can be, with the
-  lowest sum of scores.
-- Both steps from a mother are judged for close calls. That goes by distance alone, so two divisions
-  with nearly the same score may not be reported.
-- If the other options are good, a bad division limit is refused, even with no lists, and a good one
-  isn't.
-- In a call that succeeds, no pair that could divide had a negative or NaN score. `bad_score` means
-  that your function can give one for the two items that it names, but see the gap below.
+**These are proved if your functions return, have no effects and edit nothing:**
+- No link is longer than the limit, as measured from the prediction if there is one.
+- Each list's links, then its joins and then its divisions have the lowest cost that keeps the pins.
+  A tie goes to the way with more of them.
+- No track without daughters ends while an item that it could have taken, within the limit and
+  `max_gap`, starts a track without a mother.
+- The close calls are just the links that had a rival within the margin. Each is reported once, in
+  order, with its nearest rival. A pinned link is never one.
+- Daughters start together, within the limit and `max_gap` of their mother's end. Their division has
+  the score that you gave it, and keeps to the division limit and the shortest cycle.
+- A bad limit, margin or division limit is refused, and a good one isn't.
+- A call that succeeds met no negative or NaN distance or score.
+- `bad_pin` names one of your pins, and every fault but `out_of_reach` is true of it.
 
-It's also proved that a single pin loads as it was saved, in JSON and in bytes. Lists and records of
-them are only tested.
+**Three refusals have a gap.** `bad_distance`, `bad_score` and `out_of_reach` are proved to be true
+of some track that could be made up. That they're true of your real track, and so that good input
+never gets one, is only tested. With no prediction, `out_of_reach` is proved of your real items.
 
-**A gap in three refusals.** `bad_distance`, `bad_score`, and `out_of_reach` with a prediction are
-only proved to be true of some track that could be made up. That they're true of your real track,
-and so that good input never gets one of them, is only tested.
+It's also proved that a single pin loads as it was saved, in JSON and in bytes.
 
-These are **only tested** too:
-- Which of two ways with the same cost and as many links or divisions is taken, and the order of the
-  tracks.
-- That pinning links that a result already has changes no track or division, and never fails.
-- That the score is asked once about each pair that could divide, and about no other.
-- That your own failure is passed on.
-- That the order of the pins and any repeats change nothing, and which of several bad pins is named.
-- That losing cells is about as quick as gaining them, by test/lost_edge.stet.
-- That calls finish without a panic, and so that the search passes its check.
+**These are only tested:**
+- Calls finish without a panic, and so the search passes its check.
+- The remaining ties, and the order of the tracks, go as described above.
+- Pinning links that a result already has changes no track or division, and never fails.
+- The order of the pins and any repeats change nothing, and the right one of several bad pins is
+  named.
+- The score is asked once about each pair that could divide, and about no other.
+- Your own failure is passed on.
+- Lists and records of pins load as they were saved.
+- Losing cells is about as quick as gaining them.
+- A program can be released even if its functions have effects.
 
-### Your own types and functions
-Your functions may count, print or log. It's then still proved that each item is in one track, that
-tracks are in order and within `max_gap`, that pins are followed, and that mothers and daughters
-agree. The other rules suppose that your functions return, have no effects and edit nothing. The
-proofs are checked for items of Int, and for the types and functions in the demo, the benchmark and
-proofs/effects.stet. That a program with such effects releases is only tested, by test/release.sh.
+### Proving a rule for your own types
+The proofs are checked for items of Int, and for the types and functions in the demo, the benchmark
+and the two callers in proofs/. To check a rule for yours, copy its claim from tracking.stet or
+divisions.stet onto a function of yours that calls the package, as proofs/copied_claims.stet does.
+The proof can fail if your distance might panic, as by an overflow. For `divides_at_lowest_cost`,
+have your function take the score as a parameter, since the prover doesn't find the proof if the
+claim names it.
 
-To check a rule for your types, copy its claim onto a function of yours that calls the package. The
-proof can fail if your distance might panic, as by an overflow. For `divides_at_lowest_cost`, have
-your function take the score as a parameter, since the prover doesn't find the proof if the claim
-names it. The claims are in tracking.stet and divisions.stet, and their main terms are in
-rules.stet, division_rules.stet, pin_rules.stet, matching.stet and rivals.stet.
+## Where the code is
+- tracking.stet, divisions.stet and pins.stet have the public calls and types.
+- linking.stet has the one loop over the lists, and link_choice.stet chooses a list's links.
+- matching.stet turns each choice into whole numbers, which assignment.stet solves. rivals.stet
+  finds the close calls.
+- rules.stet, division_rules.stet and pin_rules.stet define the claims' terms, and proofs/ has the
+  lemmas.
+
+Run `stet prove` to check the proofs, and `stet test --scripts` to run the tests.
