@@ -71,6 +71,7 @@ fn link_lists<T: Copy + Owned, P: Owned, E>(
       }
     }
 
+    // Only this one names `score`, so the others hold even if that has effects.
     invariant if dividing is some(rules) {
       lineage.divides_at_lowest_cost(lists[..list], options, rules, predict, distance, score)
     }

@@ -98,7 +98,6 @@ proof fn keeps_measured_divisions<T: Copy + Owned, P: Owned, E>(
     after.allows(division, options, dividing, predict, distance)
   }
 
-  unfold step.makes_its_links()
   if step.divisions is some(choice) { unfold step.makes_divisions(choice) }
 
   // No mother is continued, so the earlier divisions stay as they were.
@@ -186,8 +185,6 @@ proof fn adds_scored_choice<T: Copy + Owned, E>(
     step.is_scored_by(choice, dividing, score)
   claim step.after.had_division_choice(choice, step.round(), step.list, step.items, dividing, score)
 
-  unfold step.makes_its_links()
-  unfold step.makes_divisions(choice)
   keeps_the_past(step, step.list)
   prove every track in step.before.tracking.tracks {
     identical(track.seen_before(step.list), track.sightings)
@@ -211,7 +208,4 @@ proof fn keeps_scored_choices<T: Copy + Owned, E>(
       }
     }
   }
-
-  unfold step.makes_its_links()
-  unfold step.makes_divisions(latest)
 }

@@ -181,8 +181,6 @@ proof fn stay_live<T: Copy + Owned>(step: Step<T>, grown: [Size], live: [Size]) 
   }
 
   claim are_live(live, after, step.list + 1, step.options.max_gap, step.after.kin)
-
-  unfold step.makes_its_links()
 }
 
 // `after` is `before` with the items of one more list.
@@ -203,8 +201,6 @@ proof fn stays_well_formed<T: Copy + Owned>(step: Step<T>, lists: [List<T>]) {
   require step.is_for(lists), step.makes_its_links()
   require step.before.tracking.is_well_formed(lists[..step.list], step.options.max_gap)
   claim step.after.tracking.is_well_formed(lists[..=step.list], step.options.max_gap)
-
-  unfold step.makes_its_links()
 }
 
 // The first `count` tracks keep their mothers and daughters, and only gain later tracks as

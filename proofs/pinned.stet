@@ -163,6 +163,4 @@ proof fn pins_have_no_rivals<T: Copy + Owned>(step: Step<T>) {
   require step.makes_its_links(), have_distinct_ends(step.before.tracking.tracks)
   require step.before.tracking.doubts_no_pin(step.options.pins)
   claim step.after.tracking.doubts_no_pin(step.options.pins)
-
-  unfold step.makes_its_links()
 }
